@@ -1,0 +1,94 @@
+// One card on the board: a lemma, its arguments, and the lane that they put it in.
+import json { Json }
+
+// The number in a lemma's label, such as the 7 of "L7".
+pub type Id = Int
+
+// How far an argument has been worked out. One that's only conjectured is an idea, and counts for
+// nothing.
+pub table Stage | rank: Int | label: Str {
+  conjectured   | 0         | "Conjectured"
+  sketched      | 1         | "Sketched"
+  written       | 2         | "Written"
+  checked       | 3         | "Checked"
+}
+
+pub Stage is Json
+
+pub type Lane = stage(Stage) | refuted | given
+
+pub data Argument { title: Text, stage: Stage, assumes: List<Id>, notes: Text = "" }
+
+Argument is Json
+
+pub fn Argument.counts(self) -> Bool { @stage != :conjectured }
+
+// A refutation overrides the rest and erases none of it, so that it can be withdrawn.
+pub data Lemma {
+  key id: Id,
+  title: Text,
+  statement: Text = "",
+  notes: Text = "",
+  arguments: List<Argument> = [],
+  is_accepted: Bool = false,
+  is_refuted: Bool = false,
+}
+
+Lemma is Json
+
+pub fn Lemma.is_given(self) -> Bool { @is_accepted and not @is_refuted }
+
+// The stage of the argument that has got furthest.
+pub fn Lemma.stage(self) -> Stage {
+  claim every argument in @arguments { argument.stage.rank <= result.rank }
+  claim result == :conjectured or any argument in @arguments { argument.stage == result }
+
+  var furthest = Stage.conjectured
+  for argument in @arguments {
+    if argument.stage.rank > furthest.rank { furthest = argument.stage }
+  }
+
+  furthest
+}
+
+// A lane is worked out and never stored, so it can't disagree with the arguments.
+pub fn Lemma.lane(self) -> Lane {
+  if @is_refuted { return :refuted }
+  if @is_accepted { return :given }
+  :stage(@stage())
+}
+
+// Whether moving to this lane would say that some argument has got further than any has.
+pub fn Lemma.needs_argument_for(self, lane: Lane) -> Bool {
+  lane is :stage(stage) and stage.rank > @stage().rank
+}
+
+// Moves the card as near to a lane as it can go without advancing an argument. Moving it back takes
+// each argument that was further along back with it.
+pub fn Lemma.move_to(edit self, lane: Lane) {
+  claim @id == old @id and @arguments.size == (old @arguments).size
+  claim if not (old self).needs_argument_for(lane) { @lane() == lane }
+  claim every at, before in old @arguments {
+    @arguments[at].stage.rank <= before.stage.rank and @arguments[at].assumes == before.assumes
+  }
+
+  @is_refuted = lane == :refuted
+  if lane != :refuted { @is_accepted = lane == :given }
+  :stage(stage) = lane else return
+  for edit argument in @arguments {
+    if argument.stage.rank > stage.rank { argument.stage = stage }
+  }
+}
+
+// Puts an argument in the place of `original`, or adds it if that isn't there.
+pub fn Lemma.record(edit self, take argument: Argument, original: Argument? = none) {
+  claim @arguments.has(old argument)
+
+  if original is some(replaced) and @arguments.find(replaced) is some(at) {
+    @arguments[at] = argument
+  } else {
+    @arguments.push(argument)
+  }
+}
+
+pub fn Lemma.assumes(self, id: Id) -> Bool { @arguments.any(argument => argument.assumes.has(id)) }
