@@ -1,0 +1,99 @@
+// The whole document: every lemma in the order of its card, and which is the main theorem.
+import json { Json }
+import ./lemmas { Id, Lemma }
+
+pub type Board {
+  pub readonly lemmas: List<Lemma>,
+  pub readonly main: Id? = none,
+  pub readonly next_id: Id,
+}
+  // allow(slow-guard): Lemmas are written by hand, so a board has a few hundred at most.
+  claim has_unique_ids(@lemmas), "has two lemmas with the same number"
+  claim every lemma in @lemmas { lemma.id < @next_id }
+  // allow(slow-guard): The same goes for their assumptions.
+  claim every lemma in @lemmas { can_be_on(@lemmas, lemma) }, "assumes a lemma that isn't there"
+  claim if @main is some(id) { has_id(@lemmas, id) }, "has a main theorem that isn't there"
+
+pub Board is Json
+
+pub spec fn has_unique_ids(all: [Lemma]) -> Bool {
+  every i in 0..all.size {
+    every j in 0..all.size { i == j or all[i].id != all[j].id }
+  }
+}
+
+fn has_id(all: [Lemma], id: Id) -> Bool { all.any(lemma => lemma.id == id) }
+
+fn can_be_on(all: [Lemma], lemma: Lemma) -> Bool {
+  lemma.arguments.all(argument => argument.assumes.all(id => has_id(all, id)))
+}
+
+pub fn Board.new() -> Board { Board { lemmas: [], next_id: 1 } }
+
+pub fn Board.get(self, id: Id) -> read Lemma? { @lemmas.first_where(lemma => lemma.id == id) }
+
+// The other lemmas that have an argument which assumes this one.
+pub fn Board.users_of(self, id: Id) -> List<Lemma> {
+  @lemmas.filter(lemma => lemma.id != id and lemma.assumes(id))
+}
+
+// A new lemma is a conjecture. The first on a board is its main theorem.
+pub fn Board.add(edit self, title: Str, statement: Str = "", notes: Str = "") -> Id {
+  claim @lemmas == old @lemmas + [Lemma { id: result, title, statement, notes }]
+
+  id = @next_id
+  if @lemmas.is_empty() { @main = id }
+  @lemmas.push(Lemma { id, title, statement, notes })
+  @next_id += 1
+  id
+}
+
+// Replaces the lemma that has this one's id. Returns false if it, or one that it assumes, has gone.
+pub fn Board.put(edit self, lemma: Lemma) -> Bool {
+  claim result == (has_id(old @lemmas, lemma.id) and can_be_on(old @lemmas, lemma))
+  claim if not result { identical(self, old self) }
+  claim @lemmas.size == (old @lemmas).size
+  claim every at, before in old @lemmas {
+    @lemmas[at] == if result and before.id == lemma.id { lemma } else { before }
+  }
+
+  at = @lemmas.find_where(other => other.id == lemma.id) else return false
+  if not can_be_on(@lemmas, lemma) { return false }
+  @lemmas[at] = lemma
+  true
+}
+
+pub fn Board.change(edit self, id: Id, make_change: fn(edit Lemma)) -> ignorable Bool {
+  var lemma = copy (@get(id) else return false)
+  make_change(edit lemma)
+  @put(lemma)
+}
+
+// A lemma that another assumes can't be deleted. Dropping it from that argument would close a gap
+// that nobody has proved.
+pub fn Board.delete(edit self, id: Id) -> ignorable Bool {
+  spec is_used = any lemma in old @lemmas { lemma.id != id and lemma.assumes(id) }
+  claim result == (has_id(old @lemmas, id) and not is_used)
+  claim if result { not has_id(@lemmas, id) } else { identical(self, old self) }
+  claim every lemma in old @lemmas { lemma.id == id or @lemmas.has(lemma) }
+
+  at = @lemmas.find_where(lemma => lemma.id == id) else return false
+  if @lemmas.any(lemma => lemma.id != id and lemma.assumes(id)) { return false }
+  _ = @lemmas.remove(at)
+  if @main == id { @main = none }
+  true
+}
+
+pub fn Board.set_main(edit self, id: Id) {
+  if has_id(@lemmas, id) { @main = id }
+}
+
+// Puts a card just before another, or last.
+pub fn Board.reorder(edit self, id: Id, before: Id?) {
+  claim is_permutation(@lemmas, old @lemmas)
+
+  from = @lemmas.find_where(lemma => lemma.id == id) else return
+  moved = @lemmas.remove(from)
+  to = @lemmas.find_where(lemma => lemma.id == before) else @lemmas.size
+  @lemmas.insert(to, moved)
+}
