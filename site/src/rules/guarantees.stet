@@ -1,0 +1,94 @@
+// The rules of the brief, each proved of any standings that are right. `assess` claims that its
+// are.
+import ./boards { Board }
+import ./lemmas { Argument, Id, Lemma, Stage }
+import ./standings { Standings, are_right, is_hoped }
+
+spec fn is_complete_proof(argument: Argument, found: Standings) -> Bool {
+  argument.stage == :checked
+    and every id in argument.assumes { found.of(id) is :established | :given }
+}
+
+pub proof fn established_means_a_complete_proof(board: Board, found: Standings, lemma: Lemma) {
+  require are_right(board.lemmas, found) and board.lemmas.has(lemma)
+
+  claim (found.of(lemma.id) == :established)
+    == (not lemma.is_refuted
+      and not lemma.is_accepted
+      and any argument in lemma.arguments { is_complete_proof(argument, found) })
+}
+
+// None of these lemmas is given, and each checked argument for one of them assumes one of them.
+spec fn is_circle(board: Board, circle: [Id]) -> Bool {
+  every lemma in board.lemmas {
+    if circle.has(lemma.id) {
+      not lemma.is_accepted and every argument in lemma.arguments {
+        argument.stage != :checked or any id in argument.assumes { circle.has(id) }
+      }
+    }
+  }
+}
+
+pub proof fn circles_establish_nothing(board: Board, found: Standings, circle: [Id], lemma: Lemma) {
+  require are_right(board.lemmas, found) and board.lemmas.has(lemma)
+  require is_circle(board, circle) and circle.has(lemma.id)
+  decreases found.turn(lemma.id)
+
+  claim found.of(lemma.id) is not :established | :given
+
+  // To be established, it would have to lean on a member of the circle that was established sooner.
+  prove every other in board.lemmas {
+    if circle.has(other.id) and found.turn(other.id) < found.turn(lemma.id) {
+      found.of(other.id) is not :established | :given
+    }
+  } by {
+    circles_establish_nothing(board, found, circle, other)
+  }
+}
+
+// The second board is the first with one lemma refuted.
+pub spec fn is_refutation(first: Board, second: Board, refuted: Id) -> Bool {
+  first.lemmas.size == second.lemmas.size and every at, lemma in first.lemmas {
+    second.lemmas[at] == Lemma { ..lemma, is_refuted: lemma.is_refuted or lemma.id == refuted }
+  }
+}
+
+pub proof fn refuting_marks_nothing_else_false(
+  first: Board,
+  was: Standings,
+  second: Board,
+  now: Standings,
+  refuted: Id,
+) {
+  require are_right(first.lemmas, was) and are_right(second.lemmas, now)
+  require is_refutation(first, second, refuted)
+
+  claim every lemma in first.lemmas {
+    lemma.id == refuted or (now.of(lemma.id) == :refuted) == (was.of(lemma.id) == :refuted)
+  }
+}
+
+// The harm to rule out is that a refutation makes some lemma look safer than it did.
+pub proof fn refuting_strengthens_nothing(
+  first: Board,
+  was: Standings,
+  second: Board,
+  now: Standings,
+  refuted: Id,
+  at: Size,
+) {
+  require are_right(first.lemmas, was) and are_right(second.lemmas, now)
+  require is_refutation(first, second, refuted) and at < first.lemmas.size
+  decreases now.turn(first.lemmas[at].id)
+
+  claim now.of(first.lemmas[at].id).rank <= was.of(first.lemmas[at].id).rank
+
+  // All that it leans on got its standing sooner, and so stood at least as high before.
+  prove every other_at, other in first.lemmas {
+    if now.turn(other.id) < now.turn(first.lemmas[at].id) {
+      now.of(other.id).rank <= was.of(other.id).rank
+    }
+  } by {
+    refuting_strengthens_nothing(first, was, second, now, refuted, other_at)
+  }
+}
