@@ -92,3 +92,8 @@ pub fn Lemma.record(edit self, take argument: Argument, original: Argument? = no
 }
 
 pub fn Lemma.assumes(self, id: Id) -> Bool { @arguments.any(argument => argument.assumes.has(id)) }
+
+// All that the arguments which count assume.
+pub fn Lemma.assumptions(self) -> List<Id> {
+  @arguments.filter(argument => argument.counts()).flat_map(argument => argument.assumes)
+}
