@@ -2,7 +2,8 @@
 // are.
 import ./boards { Board }
 import ./lemmas { Argument, Id, Lemma, Stage }
-import ./standings { Standings, are_right, is_hoped }
+import ./routes { Plan, Step, is_on_board, is_route }
+import ./standings { Standings, are_right }
 
 spec fn is_complete_proof(argument: Argument, found: Standings) -> Bool {
   argument.stage == :checked
@@ -90,5 +91,43 @@ pub proof fn refuting_strengthens_nothing(
     }
   } by {
     refuting_strengthens_nothing(first, was, second, now, refuted, other_at)
+  }
+}
+
+// The gap's lemma is now settled, or else its argument has been checked.
+spec fn is_closed(gap: Step, later: Board, now: Standings) -> Bool {
+  now.of(gap.id).is_settled()
+    or (gap.basis is :argument(argument)
+      and is_on_board(
+        Step { id: gap.id, basis: :argument(Argument { ..argument, stage: :checked }) },
+        later.lemmas,
+      ))
+}
+
+// No work is left off a list of gaps. On any later board where they're closed, and the rest of the
+// route is still there, every step of the route is settled.
+pub proof fn closing_the_gaps_is_enough(
+  plan: Plan,
+  goal: Id,
+  route: [Step],
+  later: Board,
+  now: Standings,
+  at: Size,
+) {
+  require is_route(route, plan, goal) and are_right(later.lemmas, now)
+  require every step in route {
+    if step.is_gap() { is_closed(step, later, now) } else { is_on_board(step, later.lemmas) }
+  }
+
+  require at < plan.steps.size and route.has(plan.steps[at])
+  decreases at
+
+  claim now.of(plan.steps[at].id) is :established | :given
+
+  // The steps that it assumes come earlier in the plan.
+  prove every earlier in 0..at {
+    if route.has(plan.steps[earlier]) { now.of(plan.steps[earlier].id).is_settled() }
+  } by {
+    closing_the_gaps_is_enough(plan, goal, route, later, now, earlier)
   }
 }

@@ -1,0 +1,51 @@
+import ./sketches { Entries, SmallId, board_of, generated_board }
+import ./standings { assess }
+
+fn plan_for(board: Board) -> Plan { Plan(board, assess(board), Flaws(board)) }
+
+// The gaps under the first lemma.
+fn gaps_of(rows: [Str]) -> List<Id> {
+  plan_for(board_of(rows)).gaps(1).map(step => step.id).sorted()
+}
+
+test "a gap is a conjecture or an unchecked argument, and is listed once" {
+  expect gaps_of([""]) == [1]
+  expect gaps_of(["checked 2 3 5", "written 4", "checked 4", "", "given, checked 6", ""]) == [2, 4]
+}
+
+test "the strongest route is taken, even if a weaker one is shorter" {
+  expect gaps_of(["checked 2, checked 3 4", "", "written", "written"]) == [3, 4]
+}
+
+test "of two routes that are as strong, the one with fewer gaps is taken" {
+  expect gaps_of(["checked 2 3, checked 4", "written", "written", "checked 5", "written"]) == [5]
+}
+
+test "where a route is broken, the gap is the lemma that needs a new argument" {
+  expect gaps_of(["checked 2 4", "checked 3", "refuted", "sketched"]) == [2, 4]
+  expect gaps_of(["checked 2", "checked 3", "checked 2"]) == [2]
+}
+
+test "a route goes through an equivalence and not round it" {
+  expect gaps_of(["checked 2", "checked 1, checked 3", ""]) == [3]
+}
+
+test "doing all that's listed settles the goal" (entries: Entries, goal: SmallId) {
+  var board = generated_board(entries)
+  plan = plan_for(board)
+  expect plan.steps.map(step => step.id).sorted() == [1, 2, 3, 4, 5, 6]
+  expect plan.gaps(goal).is_empty() == assess(board).of(goal).is_settled()
+  if assess(board).of(goal) == :refuted { return }
+  for gap in plan.gaps(goal) {
+    finished = Argument { title: "Done", stage: :checked, assumes: gap.assumes() }
+    board.change(gap.id, it => it.record(finished))
+  }
+
+  expect assess(board).of(goal).is_settled()
+}
+
+test "a route has no link that's weaker than its goal" (entries: Entries, goal: SmallId) {
+  board = generated_board(entries)
+  found = assess(board)
+  expect plan_for(board).route(goal).all(step => found.of(step.id).rank >= found.of(goal).rank)
+}
