@@ -97,3 +97,18 @@ pub fn Board.reorder(edit self, id: Id, before: Id?) {
   to = @lemmas.find_where(lemma => lemma.id == before) else @lemmas.size
   @lemmas.insert(to, moved)
 }
+
+// The second board is the first with one lemma refuted.
+pub spec fn is_refutation(first: Board, second: Board, refuted: Id) -> Bool {
+  first.lemmas.size == second.lemmas.size and every at, lemma in first.lemmas {
+    second.lemmas[at] == Lemma { ..lemma, is_refuted: lemma.is_refuted or lemma.id == refuted }
+  }
+}
+
+pub fn Board.with_refuted(self, id: Id, is_refuted: Bool) -> Board {
+  claim if is_refuted { is_refutation(self, result, id) }
+
+  var changed = self
+  changed.change(id, lemma => lemma.is_refuted = is_refuted)
+  changed
+}

@@ -1,6 +1,6 @@
 // The rules of the brief, each proved of any standings that are right. `assess` claims that its
 // are.
-import ./boards { Board }
+import ./boards { Board, is_refutation }
 import ./lemmas { Argument, Id, Lemma, Stage }
 import ./routes { Plan, Step, is_on_board, is_route }
 import ./standings { Standings, are_right }
@@ -44,13 +44,6 @@ pub proof fn circles_establish_nothing(board: Board, found: Standings, circle: [
     }
   } by {
     circles_establish_nothing(board, found, circle, other)
-  }
-}
-
-// The second board is the first with one lemma refuted.
-pub spec fn is_refutation(first: Board, second: Board, refuted: Id) -> Bool {
-  first.lemmas.size == second.lemmas.size and every at, lemma in first.lemmas {
-    second.lemmas[at] == Lemma { ..lemma, is_refuted: lemma.is_refuted or lemma.id == refuted }
   }
 }
 
