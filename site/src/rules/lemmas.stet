@@ -17,6 +17,10 @@ pub Stage is Json
 
 pub type Lane = stage(Stage) | refuted | given
 
+pub const lanes: List<Lane> = [
+  :stage(:conjectured), :stage(:sketched), :stage(:written), :stage(:checked), :refuted, :given,
+]
+
 pub data Argument { title: Text, stage: Stage, assumes: List<Id>, notes: Text = "" }
 
 Argument is Json

@@ -1,0 +1,12 @@
+// How the page tests read the page back.
+import test_tabs { BrowserTab, css }
+
+// The labels of the cards in a lane, such as "L3 L9".
+pub fn lane(tab: BrowserTab, name: Str) -> Text {
+  tab.texts(css("[data-lane={name}] .lemma .label")).join(" ")
+}
+
+// A card's standing and the reason for it.
+pub fn verdict(tab: BrowserTab, id: Int) -> Text {
+  tab.texts(css("#card-{id} .standing, #card-{id} .reason")).join(": ")
+}

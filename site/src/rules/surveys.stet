@@ -1,0 +1,30 @@
+// A board together with all that's worked out from it.
+import ./boards { Board }
+import ./flaws { Flaws }
+import ./lemmas { Argument, Id, Lemma }
+import ./routes { Plan }
+import ./standings { Standings, assess }
+
+pub type Survey {
+  pub readonly board: Board,
+  pub readonly standings: Standings,
+  pub readonly flaws: Flaws,
+  pub readonly plan: Plan,
+}
+
+pub fn Survey.new(board: Board) -> Survey {
+  (found, faults) = (assess(board), Flaws(board))
+  Survey { board, standings: found, flaws: faults, plan: Plan(board, found, faults) }
+}
+
+// The assumptions that keep an argument from earning as much as its own stage would.
+pub fn Survey.weakest_links(self, argument: Argument) -> List<Id> {
+  earned = @standings.through(argument)
+  if earned.rank == argument.stage.rank { return [] }
+  argument.assumes.filter(id => @standings.of(id) == earned)
+}
+
+// A lemma that's both refuted and completely proved shows that there's a mistake on the board.
+pub fn Survey.is_contradicted(self, lemma: Lemma) -> Bool {
+  lemma.is_refuted and @standings.reaches(lemma, :checked)
+}

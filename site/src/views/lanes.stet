@@ -1,0 +1,42 @@
+// The lanes, and the cards in them.
+import ../desk
+import ../rules/lemmas { Lemma }
+import ../wording
+import ./badges { StandingBadge }
+
+pub view Lanes() {
+  live lists = lemmas.lanes.map(lane => desk.survey.board.lemmas.filter(it => it.lane() == lane))
+
+  <div class="lanes">
+    for at, lane in lemmas.lanes key at {
+      name = wording.lane_name(lane)
+      <section class="lane" data-lane={name}>
+        <header>
+          <h2>{name} <span class="count">{@lists[at].size}</span></h2>
+          <p>{wording.lane_hint(lane)}</p>
+        </header>
+        <ul class="cards">
+          for lemma in @lists[at] { <li><Card lemma={lemma}/></li> }
+        </ul>
+      </section>
+    }
+  </div>
+}
+
+view Card(lemma: Lemma) {
+  live standing = desk.survey.standings.of(lemma.id)
+
+  <article id="card-{lemma.id}" class="lemma" data-standing={@standing.name}>
+    <p class="caption">
+      <span class="label">{wording.label(lemma.id)}</span>
+      if desk.survey.board.main == lemma.id {
+        <span>"Main theorem"</span>
+      } else if lemma.arguments.size > 1 {
+        <span>"{lemma.arguments.size} arguments"</span>
+      }
+    </p>
+    <h3>{lemma.title}</h3>
+    <StandingBadge standing={@standing}/>
+    if wording.reason(desk.survey, lemma) is some(reason) { <p class="reason">{reason}</p> }
+  </article>
+}
