@@ -33,3 +33,21 @@ body { background: var(--paper); }
 [data-standing="given"] { --tone: var(--given); }
 
 .label { color: var(--tone); font: 700 0.75rem / 1.3 var(--font-sans); white-space: nowrap; }
+
+/* A formula that's too wide to wrap scrolls. The padding keeps its scripts from being clipped. */
+.statement {
+  padding-block: 0.15em;
+  overflow: auto hidden;
+  font-family: var(--font-heading);
+  line-height: 1.4;
+  scrollbar-width: thin;
+  white-space: pre-line;
+}
+
+.formula { display: inline-block; }
+
+math {
+  font-family: "STIX Two Math", "Latin Modern Math", "Cambria Math", "DejaVu Math TeX Gyre", math;
+  font-size-adjust: 0.45;
+  font-weight: 400;
+}

@@ -21,3 +21,9 @@ test "cards in one lane can have quite different standings" {
   expect verdict(tab, 8) == "Rests on hope: Waits on L7"
   expect verdict(tab, 10) == "Unproved: Circular through L11"
 }
+
+test "every formula in the example is typeset" {
+  tab = open_tab("/")
+  expect tab.texts(css("#card-8 mfrac mi")) == ["1", "2"]
+  expect not tab.screen().contains("$")
+}

@@ -3,6 +3,7 @@ import ../desk
 import ../rules/lemmas { Lemma }
 import ../wording
 import ./badges { StandingBadge }
+import ./prose { Prose }
 
 pub view Lanes() {
   live lists = lemmas.lanes.map(lane => desk.survey.board.lemmas.filter(it => it.lane() == lane))
@@ -35,8 +36,11 @@ view Card(lemma: Lemma) {
         <span>"{lemma.arguments.size} arguments"</span>
       }
     </p>
-    <h3>{lemma.title}</h3>
+    <h3><Prose text={lemma.title}/></h3>
+    if not lemma.statement.is_empty() { <p class="statement"><Prose text={lemma.statement}/></p> }
     <StandingBadge standing={@standing}/>
-    if wording.reason(desk.survey, lemma) is some(reason) { <p class="reason">{reason}</p> }
+    if wording.reason(desk.survey, lemma) is some(reason) {
+      <p class="reason"><Prose text={reason}/></p>
+    }
   </article>
 }

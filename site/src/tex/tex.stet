@@ -1,0 +1,142 @@
+// Reads the everyday part of TeX, between dollar signs. A formula that it can't read is left as it
+// was typed, since a guess could change what a statement says.
+import scan { Scanner }
+import ./symbols
+
+pub type Node =
+  | italic(Text)
+  | upright(Text)
+  | function(Text)
+  | operator(Text)
+  | relation(Text)
+  | words(Text)
+  | row(List<Node>)
+  | root(Node)
+  | fraction(Node, Node)
+  | accented(Node, Text)
+  | scripted(base: Node, below: Node, above: Node)
+
+pub type Piece = prose(Text) | formula(List<Node>)
+
+type Unreadable {}
+
+const letters = ascii_set_where(c => c is 'a'..='z' | 'A'..='Z')
+
+pub fn read(text: Str) -> List<Piece> {
+  // There's no room on a card for a displayed formula, so it's set in the line.
+  undisplayed = text.replace("$$", "$")
+  var pieces = List<Piece>(), rest = undisplayed[..]
+  while rest.cut('$') is (before, some(opened)) and opened.cut('$') is (source, some(after)) {
+    pieces.push(:prose(before))
+    pieces.push(read_formula(source) catch _ { :prose("${source}$") })
+    rest = after
+  }
+
+  pieces.push(:prose(rest))
+  pieces.filter(piece => piece != :prose(""))
+}
+
+// Cuts a formula after each relation, which is where a line may break.
+pub fn clauses(nodes: [Node]) -> List<List<Node>> {
+  var found = List<List<Node>>(), clause = List<Node>()
+  for node in nodes {
+    clause.push(node)
+    if node is :relation(_) { found.push(replace(edit clause, [])) }
+  }
+
+  found.push(clause)
+  found
+}
+
+fn read_formula(source: Str) -> Piece {
+  var input = scan.new(source)
+  nodes = read_row(edit input)
+  if not input.is_at_end() { fail Unreadable {} }
+  :formula(nodes)
+}
+
+// Reads up to a closing brace, or the end.
+fn read_row(edit input: Scanner) -> List<Node> {
+  var nodes = List<Node>()
+  while input.skip_to_token() is some(next) and next != '}' {
+    base = read_atom(edit input)
+    var below = read_script(edit input, "_")
+    above = read_script(edit input, "^")
+    if below is none { below = read_script(edit input, "_") }
+    is_plain = below is none and above is none
+    nodes.push(
+      if is_plain { base } else { :scripted(base, below else :row([]), above else :row([])) }
+    )
+  }
+
+  nodes
+}
+
+fn read_script(edit input: Scanner, sign: Str) -> Node? {
+  if input.eat_token(sign) { read_atom(edit input) } else { none }
+}
+
+fn read_atom(edit input: Scanner) -> Node {
+  max_depth 40
+
+  _ = input.skip_to_token()
+  first = input.next() else fail Unreadable {}
+  match first {
+    '{' => {
+      nodes = read_row(edit input)
+      if not input.eat("}") { fail Unreadable {} }
+      :row(nodes)
+    }
+    '\\' => read_command(edit input)
+    '}' | '^' | '_' => fail Unreadable {}
+    '=' | '<' | '>' => :relation("{first}")
+    '+' | ',' | ';' | ':' => :operator("{first}")
+    '-' => :operator("−")
+    '\'' => :upright("′")
+    'a'..='z' | 'A'..='Z' | 'α'..='ω' => :italic("{first}")
+    else => :upright("{first}")
+  }
+}
+
+fn read_command(edit input: Scanner) -> Node {
+  var name = Text(input.eat_while(letters))
+  if name.is_empty() { name.push_char(input.next() else fail Unreadable {}) }
+  if symbols.italic_letters.get(name) is some(symbol) { return :italic(symbol) }
+  if symbols.upright_letters.get(name) is some(symbol) { return :upright(symbol) }
+  if symbols.operators.get(name) is some(symbol) { return :operator(symbol) }
+  if symbols.relations.get(name) is some(symbol) { return :relation(symbol) }
+  if symbols.functions.has(name) { return :function(name) }
+  if symbols.accents.get(name) is some(mark) { return :accented(read_atom(edit input), mark) }
+  if symbols.alphabets.get(name) is some(capitals) {
+    return restyled(read_atom(edit input), capitals)
+  }
+
+  match name {
+    "frac" | "tfrac" | "dfrac" => {
+      numerator = read_atom(edit input)
+      :fraction(numerator, read_atom(edit input))
+    }
+    "sqrt" if input.skip_to_token() != '[' => :root(read_atom(edit input))
+    "text" | "mathrm" => :words(read_braced(edit input).replace(" ", "\u{a0}"))
+    "operatorname" => :function(read_braced(edit input))
+    "left" | "right" => if input.eat_token(".") { :row([]) } else { read_atom(edit input) }
+    "," | ";" | " " | "quad" => :words("\u{a0}")
+    else => fail Unreadable {}
+  }
+}
+
+fn read_braced(edit input: Scanner) -> Text {
+  if not input.eat_token("\{") { fail Unreadable {} }
+  inside = Text(input.eat_until('}'))
+  if not input.eat("}") { fail Unreadable {} }
+  inside
+}
+
+fn restyled(node: Node, capitals: Str) -> Node {
+  match node {
+    :row(nodes) => :row(nodes.map(inner => restyled(inner, capitals)))
+    :italic(letter) if letter[0] is 'A'..='Z' =>
+      :upright("{capitals.chars.list()[letter[0] - 'A']}")
+    else => fail Unreadable {}
+  }
+}

@@ -1,0 +1,40 @@
+// Text with formulas in it, which the browser sets as MathML.
+import ../tex/tex { Node }
+
+pub view Prose(text: Str) {
+  for at, piece in tex.read(text) key at {
+    match piece {
+      :prose(words) => "{words}"
+      :formula(nodes) => <Formula nodes={nodes}/>
+    }
+  }
+}
+
+view Formula(nodes: [Node]) {
+  <span class="formula">
+    for at, clause in tex.clauses(nodes) key at { <math><Row nodes={clause}/></math> }
+  </span>
+}
+
+view Row(nodes: [Node]) {
+  <mrow>
+    for at, node in nodes key at { <Term node={node}/> }
+  </mrow>
+}
+
+view Term(node: Node) {
+  match node {
+    :italic(letter) => <mi>{letter}</mi>
+    :upright(symbol) => <mi mathvariant="normal">{symbol}</mi>
+    :function(name) => <mo lspace="0.15em" rspace="0.15em">{name}</mo>
+    :operator(symbol) | :relation(symbol) => <mo>{symbol}</mo>
+    :words(words) => <mtext>{words}</mtext>
+    :row(nodes) => <Row nodes={nodes}/>
+    :root(inner) => <msqrt><Term node={inner}/></msqrt>
+    :fraction(top, bottom) => <mfrac><Term node={top}/><Term node={bottom}/></mfrac>
+    :accented(base, mark) => <mover accent="true"><Term node={base}/><mo>{mark}</mo></mover>
+    :scripted(base, below, above) => <msubsup>
+      <Term node={base}/><Term node={below}/><Term node={above}/>
+    </msubsup>
+  }
+}
