@@ -47,7 +47,15 @@ body { background: var(--paper); }
 .formula { display: inline-block; }
 
 math {
+  margin-block: 0.1em;
   font-family: "STIX Two Math", "Latin Modern Math", "Cambria Math", "DejaVu Math TeX Gyre", math;
   font-size-adjust: 0.45;
   font-weight: 400;
+}
+
+.eyebrow {
+  color: var(--muted-foreground);
+  font: 600 0.6875rem / 1.5 var(--font-sans);
+  letter-spacing: 0.07em;
+  text-transform: uppercase;
 }

@@ -21,3 +21,5 @@ h1 { display: flex; align-items: center; gap: 0.5rem; margin: 0; font-size: 1.2r
   padding: 0.75rem 1rem 1rem;
   overflow-y: auto;
 }
+
+.sidebar { height: 100%; background: var(--card); outline: none; }

@@ -1,10 +1,40 @@
+import extra/panes { Pane, Panes }
+import widgets/tooltips
+import ./desk
+import ./views/banner { Banner }
+import ./views/details { Details }
 import ./views/lanes { Lanes }
+
+const layout = [
+  Pane { label: "Board", least: 400 },
+  Pane { label: "Details", size: 350, least: 300, most: 720 },
+]
 
 view Page() {
   <div class="app">
     <header class="masthead">
       <h1><span class="tombstone"></span>"Lemma Status Board"</h1>
     </header>
-    <main class="workspace"><Lanes/></main>
+    <Panes panes={layout}>
+      view pane(index) {
+        if index == 0 { <Workspace/> } else { <Sidebar/> }
+      }
+    </Panes>
+    <tooltips.Tooltips/>
   </div>
+}
+
+view Workspace() {
+  <main class="workspace">
+    if desk.main_theorem is some(theorem) { <Banner theorem={theorem}/> }
+    <Lanes/>
+  </main>
+}
+
+view Sidebar() {
+  live shown = if desk.selected is none { desk.main_theorem } else { desk.selected }
+
+  <aside class="sidebar" aria-label="Details" tabindex="-1">
+    if @shown is some(lemma) { <Details key={lemma.id} lemma={lemma}/> }
+  </aside>
 }

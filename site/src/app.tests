@@ -1,5 +1,5 @@
 import test_tabs { css, open_tab }
-import ./reading { lane, verdict }
+import ./reading { banner, lane, rows, verdict }
 
 with test_tabs
 
@@ -26,4 +26,30 @@ test "every formula in the example is typeset" {
   tab = open_tab("/")
   expect tab.texts(css("#card-8 mfrac mi")) == ["1", "2"]
   expect not tab.screen().contains("$")
+}
+
+test "the main theorem lists its gaps, widest first" {
+  tab = open_tab("/")
+  expect banner(tab) == "Prime number theorem, Proof sketched, 3 gaps left"
+  expect tab.texts(css(".plank.settled")).sorted() == ["L14", "L15", "L5"]
+  expect tab.count(css(".plank")) == 7
+  expect rows(tab, ".gaps") == [
+    "L3: Write out and check “The 3-4-1 trick”",
+    "L4: Check “Contour integral”",
+    "L2: Check “Newman's method”",
+  ]
+}
+
+test "a card opens to show what each argument is worth, and leads on to its assumptions" {
+  tab = open_tab("/")
+  tab.click("Open L8")
+  expect tab.texts(css(".worth"))
+    == ["Rests on hope: waits on L7", "Assumes refuted L13", "Circular through L9"]
+  expect tab.texts(css(".argument:has(.best) h4")) == ["Stieltjes' route"]
+  expect tab.texts(css(".users .label")) == ["L3", "L9"]
+  expect rows(tab, ".gaps") == ["L7: Find an argument"]
+  tab.click(css(".gaps button"))
+  expect tab.texts(css(".details h2")) == ["Mertens conjecture"]
+  tab.click("Close")
+  expect tab.texts(css(".details h2")) == ["Prime number theorem"]
 }

@@ -10,3 +10,13 @@ pub fn lane(tab: BrowserTab, name: Str) -> Text {
 pub fn verdict(tab: BrowserTab, id: Int) -> Text {
   tab.texts(css("#card-{id} .standing, #card-{id} .reason")).join(": ")
 }
+
+// The rows of a list in the details panel, such as "L4: Check “Contour integral”".
+pub fn rows(tab: BrowserTab, list: Str) -> List<Text> {
+  (labels, notes) = (tab.texts(css("{list} .label")), tab.texts(css("{list} small")))
+  List.filled_by(labels.size, at => "{labels[at]}: {notes[at]}")
+}
+
+pub fn banner(tab: BrowserTab) -> Text {
+  tab.texts(css(".banner strong, .banner .standing, .banner .tally")).join(", ")
+}

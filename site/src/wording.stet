@@ -1,6 +1,8 @@
 // The phrases in which the page explains what it has worked out.
 import ./rules/flaws { Flaw }
-import ./rules/lemmas { Id, Lane, Lemma }
+import ./rules/lemmas { Argument, Id, Lane, Lemma }
+import ./rules/routes { Step }
+import ./rules/standings { Standing }
 import ./rules/surveys { Survey }
 
 pub fn label(id: Id) -> Text { "L{id}" }
@@ -52,5 +54,34 @@ pub fn reason(survey: Survey, lemma: Lemma) -> Text? {
     [flaw] => flaw_phrase(flaw)
     _ if lemma.stage() == :conjectured => "Only ideas so far"
     else => "No argument for it holds"
+  }
+}
+
+pub table meaning(standing: Standing) -> Str {
+  :refuted     => "It has been marked false, so no argument can rest on it."
+  :unproved    => "Every route to it runs into a circle or a refutation. It may still be true."
+  :hopeful     => "It's a conjecture, or its best route rests on one."
+  :sketched    => "A whole route to it is at least sketched."
+  :written     => "A whole route to it is written, but not all of that is checked."
+  :established => "A checked argument proves it from what's established or given."
+  :given       => "It's accepted without proof, and arguments may rest on it."
+}
+
+// What one argument does for its lemma.
+pub fn worth(survey: Survey, id: Id, argument: Argument) -> Text {
+  if survey.flaws.of(id, argument) is some(flaw) { return flaw_phrase(flaw) }
+  earned = survey.standings.through(argument)
+  if earned == :established { return "A complete proof" }
+  weakest = survey.weakest_links(argument)
+  if weakest.is_empty() { earned.label } else { "{earned.label}: waits on {labels(weakest)}" }
+}
+
+// What would close a gap.
+pub fn remedy(gap: Step, lemma: Lemma) -> Text {
+  match gap.basis {
+    :argument(argument) if argument.stage == :written => "Check “{argument.title}”"
+    :argument(argument) => "Write out and check “{argument.title}”"
+    _ if lemma.stage() == :conjectured => "Find an argument"
+    else => "Find a new argument, since none of its own holds"
   }
 }

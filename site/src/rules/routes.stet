@@ -1,7 +1,7 @@
 // Chooses one argument for each lemma, and follows those choices down from a goal to find its gaps.
 import ./boards { Board }
 import ./flaws { Flaws }
-import ./lemmas { Argument, Id, Lemma }
+import ./lemmas { Argument, Id, Lemma, Stage }
 import ./standings { Standings }
 
 // What a lemma rests on. It's `nothing` for a conjecture, or if every argument has a flaw.
@@ -13,13 +13,16 @@ pub fn Step.assumes(self) -> [Id] {
   if @basis is :argument(argument) { argument.assumes } else { [] }
 }
 
-pub fn Step.is_gap(self) -> Bool {
+// How far this one step has got, whatever it assumes.
+pub fn Step.stage(self) -> Stage {
   match @basis {
-    :given => false
-    :argument(argument) => argument.stage != :checked
-    :nothing => true
+    :given => :checked
+    :argument(argument) => argument.stage
+    :nothing => :conjectured
   }
 }
+
+pub fn Step.is_gap(self) -> Bool { @stage() != :checked }
 
 // The step makes nothing up.
 pub spec fn is_on_board(step: Step, all: [Lemma]) -> Bool {
@@ -135,4 +138,7 @@ pub fn Plan.route(self, goal: Id) -> List<Step> {
   @steps.filter(step => needed.has(step.id))
 }
 
-pub fn Plan.gaps(self, goal: Id) -> List<Step> { @route(goal).filter(step => step.is_gap()) }
+// The widest gaps come first.
+pub fn Plan.gaps(self, goal: Id) -> List<Step> {
+  @route(goal).filter(step => step.is_gap()).sorted_by(step => step.stage().rank)
+}

@@ -55,3 +55,4 @@ p, h2, h3 { margin: 0; }
 .caption { display: flex; gap: 0.5em; }
 h3 { font: 700 1rem / 1.2 var(--font-heading); }
 .statement { max-width: 100%; font-size: 0.875rem; }
+.selected { box-shadow: 0 0 0 2px var(--foreground); }

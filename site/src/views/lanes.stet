@@ -27,9 +27,18 @@ pub view Lanes() {
 view Card(lemma: Lemma) {
   live standing = desk.survey.standings.of(lemma.id)
 
-  <article id="card-{lemma.id}" class="lemma" data-standing={@standing.name}>
+  <article
+    id="card-{lemma.id}"
+    class="lemma"
+    class.selected={desk.selected?.id == lemma.id}
+    data-standing={@standing.name}
+    on.click={desk.select(lemma.id)}
+  >
     <p class="caption">
-      <span class="label">{wording.label(lemma.id)}</span>
+      // The keyboard opens the card by this button, whose click goes on to the card.
+      <button class="plain label" aria-label="Open {wording.label(lemma.id)}">
+        {wording.label(lemma.id)}
+      </button>
       if desk.survey.board.main == lemma.id {
         <span>"Main theorem"</span>
       } else if lemma.arguments.size > 1 {

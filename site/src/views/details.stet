@@ -1,0 +1,69 @@
+// The panel that tells all about one lemma.
+import icons { Icon }
+import ../desk
+import ../rules/lemmas { Id, Lemma }
+import ../wording
+import ./arguments { Arguments }
+import ./badges { StandingBadge }
+import ./links { LemmaLink }
+import ./prose { Prose }
+
+pub view Details(lemma: Lemma) {
+  live standing = desk.survey.standings.of(lemma.id)
+
+  <div class="details" data-standing={@standing.name}>
+    <Heading lemma={lemma}/>
+    <section class="verdict">
+      <StandingBadge standing={@standing}/>
+      <p>{wording.meaning(@standing)}</p>
+      if desk.survey.is_contradicted(lemma) {
+        <p><strong>"It also has a complete proof, so something on this board is wrong."</strong></p>
+      }
+    </section>
+    if not lemma.is_refuted { <Gaps id={lemma.id}/> }
+    <Arguments lemma={lemma}/>
+    <Users id={lemma.id}/>
+  </div>
+}
+
+view Heading(lemma: Lemma) {
+  <header>
+    <div class="top">
+      <span class="label">{wording.label(lemma.id)}</span>
+      <span class="eyebrow">
+        if desk.survey.board.main == lemma.id { "Main theorem" } else { "Lemma" }
+      </span>
+      if desk.selected is not none {
+        <button class="ghost icon small" aria-label="Close" on.click={desk.select(none)}>
+          <Icon name={icons.x}/>
+        </button>
+      }
+    </div>
+    <h2><Prose text={lemma.title}/></h2>
+    if not lemma.statement.is_empty() { <p class="statement"><Prose text={lemma.statement}/></p> }
+    if not lemma.notes.is_empty() { <p class="statement muted"><Prose text={lemma.notes}/></p> }
+  </header>
+}
+
+view Gaps(id: Id) {
+  live gaps = desk.survey.plan.gaps(id)
+
+  if @gaps.is_empty() { return }
+  <section class="gaps">
+    <h3 class="eyebrow">"{@gaps.size.with_noun("gap", "gaps")} on its best route"</h3>
+    for gap in @gaps {
+      lemma = desk.survey.board.get(gap.id) else continue
+      <LemmaLink id={gap.id}><Prose text={wording.remedy(gap, lemma)}/></LemmaLink>
+    }
+  </section>
+}
+
+view Users(id: Id) {
+  live users = desk.survey.board.users_of(id)
+
+  if @users.is_empty() { return }
+  <section class="users">
+    <h3 class="eyebrow">"Assumed by"</h3>
+    for user in @users { <LemmaLink id={user.id}/> }
+  </section>
+}
