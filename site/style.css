@@ -59,3 +59,6 @@ math {
   letter-spacing: 0.07em;
   text-transform: uppercase;
 }
+
+.preview { margin: 0; padding: 0.5rem 0.75rem; border-radius: 0.5rem; background: var(--well); font-size: 1.0625rem; }
+dialog:has(> form) { width: min(36rem, 100vw - 1.5rem); }

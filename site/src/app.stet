@@ -1,9 +1,12 @@
 import extra/panes { Pane, Panes }
+import widgets/toasts
 import widgets/tooltips
 import ./desk
 import ./views/banner { Banner }
 import ./views/details { Details }
+import ./views/dialogs { Dialogs }
 import ./views/lanes { Lanes }
+import ./views/toolbar { Toolbar }
 
 const layout = [
   Pane { label: "Board", least: 400 },
@@ -14,12 +17,15 @@ view Page() {
   <div class="app">
     <header class="masthead">
       <h1><span class="tombstone"></span>"Lemma Status Board"</h1>
+      <Toolbar/>
     </header>
     <Panes panes={layout}>
       view pane(index) {
         if index == 0 { <Workspace/> } else { <Sidebar/> }
       }
     </Panes>
+    <Dialogs/>
+    <toasts.ToastList/>
     <tooltips.Tooltips/>
   </div>
 }

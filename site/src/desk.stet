@@ -1,13 +1,27 @@
 // The board that's open, which the browser keeps between visits.
 import storage
+import extra/undo { History }
+import widgets/toasts
 import ./example
+import ./rules/boards { Board }
 import ./rules/lemmas { Id, Lemma }
 import ./rules/surveys { Survey }
 
-live saved = storage.slot("board", example.prime_number_theorem(), area: :unsent)
+var history = History<Board>.new(max_steps: 100)
+
+// Undo would erase another tab's work, so a change from outside forgets the history.
+live saved = storage.slot(
+  "board",
+  example.prime_number_theorem(),
+  area: :unsent,
+  on.outside_change: @history.clear(),
+)
 
 pub live survey = Survey(@saved.value)
 pub live main_theorem = find(@survey.board.main)
+
+pub live can_undo = @history.can_undo()
+pub live can_redo = @history.can_redo()
 
 var selected_id: Id? = none
 
@@ -17,3 +31,33 @@ pub live selected = find(@selected_id)
 fn find(id: Id?) -> Lemma? { @survey.board.get(try id) }
 
 pub fn select(id: Id?) { @selected_id = id }
+
+// Makes a change and saves it, as one step to undo.
+pub fn change(make_change: pure fn(edit Board)) {
+  before = @saved.change(board => {
+    untouched = copy board
+    make_change(edit board)
+    untouched
+  })
+
+  if before != @saved.value { @history.record(before) }
+}
+
+pub fn change_lemma(id: Id, make_change: pure fn(edit Lemma)) {
+  change(board => board.change(id, make_change))
+  if find(id) is none {
+    toasts.show("That lemma has been deleted in another tab.", kind: :error)
+  }
+}
+
+pub fn step_back() {
+  @saved.read_again()
+  var board = copy @saved.value
+  if @history.undo(edit board) { @saved.set(board) }
+}
+
+pub fn step_forward() {
+  @saved.read_again()
+  var board = copy @saved.value
+  if @history.redo(edit board) { @saved.set(board) }
+}

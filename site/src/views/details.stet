@@ -1,6 +1,9 @@
 // The panel that tells all about one lemma.
 import icons { Icon }
+import widgets/menus
+import widgets/toasts
 import ../desk
+import ../prompts
 import ../rules/lemmas { Id, Lemma }
 import ../wording
 import ./arguments { Arguments }
@@ -33,6 +36,7 @@ view Heading(lemma: Lemma) {
       <span class="eyebrow">
         if desk.survey.board.main == lemma.id { "Main theorem" } else { "Lemma" }
       </span>
+      <Actions lemma={lemma}/>
       if desk.selected is not none {
         <button class="ghost icon small" aria-label="Close" on.click={desk.select(none)}>
           <Icon name={icons.x}/>
@@ -43,6 +47,39 @@ view Heading(lemma: Lemma) {
     if not lemma.statement.is_empty() { <p class="statement"><Prose text={lemma.statement}/></p> }
     if not lemma.notes.is_empty() { <p class="statement muted"><Prose text={lemma.notes}/></p> }
   </header>
+}
+
+view Actions(lemma: Lemma) {
+  <button
+    class="ghost icon small"
+    aria-label="Edit lemma"
+    data-tip="Edit"
+    on.click={prompts.open(:edit_lemma(lemma))}
+  >
+    <Icon name={icons.pencil}/>
+  </button>
+  <menus.Menu class="ghost icon small" aria-label="More for this lemma">
+    view label() { <Icon name={icons.ellipsis}/> }
+    if desk.survey.board.main != lemma.id {
+      <menus.MenuItem on.click={make_main(lemma.id)}>"Make it the main theorem"</menus.MenuItem>
+    }
+    <menus.MenuItem on.click={delete(lemma.id)}>"Delete lemma"</menus.MenuItem>
+  </menus.Menu>
+}
+
+fn make_main(id: Id) { desk.change(board => board.set_main(id)) }
+
+fn delete(id: Id) {
+  users = desk.survey.board.users_of(id).map(user => user.id)
+  if users.is_empty() {
+    desk.change(board => board.delete(id))
+    toasts.show("{wording.label(id)} was deleted.")
+  } else {
+    toasts.show(
+      "{wording.label(id)} can't be deleted while it's assumed by {wording.labels(users)}.",
+      kind: :warning,
+    )
+  }
 }
 
 view Gaps(id: Id) {

@@ -1,0 +1,10 @@
+// Which dialog is open. There's never more than one.
+import ./rules/lemmas { Lemma }
+
+pub type Prompt = new_lemma | edit_lemma(Lemma)
+
+pub var current: Prompt? = none
+
+pub fn open(take prompt: Prompt) { @current = prompt }
+
+pub fn close() { @current = none }

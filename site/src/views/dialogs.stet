@@ -1,0 +1,11 @@
+import ../prompts
+import ./lemma_form { LemmaForm }
+
+pub view Dialogs() {
+  prompt = prompts.current else return
+
+  match prompt {
+    :new_lemma => <LemmaForm key="new" original={none}/>
+    :edit_lemma(lemma) => <LemmaForm key={lemma.id} original={lemma}/>
+  }
+}

@@ -1,0 +1,73 @@
+import test_tabs { BrowserTab, css, open_tab }
+import ../reading { banner, lane, verdict }
+
+with test_tabs
+
+fn add_lemma(tab: BrowserTab, name: Str) {
+  tab.click("New lemma")
+  tab.type("Name", name)
+  tab.click("Save")
+}
+
+fn choose_for(tab: BrowserTab, id: Int, item: Str) {
+  tab.click("Open L{id}")
+  tab.click("More for this lemma")
+  tab.click(item)
+}
+
+test "a new lemma is a conjecture, and is still there after a reload" {
+  tab = open_tab("/")
+  add_lemma(tab, "Twin primes")
+  expect tab.texts(css(".details h2")) == ["Twin primes"]
+  tab.reload()
+  expect lane(tab, "Conjectured") == "L7 L12 L16" and verdict(tab, 16) == "Rests on hope"
+}
+
+test "a lemma needs a name, and a form that's abandoned leaves nothing behind" {
+  tab = open_tab("/")
+  tab.click("New lemma")
+  tab.type("Name", "  ")
+  tab.type("Statement", `$\alpha$`)
+  expect tab.is_disabled("Save") and tab.texts(css(".preview mi")) == ["α"]
+  tab.press("escape")
+  expect tab.is_disabled("Undo")
+  tab.click("New lemma")
+  expect tab.value("Statement") == ""
+}
+
+test "renaming a lemma keeps its arguments, and can be undone and redone" {
+  tab = open_tab("/")
+  tab.click("Edit lemma")
+  tab.type("Name", "PNT")
+  tab.click("Save")
+  tab.click("Undo")
+  expect banner(tab) == "Prime number theorem, Proof sketched, 3 gaps left"
+  tab.click("Redo")
+  expect banner(tab) == "PNT, Proof sketched, 3 gaps left"
+}
+
+test "a lemma can be deleted only if nothing assumes it" {
+  tab = open_tab("/")
+  choose_for(tab, 7, "Delete lemma")
+  expect tab.is_visible("L7 can't be deleted while it's assumed by L6 and L8.")
+  choose_for(tab, 12, "Delete lemma")
+  expect lane(tab, "Conjectured") == "L7"
+}
+
+test "any lemma can be the main theorem" {
+  tab = open_tab("/")
+  choose_for(tab, 9, "Make it the main theorem")
+  expect banner(tab) == "Von Koch's error term, Rests on hope, 2 gaps left"
+}
+
+test "two tabs share the board, and neither can undo the other's work" {
+  (first, second) = (open_tab("/"), open_tab("/"))
+  first.click("New lemma")
+  first.type("Name", "Slow")
+  add_lemma(second, "Quick")
+  first.click("Save")
+  expect second.texts(css("#card-16 h3, #card-17 h3")) == ["Quick", "Slow"]
+  expect second.is_disabled("Undo")
+  first.click("Undo")
+  expect lane(second, "Conjectured") == "L7 L12 L16" and first.is_disabled("Undo")
+}
