@@ -4,6 +4,7 @@ import extra/undo { History }
 import widgets/toasts
 import ./example
 import ./rules/boards { Board }
+import ./rules/drafts { Draft }
 import ./rules/lemmas { Id, Lemma }
 import ./rules/surveys { Survey }
 
@@ -45,8 +46,17 @@ pub fn change(make_change: pure fn(edit Board)) {
 
 pub fn change_lemma(id: Id, make_change: pure fn(edit Lemma)) {
   change(board => board.change(id, make_change))
+  warn_if_gone(id)
+}
+
+pub fn save_argument(draft: Draft) {
+  change(board => draft.save_to(edit board))
+  warn_if_gone(draft.lemma)
+}
+
+fn warn_if_gone(id: Id) {
   if find(id) is none {
-    toasts.show("That lemma has been deleted in another tab.", kind: :error)
+    toasts.show("That lemma was deleted in another tab.", kind: :error)
   }
 }
 

@@ -1,7 +1,8 @@
 // Which dialog is open. There's never more than one.
+import ./rules/drafts { Draft }
 import ./rules/lemmas { Lemma }
 
-pub type Prompt = new_lemma | edit_lemma(Lemma)
+pub type Prompt = new_lemma | edit_lemma(Lemma) | argument(Draft)
 
 pub var current: Prompt? = none
 

@@ -96,6 +96,10 @@ pub fn Lemma.record(edit self, take argument: Argument, original: Argument? = no
   }
 }
 
+pub fn Lemma.discard(edit self, argument: Argument) {
+  if @arguments.find(argument) is some(at) { _ = @arguments.remove(at) }
+}
+
 pub fn Lemma.assumes(self, id: Id) -> Bool { @arguments.any(argument => argument.assumes.has(id)) }
 
 // All that the arguments which count assume.

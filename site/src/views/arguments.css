@@ -9,7 +9,8 @@
 }
 
 .argument[data-standing="unproved"] { background: var(--hatching); }
-header { display: flex; align-items: center; gap: 0.25rem; }
+header { display: flex; align-items: center; gap: 0.25rem; margin-inline-end: -0.5rem; }
+select { width: auto; height: 1.75rem; min-height: 0; padding-block: 0; font-size: 0.8125rem; }
 h3, h4, p { margin: 0; }
 h4 { flex: 1; font: 700 1rem / 1.2 var(--font-heading); }
 .statement { font-size: 0.9375rem; }

@@ -1,6 +1,10 @@
 // A lemma's arguments, each with what it assumes and what it's worth.
+import icons { Icon }
+import widgets/menus
 import ../desk
-import ../rules/lemmas { Argument, Id, Lemma }
+import ../prompts
+import ../rules/drafts { Draft }
+import ../rules/lemmas { Argument, Id, Lemma, Stage }
 import ../rules/standings { Standing }
 import ../wording
 import ./links { LemmaLink }
@@ -11,7 +15,6 @@ pub view Arguments(lemma: Lemma) {
 
   <section class="arguments">
     <h3 class="eyebrow">"Arguments"</h3>
-    if lemma.arguments.is_empty() { <p class="muted">"None has been recorded."</p> }
     for at, argument in lemma.arguments key at {
       <Entry
         id={lemma.id}
@@ -19,6 +22,9 @@ pub view Arguments(lemma: Lemma) {
         is_best={lemma.arguments.size > 1 and @best == :argument(argument)}
       />
     }
+    <button on.click={prompts.open(:argument(Draft.blank(lemma.id, :sketched)))}>
+      <Icon name={icons.plus}/>"Add an argument"
+    </button>
   </section>
 }
 
@@ -29,7 +35,7 @@ view Entry(id: Id, argument: Argument, is_best: Bool) {
   <article class="argument" data-standing={@earned.name}>
     <header>
       <h4><Prose text={argument.title}/></h4>
-      <span class="muted">{argument.stage.label}</span>
+      <Controls id={id} argument={argument}/>
     </header>
     if not argument.notes.is_empty() { <p class="statement"><Prose text={argument.notes}/></p> }
     <div>
@@ -44,3 +50,24 @@ view Entry(id: Id, argument: Argument, is_best: Bool) {
     </footer>
   </article>
 }
+
+view Controls(id: Id, argument: Argument) {
+  <select
+    aria-label="Stage of {argument.title}"
+    value={argument.stage}
+    on.change={desk.save_argument(Draft.revising(id, argument, value))}
+  >
+    for stage in Stage.all { <option value={stage.name}>{stage.label}</option> }
+  </select>
+  <menus.Menu class="ghost icon small" aria-label="More for {argument.title}">
+    view label() { <Icon name={icons.ellipsis}/> }
+    <menus.MenuItem
+      on.click={prompts.open(:argument(Draft.revising(id, argument, argument.stage)))}
+    >
+      "Edit argument"
+    </menus.MenuItem>
+    <menus.MenuItem on.click={delete(id, argument)}>"Delete argument"</menus.MenuItem>
+  </menus.Menu>
+}
+
+fn delete(id: Id, argument: Argument) { desk.change_lemma(id, lemma => lemma.discard(argument)) }

@@ -1,4 +1,5 @@
 import ../prompts
+import ./argument_form { ArgumentForm }
 import ./lemma_form { LemmaForm }
 
 pub view Dialogs() {
@@ -7,5 +8,6 @@ pub view Dialogs() {
   match prompt {
     :new_lemma => <LemmaForm key="new" original={none}/>
     :edit_lemma(lemma) => <LemmaForm key={lemma.id} original={lemma}/>
+    :argument(draft) => <ArgumentForm key={draft.lemma} start={draft}/>
   }
 }

@@ -1,0 +1,38 @@
+// An argument that's being written, which isn't on the board until it's saved.
+import ./boards { Board }
+import ./lemmas { Argument, Id, Stage }
+
+pub data Draft {
+  lemma: Id,
+  argument: Argument,
+  original: Argument? = none,
+  new_assumptions: List<Text> = [],  // The names of lemmas to add as conjectures.
+}
+
+pub fn Draft.blank(lemma: Id, stage: Stage) -> Draft {
+  Draft { lemma, argument: Argument { title: "", stage, assumes: [] } }
+}
+
+pub fn Draft.revising(lemma: Id, original: Argument, stage: Stage) -> Draft {
+  Draft { lemma, argument: Argument { ..original, stage }, original }
+}
+
+pub fn Draft.save_to(self, edit board: Board) {
+  if board.get(@lemma) is none { return }
+
+  // An assumption that was deleted meanwhile comes back as a conjecture, and isn't just dropped.
+  var assumes = List<Id>()
+  for id in @argument.assumes {
+    assumes.push(if board.get(id) is none { board.add("What was L{id}") } else { id })
+  }
+
+  for title in @new_assumptions { assumes.push(board.add(title)) }
+  finished = Argument {
+    title: @argument.title.trim(),
+    stage: @argument.stage,
+    assumes,
+    notes: @argument.notes.trim(),
+  }
+
+  board.change(@lemma, it => it.record(finished, original: @original))
+}

@@ -1,0 +1,76 @@
+import widgets/dialog
+import ../desk
+import ../prompts
+import ../rules/drafts { Draft }
+import ../rules/lemmas { Stage }
+import ../rules/surveys { Survey }
+import ../wording
+import ./assumption_picker { AssumptionPicker }
+import ./badges { StandingBadge }
+import ./lemma_form { TexField }
+
+pub view ArgumentForm(start: Draft) {
+  var draft = start
+  live heading = "An argument for {wording.label(start.lemma)}"
+
+  fn save() {
+    desk.save_argument(copy @draft)
+    prompts.close()
+  }
+
+  <dialog.AlertDialog aria-label={@heading} on.close={prompts.close()}>
+    <h2>{@heading}</h2>
+    <form on.submit={save()}>
+      <label>
+        "Name"
+        <input
+          autofocus
+          autocomplete="off"
+          placeholder="Induction on n"
+          value={edit @draft.argument.title}
+        />
+      </label>
+      <AssumptionPicker draft={edit @draft}/>
+      <TexField
+        label="How it goes"
+        text={edit @draft.argument.notes}
+        placeholder="The main idea, or where it's written down."
+      />
+      <div class="segmented" role="group" aria-label="Stage">
+        for stage in Stage.all {
+          <button
+            type="button"
+            aria-pressed={@draft.argument.stage == stage}
+            on.click={@draft.argument.stage = stage}
+          >
+            {stage.label}
+          </button>
+        }
+      </div>
+      <Forecast draft={@draft}/>
+      <footer>
+        <button type="button" on.click={prompts.close()}>"Cancel"</button>
+        <button class="primary" disabled={@draft.argument.title.is_blank()}>"Save"</button>
+      </footer>
+    </form>
+  </dialog.AlertDialog>
+}
+
+// Says what saving would do, so that a circle is noticed as it's being drawn.
+view Forecast(draft: Draft) {
+  live outcome = survey_after(draft)
+
+  <p class="forecast row" role="status">
+    <span>"Where {wording.label(draft.lemma)} will stand:"</span>
+    <StandingBadge standing={@outcome.standings.of(draft.lemma)}/>
+    if @outcome.flaws.of(draft.lemma, draft.argument) is some(flaw) {
+      <strong class="warning">{wording.flaw_phrase(flaw)}</strong>
+    }
+  </p>
+}
+
+fn survey_after(draft: Draft) -> Survey {
+  var board = copy desk.survey.board
+  draft.save_to(edit board)
+  Survey(board)
+}

@@ -1,0 +1,81 @@
+import test_tabs { BrowserTab, css, open_tab, role }
+import ../reading { banner, lane, rows, verdict }
+
+with test_tabs
+
+fn begin_checked_argument(tab: BrowserTab, id: Int) {
+  tab.click("Open L{id}")
+  tab.click("Add an argument")
+  tab.type("Name", "Sieve")
+  tab.click(role(:button, "Checked"))
+}
+
+fn pick(tab: BrowserTab, query: Str, option: Str) {
+  tab.type("Assumes", query)
+  tab.click(role(:option, option))
+}
+
+test "an argument can assume a lemma that's on the board, and one that isn't yet" {
+  tab = open_tab("/")
+  begin_checked_argument(tab, 12)
+  pick(tab, "cheby", "L5 Chebyshev's bound")
+  expect tab.texts(css(".forecast .standing")) == ["Established"]
+  pick(tab, "42", "New lemma: 42")
+  expect tab.texts(css(".forecast .standing")) == ["Rests on hope"]
+  tab.click("Save")
+  expect verdict(tab, 12) == "Rests on hope: Waits on L16"
+  expect tab.texts(css(".argument .label")) == ["L5", "L16"]
+  expect lane(tab, "Conjectured") == "L7 L16"
+  tab.click("Undo")
+  expect lane(tab, "Conjectured") == "L7 L12"
+}
+
+test "assuming the main theorem to prove its own lemma is called circular, and earns nothing" {
+  tab = open_tab("/")
+  begin_checked_argument(tab, 2)
+  pick(tab, "l1", "L1 Prime number theorem")
+  expect tab.texts(css(".forecast strong")) == ["Circular through L1"]
+  tab.click("Save")
+  expect lane(tab, "Checked") == "L1 L2 L5 L8 L10"
+  expect banner(tab) == "Prime number theorem, Proof sketched, 3 gaps left"
+}
+
+test "canceling adds neither the argument nor its new lemmas" {
+  tab = open_tab("/")
+  begin_checked_argument(tab, 12)
+  pick(tab, "Parity", "New lemma: Parity")
+  tab.click("Cancel")
+  expect lane(tab, "Conjectured") == "L7 L12" and tab.is_disabled("Undo")
+}
+
+test "checking the listed gaps establishes the main theorem" {
+  tab = open_tab("/")
+  for title in ["The 3-4-1 trick", "Contour integral", "Newman's method"] {
+    expect not banner(tab).contains("Established")
+    tab.click(css(".gaps button", showing: title))
+    tab.type("Stage of {title}", "Checked")
+    tab.click("Close")
+  }
+
+  expect banner(tab) == "Prime number theorem, Established, No gaps ∎"
+  expect rows(tab, ".gaps").is_empty()
+}
+
+test "editing an argument replaces it, and deleting it leaves the others" {
+  tab = open_tab("/")
+  tab.click("Open L3")
+  tab.click("More for The 3-4-1 trick")
+  tab.click("Edit argument")
+  tab.type("Name", "Cosines")
+  tab.click("Save")
+  expect tab.texts(css(".argument h4")) == ["Cosines", "From Riemann"]
+  expect tab.texts(css(".argument .label")) == ["L14", "L15", "L8"]
+  tab.click("More for Cosines")
+  tab.click("Delete argument")
+  expect verdict(tab, 3) == "Rests on hope: Waits on L8"
+  expect banner(tab) == "Prime number theorem, Rests on hope, 3 gaps left"
+
+  // Both routes now rest on L7, and the one through L6 is the shorter.
+  tab.click("Close")
+  expect tab.texts(css(".gaps .label")) == ["L7", "L2", "L6"]
+}

@@ -1,0 +1,57 @@
+// Picks the lemmas that an argument assumes. A name that isn't on the board can be picked too.
+import unicode
+import widgets/combobox { MultiSelect, Option }
+import ../desk
+import ../rules/drafts { Draft }
+import ../rules/lemmas { Id }
+import ../wording
+
+// An option's value is a lemma's number, or else this and a new lemma's name.
+const new_prefix = "new:"
+
+pub view AssumptionPicker(edit draft: Draft) {
+  var query = ""
+  live chosen =
+    @draft.argument.assumes.map(existing) + @draft.new_assumptions.map(title => invented(title))
+
+  fn choose(options: [Option]) {
+    @draft.argument.assumes = options.filter_map(option => option.value.to_int())
+    @draft.new_assumptions =
+      options.filter_map(option => Text(try option.value.strip_prefix(new_prefix)))
+  }
+
+  <div class="stack" style.gap="0.375rem">
+    <label for="assumes">"Assumes"</label>
+    <MultiSelect
+      id="assumes"
+      placeholder="Find a lemma, or name a new one"
+      chosen={@chosen}
+      options={offers(@draft.lemma, @query.trim())}
+      on.search={@query = value}
+      on.change={choose(value)}
+    />
+  </div>
+}
+
+fn existing(id: Id) -> Option {
+  title = desk.survey.board.get(id)?.title else "(deleted)"
+  Option { value: "{id}", label: "{wording.label(id)} {title}" }
+}
+
+fn invented(title: Str) -> Option {
+  Option { value: "{new_prefix}{title}", label: "New lemma: {title}" }
+}
+
+fn offers(owner: Id, query: Str) -> List<Option> {
+  wanted = unicode.lower(query)
+
+  // They're in order of number, so that "L1" offers L1 before L10.
+  all = desk.survey.board.lemmas.sorted_by(lemma => lemma.id)
+  others = all.filter(lemma => lemma.id != owner).map(lemma => existing(lemma.id))
+  var found = others.filter(option => unicode.lower(option.label).contains(wanted))
+  if not query.is_empty() and not all.any(lemma => unicode.lower(lemma.title) == wanted) {
+    found.push(invented(query))
+  }
+
+  found
+}
