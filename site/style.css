@@ -62,3 +62,8 @@ math {
 
 .preview { margin: 0; padding: 0.5rem 0.75rem; border-radius: 0.5rem; background: var(--well); font-size: 1.0625rem; }
 dialog:has(> form) { width: min(36rem, 100vw - 1.5rem); }
+
+/* A card draws its own box, so its row draws none, and the handle goes in the card's corner. */
+.lane .sortable-row { padding: 0; border: 0; border-radius: 0.5rem; background: none; }
+:where(.lane .sortable-row) { contain: layout; }
+.lane .sortable-handle { position: absolute; z-index: 1; inset: 0 0 auto auto; opacity: 0.6; }

@@ -2,7 +2,7 @@
 import ./rules/drafts { Draft }
 import ./rules/lemmas { Lemma }
 
-pub type Prompt = new_lemma | edit_lemma(Lemma) | argument(Draft)
+pub type Prompt = new_lemma | edit_lemma(Lemma) | argument(Draft) | which_argument(Draft)
 
 pub var current: Prompt? = none
 

@@ -1,5 +1,5 @@
-// How the page tests read the page back.
-import test_tabs { BrowserTab, css }
+// How the page tests read the board back, and drag its cards.
+import test_tabs { BrowserTab, css, wait }
 
 // The labels of the cards in a lane, such as "L3 L9".
 pub fn lane(tab: BrowserTab, name: Str) -> Text {
@@ -19,4 +19,19 @@ pub fn rows(tab: BrowserTab, list: Str) -> List<Text> {
 
 pub fn banner(tab: BrowserTab) -> Text {
   tab.texts(css(".banner strong, .banner .standing, .banner .tally")).join(", ")
+}
+
+// Lifts a card, and holds it over the top of a lane.
+pub fn hold_over(tab: BrowserTab, id: Int, name: Str) {
+  tab.point_at(css("#card-{id} h3"), 10.0, 5.0)
+  tab.pointer_down()
+  tab.point_at(css("[data-lane={name}]"), 40.0, 50.0)
+  tab.point_at(css("[data-lane={name}]"), 60.0, 62.0)
+  wait(300ms)
+}
+
+pub fn drag_to(tab: BrowserTab, id: Int, name: Str) {
+  hold_over(tab, id, name)
+  tab.pointer_up()
+  wait(500ms)
 }

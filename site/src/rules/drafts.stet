@@ -2,11 +2,15 @@
 import ./boards { Board }
 import ./lemmas { Argument, Id, Stage }
 
+// Where in its lane a card was dropped: just before another, or last.
+pub data Drop { before: Id? }
+
 pub data Draft {
   lemma: Id,
   argument: Argument,
   original: Argument? = none,
   new_assumptions: List<Text> = [],  // The names of lemmas to add as conjectures.
+  drop: Drop? = none,                // A move of the card, which is waiting for this argument.
 }
 
 pub fn Draft.blank(lemma: Id, stage: Stage) -> Draft {
@@ -35,4 +39,8 @@ pub fn Draft.save_to(self, edit board: Board) {
   }
 
   board.change(@lemma, it => it.record(finished, original: @original))
+  if @drop is some(drop) {
+    board.change(@lemma, it => it.move_to(:stage(it.stage())))
+    board.reorder(@lemma, drop.before)
+  }
 }

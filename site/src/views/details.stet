@@ -3,6 +3,7 @@ import icons { Icon }
 import widgets/menus
 import widgets/toasts
 import ../desk
+import ../moves
 import ../prompts
 import ../rules/lemmas { Id, Lemma }
 import ../wording
@@ -60,6 +61,15 @@ view Actions(lemma: Lemma) {
   </button>
   <menus.Menu class="ghost icon small" aria-label="More for this lemma">
     view label() { <Icon name={icons.ellipsis}/> }
+    for at, lane in lemmas.lanes key at {
+      <menus.RadioItem
+        checked={lemma.lane() == lane}
+        on.click={if lemma.lane() != lane { moves.move(lemma.id, lane) }}
+      >
+        {wording.lane_name(lane)}
+      </menus.RadioItem>
+    }
+    <hr/>
     if desk.survey.board.main != lemma.id {
       <menus.MenuItem on.click={make_main(lemma.id)}>"Make it the main theorem"</menus.MenuItem>
     }

@@ -1,6 +1,7 @@
 import ../prompts
 import ./argument_form { ArgumentForm }
 import ./lemma_form { LemmaForm }
+import ./which_argument { WhichArgument }
 
 pub view Dialogs() {
   prompt = prompts.current else return
@@ -9,5 +10,6 @@ pub view Dialogs() {
     :new_lemma => <LemmaForm key="new" original={none}/>
     :edit_lemma(lemma) => <LemmaForm key={lemma.id} original={lemma}/>
     :argument(draft) => <ArgumentForm key={draft.lemma} start={draft}/>
+    :which_argument(blank) => <WhichArgument blank={blank}/>
   }
 }

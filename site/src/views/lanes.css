@@ -36,6 +36,8 @@ p, h2, h3 { margin: 0; }
 
 .lemma {
   position: relative;
+  flex: 1;
+  min-width: 0;
   display: grid;
   grid-template-columns: minmax(0, 1fr);
   justify-items: start;

@@ -1,5 +1,7 @@
 // The lanes, and the cards in them.
+import extra/sortable
 import ../desk
+import ../moves
 import ../rules/lemmas { Lemma }
 import ../wording
 import ./badges { StandingBadge }
@@ -7,6 +9,12 @@ import ./prose { Prose }
 
 pub view Lanes() {
   live lists = lemmas.lanes.map(lane => desk.survey.board.lemmas.filter(it => it.lane() == lane))
+  live board = sortable.board(
+    @lists,
+    lemma => lemma.id,
+    lemma => lemma.title,
+    on.move: moves.move(value.id, lemmas.lanes[value.to.list], before: value.before),
+  )
 
   <div class="lanes">
     for at, lane in lemmas.lanes key at {
@@ -16,9 +24,9 @@ pub view Lanes() {
           <h2>{name} <span class="count">{@lists[at].size}</span></h2>
           <p>{wording.lane_hint(lane)}</p>
         </header>
-        <ul class="cards">
-          for lemma in @lists[at] { <li><Card lemma={lemma}/></li> }
-        </ul>
+        <sortable.Column class="cards" board={@board} index={at} label={name}>
+          view row(lemma) { <Card lemma={lemma}/> }
+        </sortable.Column>
       </section>
     }
   </div>
