@@ -11,6 +11,10 @@ import ./lemma_form { TexField }
 
 pub view ArgumentForm(start: Draft) {
   var draft = start
+  var query = ""
+
+  // Saving without an assumption that's only half entered would make the argument look too strong.
+  live can_save = not @draft.argument.title.is_blank() and @query.is_blank()
   live heading = "An argument for {wording.label(start.lemma)}"
 
   fn save() {
@@ -30,7 +34,7 @@ pub view ArgumentForm(start: Draft) {
           value={edit @draft.argument.title}
         />
       </label>
-      <AssumptionPicker draft={edit @draft}/>
+      <AssumptionPicker draft={edit @draft} query={edit @query}/>
       <TexField
         label="How it goes"
         text={edit @draft.argument.notes}
@@ -50,7 +54,7 @@ pub view ArgumentForm(start: Draft) {
       <Forecast draft={@draft}/>
       <footer>
         <button type="button" on.click={prompts.close()}>"Cancel"</button>
-        <button class="primary" disabled={@draft.argument.title.is_blank()}>"Save"</button>
+        <button class="primary" disabled={not @can_save}>"Save"</button>
       </footer>
     </form>
   </dialog.AlertDialog>

@@ -79,3 +79,14 @@ test "editing an argument replaces it, and deleting it leaves the others" {
   tab.click("Close")
   expect tab.texts(css(".gaps .label")) == ["L7", "L2", "L6"]
 }
+
+test "an assumption that's typed but not picked stops the form from being saved" {
+  tab = open_tab("/")
+  begin_checked_argument(tab, 12)
+  tab.type("Assumes", "L7")
+  tab.press_in("Name", "enter")
+  expect tab.is_disabled("Save")
+  pick(tab, "mertens", "L7 Mertens conjecture")
+  tab.click("Save")
+  expect verdict(tab, 12) == "Rests on hope: Waits on L7"
+}

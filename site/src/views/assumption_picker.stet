@@ -9,8 +9,7 @@ import ../wording
 // An option's value is a lemma's number, or else this and a new lemma's name.
 const new_prefix = "new:"
 
-pub view AssumptionPicker(edit draft: Draft) {
-  var query = ""
+pub view AssumptionPicker(edit draft: Draft, edit query: Text) {
   live chosen =
     @draft.argument.assumes.map(existing) + @draft.new_assumptions.map(title => invented(title))
 
@@ -30,6 +29,9 @@ pub view AssumptionPicker(edit draft: Draft) {
       on.search={@query = value}
       on.change={choose(value)}
     />
+    <small class={if @query.is_blank() { "muted" } else { "warning" }}>
+      "Pick each one from the list before you save."
+    </small>
   </div>
 }
 
