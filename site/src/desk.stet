@@ -5,6 +5,7 @@ import widgets/toasts
 import ./example
 import ./rules/boards { Board }
 import ./rules/drafts { Draft }
+import ./rules/fallout { Fallout }
 import ./rules/lemmas { Id, Lemma }
 import ./rules/surveys { Survey }
 
@@ -29,9 +30,21 @@ var selected_id: Id? = none
 // It's none once the lemma has gone, as it may by an undo or in another tab.
 pub live selected = find(@selected_id)
 
+// Whether the person is asking what would happen if the selected lemma were false.
+pub var is_supposing = false
+
+pub live damage: Fallout? = if @selected is some(lemma) and (lemma.is_refuted or @is_supposing) {
+  Fallout(@survey.board, lemma.id)
+} else {
+  none
+}
+
 fn find(id: Id?) -> Lemma? { @survey.board.get(try id) }
 
-pub fn select(id: Id?) { @selected_id = id }
+pub fn select(id: Id?, supposes_false: Bool = false) {
+  @selected_id = id
+  @is_supposing = supposes_false
+}
 
 // Makes a change and saves it, as one step to undo.
 pub fn change(make_change: pure fn(edit Board)) {

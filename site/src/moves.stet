@@ -26,6 +26,7 @@ pub fn move(id: Id, lane: Lane, before: Id? = none) {
   })
 
   report_setback(lemma, lane)
+  if lane == :refuted { desk.select(id) }
 }
 
 // Makes the move that `blank` is waiting on, by an argument that the lemma already has.

@@ -11,6 +11,7 @@ import ./arguments { Arguments }
 import ./badges { StandingBadge }
 import ./links { LemmaLink }
 import ./prose { Prose }
+import ./refutation { Refutation }
 
 pub view Details(lemma: Lemma) {
   live standing = desk.survey.standings.of(lemma.id)
@@ -24,6 +25,7 @@ pub view Details(lemma: Lemma) {
         <p><strong>"It also has a complete proof, so something on this board is wrong."</strong></p>
       }
     </section>
+    <Refutation lemma={lemma}/>
     if not lemma.is_refuted { <Gaps id={lemma.id}/> }
     <Arguments lemma={lemma}/>
     <Users id={lemma.id}/>

@@ -58,3 +58,10 @@ p, h2, h3 { margin: 0; }
 h3 { font: 700 1rem / 1.2 var(--font-heading); }
 .statement { max-width: 100%; font-size: 0.875rem; }
 .selected { box-shadow: 0 0 0 2px var(--foreground); }
+
+/* A card that falls is knocked askew. */
+.lemma:has(:global(.falls)) { rotate: -2deg; box-shadow: 0 0 0 2px var(--refuted); }
+
+@media (prefers-reduced-motion: no-preference) {
+  .lemma { transition: rotate 0.45s cubic-bezier(0.3, 2.4, 0.5, 0.7), box-shadow 0.2s; }
+}

@@ -2,10 +2,12 @@
 import extra/sortable
 import ../desk
 import ../moves
-import ../rules/lemmas { Lemma }
+import ../rules/fallout { Fallout }
+import ../rules/lemmas { Id, Lemma }
 import ../wording
 import ./badges { StandingBadge }
 import ./prose { Prose }
+import ./refutation { Fate }
 
 pub view Lanes() {
   live lists = lemmas.lanes.map(lane => desk.survey.board.lemmas.filter(it => it.lane() == lane))
@@ -16,6 +18,20 @@ pub view Lanes() {
     on.move: moves.move(value.id, lemmas.lanes[value.to.list], before: value.before),
   )
 
+  // While a card is held over Refuted, the others show what dropping it would do.
+  live threatened: Id? = if @board.planned is some(move)
+      and lemmas.lanes[move.to.list] == :refuted {
+    move.id
+  } else {
+    none
+  }
+
+  live damage: Fallout? = if @threatened is some(id) {
+    Fallout(desk.survey.board, id)
+  } else {
+    desk.damage
+  }
+
   <div class="lanes">
     for at, lane in lemmas.lanes key at {
       name = wording.lane_name(lane)
@@ -25,14 +41,14 @@ pub view Lanes() {
           <p>{wording.lane_hint(lane)}</p>
         </header>
         <sortable.Column class="cards" board={@board} index={at} label={name}>
-          view row(lemma) { <Card lemma={lemma}/> }
+          view row(lemma) { <Card lemma={lemma} damage={@damage}/> }
         </sortable.Column>
       </section>
     }
   </div>
 }
 
-view Card(lemma: Lemma) {
+view Card(lemma: Lemma, damage: Fallout?) {
   live standing = desk.survey.standings.of(lemma.id)
 
   <article
@@ -59,5 +75,6 @@ view Card(lemma: Lemma) {
     if wording.reason(desk.survey, lemma) is some(reason) {
       <p class="reason"><Prose text={reason}/></p>
     }
+    <Fate id={lemma.id} damage={damage}/>
   </article>
 }
