@@ -1,4 +1,5 @@
 import extra/panes { Pane, Panes }
+import widgets/tabs
 import widgets/toasts
 import widgets/tooltips
 import ./desk
@@ -6,7 +7,15 @@ import ./views/banner { Banner }
 import ./views/details { Details }
 import ./views/dialogs { Dialogs }
 import ./views/lanes { Lanes }
+import ./views/proof_map { ProofMap }
 import ./views/toolbar { Toolbar }
+
+table Display | label: Str {
+  lanes       | "Board"
+  map         | "Map"
+}
+
+var display = Display.lanes
 
 const layout = [
   Pane { label: "Board", least: 400 },
@@ -17,6 +26,15 @@ view Page() {
   <div class="app">
     <header class="masthead">
       <h1><span class="tombstone"></span>"Lemma Status Board"</h1>
+      <tabs.Tabs
+        id="display"
+        aria-label="Display"
+        items={Display.all}
+        selected={@display}
+        on.select={@display = value}
+      >
+        view label(choice) { {choice.label} }
+      </tabs.Tabs>
       <Toolbar/>
     </header>
     <Panes panes={layout}>
@@ -33,14 +51,17 @@ view Page() {
 view Workspace() {
   <main class="workspace">
     if desk.main_theorem is some(theorem) { <Banner theorem={theorem}/> }
-    <Lanes/>
+    <tabs.Panel id="display" class="display">
+      match @display {
+        :lanes => <Lanes/>
+        :map => <ProofMap/>
+      }
+    </tabs.Panel>
   </main>
 }
 
 view Sidebar() {
-  live shown = if desk.selected is none { desk.main_theorem } else { desk.selected }
-
   <aside class="sidebar" aria-label="Details" tabindex="-1">
-    if @shown is some(lemma) { <Details key={lemma.id} lemma={lemma}/> }
+    if desk.shown is some(lemma) { <Details key={lemma.id} lemma={lemma}/> }
   </aside>
 }

@@ -29,6 +29,7 @@ var selected_id: Id? = none
 
 // It's none once the lemma has gone, as it may by an undo or in another tab.
 pub live selected = find(@selected_id)
+pub live shown = if @selected is none { @main_theorem } else { @selected }
 
 // Whether the person is asking what would happen if the selected lemma were false.
 pub var is_supposing = false

@@ -3,7 +3,7 @@ import ./boards { Board }
 import ./flaws { Flaws }
 import ./lemmas { Argument, Id, Lemma }
 import ./routes { Plan }
-import ./standings { Standings, assess }
+import ./standings { Standing, Standings, assess }
 
 pub type Survey {
   pub readonly board: Board,
@@ -15,6 +15,11 @@ pub type Survey {
 pub fn Survey.new(board: Board) -> Survey {
   (found, faults) = (assess(board), Flaws(board))
   Survey { board, standings: found, flaws: faults, plan: Plan(board, found, faults) }
+}
+
+// The standing that one argument gives its lemma.
+pub fn Survey.worth(self, id: Id, argument: Argument) -> Standing {
+  if @flaws.of(id, argument) is none { @standings.through(argument) } else { :unproved }
 }
 
 // The assumptions that keep an argument from earning as much as its own stage would.

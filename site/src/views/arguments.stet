@@ -5,7 +5,6 @@ import ../desk
 import ../prompts
 import ../rules/drafts { Draft }
 import ../rules/lemmas { Argument, Id, Lemma, Stage }
-import ../rules/standings { Standing }
 import ../wording
 import ./links { LemmaLink }
 import ./prose { Prose }
@@ -29,8 +28,7 @@ pub view Arguments(lemma: Lemma) {
 }
 
 view Entry(id: Id, argument: Argument, is_best: Bool) {
-  live is_flawed = desk.survey.flaws.of(id, argument) is not none
-  live earned = if @is_flawed { Standing.unproved } else { desk.survey.standings.through(argument) }
+  live earned = desk.survey.worth(id, argument)
 
   <article class="argument" data-standing={@earned.name}>
     <header>

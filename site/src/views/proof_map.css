@@ -1,0 +1,48 @@
+.map {
+  flex: 1 1 0;
+  min-height: 20rem;
+  border: 1px solid var(--border);
+  border-radius: 0.75rem;
+  background: radial-gradient(var(--border) 1px, transparent 0) 0 0 / 20px 20px, var(--card);
+  overflow: hidden;
+}
+
+.map :global(.zoomable-frame) { background: none; }
+.key { margin: 0.5rem 0 0; font-size: 0.8125rem; text-align: center; }
+
+.knot { fill: none; stroke: var(--tone); stroke-width: 1.25; }
+.knot circle { fill: var(--card); stroke-width: 2; }
+.knot.bold { stroke-width: 3.25; }
+.knot.bold circle { fill: var(--tone); }
+.knot[data-standing="unproved"] .wire { stroke-dasharray: 4 4; }
+
+.node {
+  display: grid;
+  grid-template-columns: minmax(0, 1fr);
+  align-content: center;
+  gap: 1px;
+  width: 100%;
+  height: 100%;
+  padding: 0 9px;
+  border: 1px solid var(--tone);
+  border-radius: 8px;
+  background: var(--wash);
+  outline-offset: -3px;
+  text-align: start;
+}
+
+.node[data-standing="hopeful"] { border-style: dashed; }
+.node[data-standing="unproved"] { background: var(--hatching); }
+.node.selected { border: 2px solid var(--foreground); }
+.node .label { display: flex; align-items: center; gap: 4px; font-size: 12px; }
+.words { font-weight: 400; }
+.words:not(:last-child) { display: none; }
+.node :global(.fate) { position: static; margin-inline-start: auto; }
+
+.name {
+  display: -webkit-box;
+  overflow: hidden;
+  font: 700 15px / 17px var(--font-heading);
+  -webkit-box-orient: vertical;
+  -webkit-line-clamp: 2;
+}

@@ -1,0 +1,104 @@
+// The board as a map. Each dot is an argument, and its wires lead to what it assumes.
+import extra/zoomable { Zoomable }
+import ../desk
+import ../map/layout { Layout, Spot, box_height, box_width }
+import ../map/paths
+import ../rules/lemmas { Lemma }
+import ../rules/routes { Step }
+import ../wording
+import ./badges { StandingIcon }
+import ./prose { Prose }
+import ./refutation { Fate }
+
+const margin = 24
+
+// A small map is given this much room anyway, so that it isn't blown up to fill the frame.
+const least_width = 820
+const least_height = 520
+
+pub view ProofMap() {
+  live places = Layout(desk.survey)
+  live route: List<Step> = if desk.shown is some(lemma) {
+    desk.survey.plan.route(lemma.id)
+  } else {
+    []
+  }
+
+  live width = max(@places.width + 2 * margin, least_width)
+  live height = max(@places.height + 4 * margin, least_height)
+
+  <div class="map">
+    <Zoomable label="Map of the arguments" fills wheel_zooms>
+      <svg viewBox="{(@places.width - @width) / 2} {-margin} {@width} {@height}">
+        for lemma in desk.survey.board.lemmas {
+          for at in 0..lemma.arguments.size {
+            <Knot lemma={lemma} at={at} places={@places} route={@route}/>
+          }
+        }
+        for lemma in desk.survey.board.lemmas {
+          box = @places.boxes.get(lemma.id) else continue
+          <Node lemma={lemma} box={box}/>
+        }
+      </svg>
+    </Zoomable>
+  </div>
+  <p class="key muted">
+    "A dot is an argument, and its wires lead to what it assumes. Dashed ones hold nothing up."
+    if desk.shown is some(lemma) and @route.size > 1 {
+      " The best route to {wording.label(lemma.id)} is bold."
+    }
+  </p>
+}
+
+view Knot(lemma: Lemma, at: Int, places: Layout, route: [Step]) {
+  argument = lemma.arguments.get(at) else return
+  box = places.boxes.get(lemma.id) else return
+  knot = paths.knot(box, at, lemma.arguments.size)
+
+  <g
+    id="knot-{lemma.id}-{at}"
+    class="knot"
+    class.bold={route.has(Step { id: lemma.id, basis: :argument(argument) })}
+    data-standing={desk.survey.worth(lemma.id, argument).name}
+  >
+    <path d="M{knot.x} {box.y + box_height} V{knot.y}"/>
+    for n, wire in places.wires.filter(it => it.link.user == lemma.id and it.link.argument == at)
+        key n {
+      assumed = places.boxes.get(wire.link.assumed) else continue
+      <path class="wire" d={paths.wire(assumed, wire.passes, knot)}/>
+    }
+    <circle
+      cx={knot.x}
+      cy={knot.y}
+      r="6"
+      data-tip="{argument.title} ({argument.stage.name}). {wording.worth(desk.survey, lemma.id, argument)}."
+    />
+  </g>
+}
+
+view Node(lemma: Lemma, box: Spot) {
+  live standing = desk.survey.standings.of(lemma.id)
+
+  <foreignObject
+    id="node-{lemma.id}"
+    x={box.x - box_width / 2}
+    y={box.y}
+    width={box_width}
+    height={box_height}
+  >
+    <button
+      class="plain node"
+      class.selected={desk.shown?.id == lemma.id}
+      data-standing={@standing.name}
+      on.click={desk.select(lemma.id)}
+    >
+      <span class="label">
+        <StandingIcon standing={@standing}/>
+        {wording.label(lemma.id)}
+        <span class="words">{@standing.label}</span>
+        <Fate id={lemma.id} damage={desk.damage}/>
+      </span>
+      <span class="name"><Prose text={lemma.title}/></span>
+    </button>
+  </foreignObject>
+}

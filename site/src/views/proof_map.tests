@@ -1,0 +1,47 @@
+import test_tabs { BrowserTab, css, open_tab }
+
+with test_tabs
+
+fn open_map() -> BrowserTab {
+  tab = open_tab("/")
+  tab.click("Map")
+  tab
+}
+
+fn number_in(tab: BrowserTab, selector: Str, attribute: Str) -> Int {
+  tab.attribute(css(selector), attribute)?.to_int() else panic("the map's places are whole numbers")
+}
+
+// Whether a wire runs from the top of the assumption's box to the knot.
+fn is_wired(tab: BrowserTab, knot: Str, assumed: Int) -> Bool {
+  (box, dot) = ("#node-{assumed}", "{knot} circle")
+  start = "M{number_in(tab, box, "x") + box_width / 2} {number_in(tab, box, "y")} "
+  end = " {number_in(tab, dot, "cx")} {number_in(tab, dot, "cy")}"
+  tab.count(css("{knot}:has(.wire[d^='{start}'][d$='{end}'])")) == 1
+}
+
+test "an argument is wired to just what it assumes" {
+  tab = open_map()
+  expect tab.count(css(".node")) == 15 and tab.count(css(".knot")) == 15
+  for id in 1..=15 {
+    expect is_wired(tab, "#knot-2-0", id) == [3, 4, 5, 14, 15].has(id)
+  }
+
+  expect tab.attribute(css("#knot-8-0"), "data-standing") == "hopeful"
+  expect tab.attribute(css("#knot-8-2"), "data-standing") == "unproved"
+}
+
+test "the route of the lemma that's open is bold" {
+  tab = open_map()
+  expect tab.count(css(".bold")) == 5
+  tab.click(css("#node-9 button"))
+  expect tab.texts(css(".details h2")) == ["Von Koch's error term"]
+  expect tab.count(css(".bold")) == 2 and tab.count(css("#knot-9-0.bold, #knot-8-0.bold")) == 2
+}
+
+test "the map shows what would fall" {
+  tab = open_map()
+  tab.click(css("#node-7 button"))
+  tab.click("What if it's false?")
+  expect tab.count(css(".falls")) == 2 and tab.count(css("#node-8 .falls, #node-9 .falls")) == 2
+}
