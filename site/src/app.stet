@@ -1,4 +1,5 @@
 import extra/panes { Pane, Panes }
+import widgets/dialog
 import widgets/tabs
 import widgets/toasts
 import widgets/tooltips
@@ -6,6 +7,7 @@ import ./desk
 import ./views/banner { Banner }
 import ./views/details { Details }
 import ./views/dialogs { Dialogs }
+import ./views/guidance { EmptyBoard, ExampleHint, NothingShown }
 import ./views/lanes { Lanes }
 import ./views/proof_map { ProofMap }
 import ./views/toolbar { Toolbar }
@@ -43,6 +45,7 @@ view Page() {
       }
     </Panes>
     <Dialogs/>
+    <dialog.ConfirmDialog/>
     <toasts.ToastList/>
     <tooltips.Tooltips/>
   </div>
@@ -50,9 +53,11 @@ view Page() {
 
 view Workspace() {
   <main class="workspace">
+    if desk.is_example { <ExampleHint/> }
     if desk.main_theorem is some(theorem) { <Banner theorem={theorem}/> }
     <tabs.Panel id="display" class="display">
       match @display {
+        _ if desk.survey.board.lemmas.is_empty() => <EmptyBoard/>
         :lanes => <Lanes/>
         :map => <ProofMap/>
       }
@@ -62,6 +67,10 @@ view Workspace() {
 
 view Sidebar() {
   <aside class="sidebar" aria-label="Details" tabindex="-1">
-    if desk.shown is some(lemma) { <Details key={lemma.id} lemma={lemma}/> }
+    if desk.shown is some(lemma) {
+      <Details key={lemma.id} lemma={lemma}/>
+    } else {
+      <NothingShown/>
+    }
   </aside>
 }

@@ -22,6 +22,8 @@ live saved = storage.slot(
 pub live survey = Survey(@saved.value)
 pub live main_theorem = find(@survey.board.main)
 
+pub live is_example = @saved.value == example.prime_number_theorem()
+pub live is_unreadable = @saved.is_unreadable
 pub live can_undo = @history.can_undo()
 pub live can_redo = @history.can_redo()
 
@@ -72,6 +74,11 @@ fn warn_if_gone(id: Id) {
   if find(id) is none {
     toasts.show("That lemma was deleted in another tab.", kind: :error)
   }
+}
+
+pub fn open(other: Board) {
+  change(board => board = copy other)
+  select(none)
 }
 
 pub fn step_back() {

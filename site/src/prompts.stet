@@ -2,7 +2,12 @@
 import ./rules/drafts { Draft }
 import ./rules/lemmas { Lemma }
 
-pub type Prompt = new_lemma | edit_lemma(Lemma) | argument(Draft) | which_argument(Draft)
+pub type Prompt =
+  | new_lemma
+  | edit_lemma(Lemma)
+  | argument(Draft)
+  | which_argument(Draft)
+  | open_file
 
 pub var current: Prompt? = none
 

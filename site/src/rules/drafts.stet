@@ -18,7 +18,9 @@ pub fn Draft.blank(lemma: Id, stage: Stage) -> Draft {
 }
 
 pub fn Draft.revising(lemma: Id, original: Argument, stage: Stage) -> Draft {
-  Draft { lemma, argument: Argument { ..original, stage }, original }
+  // A file that was written by hand may list an assumption twice.
+  assumes = Set.of(original.assumes).keys()
+  Draft { lemma, argument: Argument { ..original, stage, assumes }, original }
 }
 
 pub fn Draft.save_to(self, edit board: Board) {

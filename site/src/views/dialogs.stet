@@ -1,3 +1,6 @@
+import uploads
+import widgets/dialog
+import ../board_files
 import ../prompts
 import ./argument_form { ArgumentForm }
 import ./lemma_form { LemmaForm }
@@ -11,5 +14,24 @@ pub view Dialogs() {
     :edit_lemma(lemma) => <LemmaForm key={lemma.id} original={lemma}/>
     :argument(draft) => <ArgumentForm key={draft.lemma} start={draft}/>
     :which_argument(blank) => <WhichArgument blank={blank}/>
+    :open_file => <OpenFile/>
   }
+}
+
+view OpenFile() {
+  fn receive(files: [File]) {
+    board_files.open_file(files.first() else return)
+    prompts.close()
+  }
+
+  <dialog.Dialog aria-label="Open a board" on.close={prompts.close()}>
+    <h2>"Open a board"</h2>
+    <uploads.DropZone class="empty" on.files={receive(value)}>
+      <p>"Drop a board that was downloaded from this page."</p>
+      <uploads.FileButton accept=".json" multiple={false} on.files={receive(value)}>
+        "Choose a file"
+      </uploads.FileButton>
+    </uploads.DropZone>
+    <footer><button on.click={prompts.close()}>"Cancel"</button></footer>
+  </dialog.Dialog>
 }

@@ -9,6 +9,8 @@ pub view LemmaForm(original: Lemma?) {
   var draft = original else Lemma { id: 0, title: "" }
   live heading = if original is some(lemma) {
     "Edit {wording.label(lemma.id)}"
+  } else if desk.survey.board.lemmas.is_empty() {
+    "The main theorem"
   } else {
     "A new lemma"
   }

@@ -1,0 +1,69 @@
+import test_tabs { BrowserTab, css, open_tab }
+import ./reading { banner, drag_to, lane }
+import ./rules/sketches { board_of }
+
+with test_tabs
+
+fn open_text(tab: BrowserTab, text: Str) {
+  tab.click("File")
+  tab.click("Open…")
+  tab.add_file("board.json", "application/json", text.bytes)
+  tab.drop_files(css(".drop-zone"), ["board.json"])
+}
+
+test "the first lemma on a new board is its main theorem" {
+  tab = open_tab("/")
+  tab.click("start your own board")
+  tab.reload()
+  tab.click("State the main theorem")
+  tab.type("Name", "Goldbach")
+  tab.click("Save")
+  expect banner(tab) == "Goldbach, Rests on hope, 1 gap left"
+}
+
+test "work isn't replaced without asking, and Undo brings it back" {
+  tab = open_tab("/")
+  drag_to(tab, 7, "Refuted")
+  for answer in ["Cancel", "Replace"] {
+    expect lane(tab, "Refuted") == "L7 L13"
+    tab.click("File")
+    tab.click("New board")
+    tab.click(answer)
+  }
+
+  expect tab.count(css(".lemma")) == 0
+  tab.click("Undo")
+  expect lane(tab, "Refuted") == "L7 L13"
+}
+
+test "a downloaded board opens in another browser" {
+  tab = open_tab("/")
+  drag_to(tab, 4, "Checked")
+  tab.click("File")
+  tab.click("Download")
+  other = open_tab("/", browser: "colleague")
+  open_text(other, tab.downloads()[0].text())
+  expect banner(other) == "Prime number theorem, Proof sketched, 2 gaps left"
+}
+
+test "a file that isn't a whole board is refused, and changes nothing" {
+  tab = open_tab("/")
+  dangling = json.encode(board_of(["checked 2", ""])).replace("[2]", "[3]")
+  open_text(tab, each(Text("hello"), Text(`{}`), dangling))
+  expect tab.has_text(css(".toast"), "That file isn't a board") and tab.is_disabled("Undo")
+}
+
+test "an argument from a file can be edited even if it assumes itself, or one lemma twice" {
+  tab = open_tab("/")
+  open_text(tab, json.encode(board_of(["checked 1 2 2", "given"])))
+  expect banner(tab) == "checked 1 2 2, Unproved, 1 gap left"
+  tab.click("More for checked 1 2 2")
+  tab.click("Edit argument")
+  expect tab.count(css(".chip")) == 2
+}
+
+test "the page says when what was saved can't be read" {
+  tab = open_tab("/")
+  tab.store(:unsent, "board", "garbage")
+  expect tab.is_visible("The board that was saved in this browser couldn't be read.")
+}

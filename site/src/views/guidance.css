@@ -1,0 +1,13 @@
+p, h2 { margin: 0; }
+h2 { font: italic 2.25rem / 1.2 var(--font-heading); }
+.hint { font-size: 0.875rem; text-align: center; }
+
+.blank {
+  display: grid;
+  justify-items: center;
+  gap: 1.25rem;
+  max-width: 32rem;
+  margin: 20vh auto 0;
+  padding-inline: 1.5rem;
+  text-align: center;
+}
