@@ -1,8 +1,10 @@
 import extra/panes { Pane, Panes }
 import widgets/dialog
+import widgets/shortcuts
 import widgets/tabs
 import widgets/toasts
 import widgets/tooltips
+import ./commands
 import ./desk
 import ./views/banner { Banner }
 import ./views/details { Details }
@@ -25,7 +27,12 @@ const layout = [
 ]
 
 view Page() {
-  <div class="app">
+  var listener = shortcuts.Listener()
+
+  <div
+    class="app"
+    on.keydown={if @listener.press(event, commands.keyed) is some(chosen) { commands.run(chosen) }}
+  >
     <header class="masthead">
       <h1><span class="tombstone"></span>"Lemma Status Board"</h1>
       <tabs.Tabs

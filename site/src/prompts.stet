@@ -8,6 +8,8 @@ pub type Prompt =
   | argument(Draft)
   | which_argument(Draft)
   | open_file
+  | search
+  | help
 
 pub var current: Prompt? = none
 

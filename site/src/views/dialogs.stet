@@ -1,8 +1,11 @@
 import uploads
 import widgets/dialog
+import widgets/shortcuts
 import ../board_files
+import ../commands
 import ../prompts
 import ./argument_form { ArgumentForm }
+import ./help { Help }
 import ./lemma_form { LemmaForm }
 import ./which_argument { WhichArgument }
 
@@ -15,6 +18,12 @@ pub view Dialogs() {
     :argument(draft) => <ArgumentForm key={draft.lemma} start={draft}/>
     :which_argument(blank) => <WhichArgument blank={blank}/>
     :open_file => <OpenFile/>
+    :search => <shortcuts.Palette
+      commands={commands.searchable}
+      on.run={commands.run(value)}
+      on.close={prompts.close()}
+    />
+    :help => <Help/>
   }
 }
 

@@ -8,29 +8,25 @@ import ../rules/boards { Board }
 
 pub view Toolbar() {
   <div class="toolbar">
-    <button
-      class="ghost icon"
-      aria-label="Undo"
-      data-tip="Undo"
-      disabled={not desk.can_undo}
-      on.click={desk.step_back()}
-    >
+    <Tool name="Undo" disabled={not desk.can_undo} on.click={desk.step_back()}>
       <Icon name={icons.undo_2}/>
-    </button>
-    <button
-      class="ghost icon"
-      aria-label="Redo"
-      data-tip="Redo"
-      disabled={not desk.can_redo}
-      on.click={desk.step_forward()}
-    >
+    </Tool>
+    <Tool name="Redo" disabled={not desk.can_redo} on.click={desk.step_forward()}>
       <Icon name={icons.redo_2}/>
-    </button>
+    </Tool>
+    <Tool name="Find a lemma" on.click={prompts.open(:search)}><Icon name={icons.search}/></Tool>
+    <Tool name="How it works" on.click={prompts.open(:help)}>
+      <Icon name={icons.circle_question_mark}/>
+    </Tool>
     <FileMenu/>
     <button class="primary" on.click={prompts.open(:new_lemma)}>
       <Icon name={icons.plus}/>"New lemma"
     </button>
   </div>
+}
+
+view Tool(name: Str, children: view(), ...button) {
+  <button class="ghost icon" aria-label={name} data-tip={name} ...>children()</button>
 }
 
 view FileMenu() {
