@@ -26,6 +26,17 @@ const layout = [
   Pane { label: "Details", size: 350, least: 300, most: 720 },
 ]
 
+const narrow_window = "(width < 800px)"
+
+var is_narrow = Window.matches_media(narrow_window)
+
+task follow_width {
+  loop {
+    await Window.wait_for(["resize"])
+    @is_narrow = Window.matches_media(narrow_window)
+  }
+}
+
 view Page() {
   var listener = shortcuts.Listener()
 
@@ -33,29 +44,46 @@ view Page() {
     class="app"
     on.keydown={if @listener.press(event, commands.keyed) is some(chosen) { commands.run(chosen) }}
   >
-    <header class="masthead">
-      <h1><span class="tombstone"></span>"Lemma Status Board"</h1>
-      <tabs.Tabs
-        id="display"
-        aria-label="Display"
-        items={Display.all}
-        selected={@display}
-        on.select={@display = value}
-      >
-        view label(choice) { {choice.label} }
-      </tabs.Tabs>
-      <Toolbar/>
-    </header>
-    <Panes panes={layout}>
-      view pane(index) {
-        if index == 0 { <Workspace/> } else { <Sidebar/> }
-      }
-    </Panes>
+    <Masthead/>
+    if @is_narrow { <PhoneBody/> } else { <DesktopBody/> }
     <Dialogs/>
     <dialog.ConfirmDialog/>
     <toasts.ToastList/>
     <tooltips.Tooltips/>
   </div>
+}
+
+view Masthead() {
+  <header class="masthead">
+    <h1><span class="tombstone"></span>"Lemma Status Board"</h1>
+    <tabs.Tabs
+      id="display"
+      aria-label="Display"
+      items={Display.all}
+      selected={@display}
+      on.select={@display = value}
+    >
+      view label(choice) { {choice.label} }
+    </tabs.Tabs>
+    <Toolbar/>
+  </header>
+}
+
+view DesktopBody() {
+  <Panes panes={layout}>
+    view pane(index) {
+      if index == 0 { <Workspace/> } else { <Sidebar/> }
+    }
+  </Panes>
+}
+
+view PhoneBody() {
+  <Workspace/>
+  if desk.selected is some(lemma) {
+    <dialog.Sheet class="drawer" side={:bottom} aria-label="Details" on.close={desk.select(none)}>
+      <Details key={lemma.id} lemma={lemma}/>
+    </dialog.Sheet>
+  }
 }
 
 view Workspace() {

@@ -53,3 +53,16 @@ test "a card opens to show what each argument is worth, and leads on to its assu
   tab.click("Close")
   expect tab.texts(css(".details h2")) == ["Prime number theorem"]
 }
+
+test "on a phone the page fits, and the details open over it" {
+  tab = open_tab("/")
+  tab.resize(390, 800)
+  expect not tab.overflows_horizontally(css("html")) and tab.count(css(".details")) == 0
+  tab.click(css(".banner"))
+  expect tab.texts(css(".gaps .label")) == ["L3", "L4", "L2"]
+  tab.click("Edit lemma")
+  tab.type("Name", "PNT")
+  tab.click("Save")
+  tab.click("Close")
+  expect tab.count(css(".details")) == 0 and banner(tab).starts_with("PNT")
+}

@@ -7,7 +7,7 @@ h2 { font: italic 2.25rem / 1.2 var(--font-heading); }
   justify-items: center;
   gap: 1.25rem;
   max-width: 32rem;
-  margin: 20vh auto 0;
-  padding-inline: 1.5rem;
+  margin-inline: auto;
+  padding: 20vh 1.5rem 0;
   text-align: center;
 }
