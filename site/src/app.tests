@@ -66,3 +66,9 @@ test "on a phone the page fits, and the details open over it" {
   tab.click("Close")
   expect tab.count(css(".details")) == 0 and banner(tab).starts_with("PNT")
 }
+
+test "clicking and typing at random breaks nothing" {
+  set_time_limit(2m)
+  tab = open_tab("/")
+  tab.run_random_steps(150)
+}

@@ -2,7 +2,7 @@ import widgets/dialog
 import ../desk
 import ../prompts
 import ../rules/drafts { Draft }
-import ../rules/lemmas { Stage }
+import ../rules/lemmas { Argument, Stage }
 import ../rules/surveys { Survey }
 import ../wording
 import ./assumption_picker { AssumptionPicker }
@@ -62,7 +62,9 @@ pub view ArgumentForm(start: Draft) {
 
 // Says what saving would do, so that a circle is noticed as it's being drawn.
 view Forecast(draft: Draft) {
-  live outcome = survey_after(draft)
+  // The words make no difference, and leaving them out saves surveying the board at each keystroke.
+  live wordless = Draft { ..draft, argument: Argument { ..draft.argument, title: "", notes: "" } }
+  live outcome = survey_after(@wordless)
 
   <p class="forecast row" role="status">
     <span>"Where {wording.label(draft.lemma)} will stand:"</span>

@@ -71,3 +71,11 @@ test "two tabs share the board, and neither can undo the other's work" {
   first.click("Undo")
   expect lane(second, "Conjectured") == "L7 L12 L16" and first.is_disabled("Undo")
 }
+
+test "a double click on Save adds one lemma" {
+  tab = open_tab("/")
+  tab.click("New lemma")
+  tab.type("Name", "Once")
+  tab.double_click("Save")
+  expect lane(tab, "Conjectured") == "L7 L12 L16"
+}
