@@ -2,8 +2,8 @@
 import ./boards { Board }
 import ./flaws { Flaws }
 import ./lemmas { Argument, Id, Lemma }
-import ./routes { Plan }
-import ./standings { Standing, Standings, assess }
+import ./routes { Plan, is_on_board }
+import ./standings { Standing, Standings, are_right, assess }
 
 pub type Survey {
   pub readonly board: Board,
@@ -11,6 +11,8 @@ pub type Survey {
   pub readonly flaws: Flaws,
   pub readonly plan: Plan,
 }
+  claim are_right(@board.lemmas, @standings)
+  claim every step in @plan.steps { is_on_board(step, @board.lemmas) }
 
 pub fn Survey.new(board: Board) -> Survey {
   (found, faults) = (assess(board), Flaws(board))
