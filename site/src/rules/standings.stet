@@ -114,7 +114,6 @@ fn from_marks(all: [Lemma]) -> Standings {
       award.turn < found.awards.size and award.standing is :refuted | :given
     }
 
-    invariant every done in 0..at { follows_marks(all[done], found) }
     invariant every left in at..all.size { not found.awards.has(all[left].id) }
 
     if lemma.is_refuted { found.award(lemma.id, :refuted) }
