@@ -54,6 +54,12 @@ test "a card opens to show what each argument is worth, and leads on to its assu
   expect tab.texts(css(".details h2")) == ["Prime number theorem"]
 }
 
+test "a gap on a circle says where the circle can be broken" {
+  tab = open_tab("/")
+  tab.click("Open L10")
+  expect rows(tab, ".gaps") == ["L10: Find a new argument, or break the circle through L11"]
+}
+
 test "on a phone the page fits, and the details open over it" {
   tab = open_tab("/")
   tab.resize(390, 800)

@@ -77,11 +77,21 @@ pub fn worth(survey: Survey, id: Id, argument: Argument) -> Text {
 }
 
 // What would close a gap.
-pub fn remedy(gap: Step, lemma: Lemma) -> Text {
+pub fn remedy(survey: Survey, gap: Step, lemma: Lemma) -> Text {
   match gap.basis {
     :argument(argument) if argument.stage == :written => "Check “{argument.title}”"
     :argument(argument) => "Write out and check “{argument.title}”"
     _ if lemma.stage() == :conjectured => "Find an argument"
-    else => "Find a new argument, since none of its own holds"
+    else => repair(survey, lemma)
   }
+}
+
+fn repair(survey: Survey, lemma: Lemma) -> Text {
+  for argument in lemma.arguments {
+    if survey.flaws.of(lemma.id, argument) is some(:circular(ids)) {
+      return "Find a new argument, or break the circle through {labels(ids)}"
+    }
+  }
+
+  "Find a new argument, since none of its own holds"
 }

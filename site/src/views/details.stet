@@ -102,7 +102,7 @@ view Gaps(id: Id) {
     <h3 class="eyebrow">"{@gaps.size.with_noun("gap", "gaps")} on its best route"</h3>
     for gap in @gaps {
       lemma = desk.survey.board.get(gap.id) else continue
-      <LemmaLink id={gap.id}><Prose text={wording.remedy(gap, lemma)}/></LemmaLink>
+      <LemmaLink id={gap.id}><Prose text={wording.remedy(desk.survey, gap, lemma)}/></LemmaLink>
     }
   </section>
 }
