@@ -22,6 +22,8 @@ test "a circle establishes nothing, even when all of it is checked" {
 test "with several arguments it asks which, and advances only that one" {
   tab = open_tab("/")
   drag_to(tab, 3, "Checked")
+  expect tab.texts(css(".choice small"))
+    == ["Sketched, and assumes L14 and L15", "Sketched, and assumes L8"]
   tab.click(css(".choice", showing: "From Riemann"))
   expect lane(tab, "Checked") == "L3 L1 L5 L8 L10"
   expect verdict(tab, 3) == "Proof sketched: By “The 3-4-1 trick”"

@@ -67,7 +67,9 @@ test "editing an argument replaces it, and deleting it leaves the others" {
   tab.click("More for The 3-4-1 trick")
   tab.click("Edit argument")
   tab.type("Name", "Cosines")
+  tab.type("How it goes", "Square it.")
   tab.click("Save")
+  expect tab.texts(css(".argument .statement")) == ["Square it."]
   expect tab.texts(css(".argument h4")) == ["Cosines", "From Riemann"]
   expect tab.texts(css(".argument .label")) == ["L14", "L15", "L8"]
   tab.click("More for Cosines")

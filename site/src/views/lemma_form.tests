@@ -23,6 +23,17 @@ test "a new lemma is a conjecture, and is still there after a reload" {
   expect lane(tab, "Conjectured") == "L7 L12 L16" and verdict(tab, 16) == "Rests on hope"
 }
 
+test "the statement goes on the card, and the notes only in the details" {
+  tab = open_tab("/")
+  tab.click(each("New lemma", "Edit lemma"))
+  tab.type("Name", "Bertrand")
+  tab.type("Statement", "There's always a prime.")
+  tab.type("Notes", "Ask Erdős.")
+  tab.click("Save")
+  expect tab.texts(css(".details > header .statement")) == ["There's always a prime.", "Ask Erdős."]
+  expect tab.texts(css(".lemma .statement")).has("There's always a prime.")
+}
+
 test "a lemma needs a name, and a form that's abandoned leaves nothing behind" {
   tab = open_tab("/")
   tab.click("New lemma")

@@ -31,6 +31,17 @@ test "an argument is wired to just what it assumes" {
   expect tab.attribute(css("#knot-8-2"), "data-standing") == "unproved"
 }
 
+test "a wire that closes a circle comes down from its assumption to its own knot" {
+  tab = open_map()
+  expect tab.count(css("#knot-8-2 .wire")) == 1 and tab.count(css(".wire")) == 18
+  path = tab.attribute(css("#knot-8-2 .wire"), "d") else ""
+  numbers = path[1..].words().list().filter_map(word => word.to_int())
+  expect 0 < numbers[0] - number_in(tab, "#node-9", "x") < box_width
+  expect numbers[1] == number_in(tab, "#node-9", "y") + box_height
+  dot = "#knot-8-2 circle"
+  expect path.ends_with(" {number_in(tab, dot, "cx")} {number_in(tab, dot, "cy")}")
+}
+
 test "the route of the lemma that's open is bold" {
   tab = open_map()
   expect tab.count(css(".bold")) == 5
