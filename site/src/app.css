@@ -24,4 +24,4 @@ h1 { display: flex; align-items: center; gap: 0.5rem; margin: 0; font-size: 1.2r
 
 .sidebar { height: 100%; background: var(--card); outline: none; }
 .display { display: flex; flex: 1 0 auto; flex-direction: column; margin: 0; padding: 0; }
-.drawer { padding: 0; }
+.drawer { width: min(25rem, 100vw); max-width: none; padding: 0; }

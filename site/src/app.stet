@@ -26,7 +26,8 @@ const layout = [
   Pane { label: "Details", size: 350, least: 300, most: 720 },
 ]
 
-const narrow_window = "(width < 800px)"
+// Below this width, the five columns and the sidebar don't fit side by side.
+const narrow_window = "(width < 1200px)"
 
 var is_narrow = Window.matches_media(narrow_window)
 
@@ -45,7 +46,7 @@ view Page() {
     on.keydown={if @listener.press(event, commands.keyed) is some(chosen) { commands.run(chosen) }}
   >
     <Masthead/>
-    if @is_narrow { <PhoneBody/> } else { <DesktopBody/> }
+    if @is_narrow { <NarrowBody/> } else { <WideBody/> }
     <Dialogs/>
     <dialog.ConfirmDialog/>
     <toasts.ToastList/>
@@ -69,7 +70,7 @@ view Masthead() {
   </header>
 }
 
-view DesktopBody() {
+view WideBody() {
   <Panes panes={layout}>
     view pane(index) {
       if index == 0 { <Workspace/> } else { <Sidebar/> }
@@ -77,10 +78,10 @@ view DesktopBody() {
   </Panes>
 }
 
-view PhoneBody() {
+view NarrowBody() {
   <Workspace/>
   if desk.selected is some(lemma) {
-    <dialog.Sheet class="drawer" side={:bottom} aria-label="Details" on.close={desk.select(none)}>
+    <dialog.Sheet class="drawer" side={:right} aria-label="Details" on.close={desk.select(none)}>
       <Details key={lemma.id} lemma={lemma}/>
     </dialog.Sheet>
   }

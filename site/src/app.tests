@@ -60,6 +60,12 @@ test "a gap on a circle says where the circle can be broken" {
   expect rows(tab, ".gaps") == ["L10: Find a new argument, or break the circle through L11"]
 }
 
+test "every lane is in view on a tablet or a small laptop" {
+  tab = open_tab("/")
+  tab.resize(each(1024, 1200), 700)
+  expect not tab.overflows_horizontally(css(".lanes"))
+}
+
 test "on a phone the page fits, and the details open over it" {
   tab = open_tab("/")
   tab.resize(390, 800)

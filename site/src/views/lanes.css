@@ -1,7 +1,7 @@
 /* The four stages get a column each. Refuted and Given, which no argument earns, share the last. */
 .lanes {
   display: grid;
-  grid-template: auto 1fr / repeat(5, minmax(10.25rem, 1fr));
+  grid-template: auto 1fr / repeat(5, minmax(9.625rem, 1fr));
   gap: 0.5rem;
   flex: 1 0 auto;
   overflow-x: auto;

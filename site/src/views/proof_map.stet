@@ -27,8 +27,11 @@ pub view ProofMap() {
   live width = max(@places.width + 2 * margin, least_width)
   live height = max(@places.height + 4 * margin, least_height)
 
+  // However large the map is, it can be enlarged until two boxes fill the frame.
+  live most_zoom = F64(max(@width, @height)) / F64(2 * box_width)
+
   <div class="map">
-    <Zoomable label="Map of the arguments" fills wheel_zooms>
+    <Zoomable label="Map of the arguments" most={@most_zoom} fills wheel_zooms>
       <svg viewBox="{(@places.width - @width) / 2} {-margin} {@width} {@height}">
         for lemma in desk.survey.board.lemmas {
           for at in 0..lemma.arguments.size {
