@@ -85,9 +85,29 @@ pub fn Lemma.move_to(edit self, lane: Lane) {
   }
 }
 
+// The second list is the first with `argument` in the place of one `original`, or at the end if
+// there's none.
+pub spec fn is_recorded(
+  first: [Argument],
+  second: [Argument],
+  argument: Argument,
+  original: Argument?,
+) -> Bool {
+  if original is some(replaced) and first.has(replaced) {
+    any at, other in first {
+      other == replaced and second == first.with_item_at(at, argument)
+    }
+  } else {
+    second == first + [argument]
+  }
+}
+
 // Puts an argument in the place of `original`, or adds it if that isn't there.
 pub fn Lemma.record(edit self, take argument: Argument, original: Argument? = none) {
   claim @arguments.has(old argument)
+  claim is_recorded(old @arguments, @arguments, old argument, original)
+  claim every other in old @arguments { other == original or @arguments.has(other) }
+  claim self == Lemma { ..old self, arguments: @arguments }
 
   if original is some(replaced) and @arguments.find(replaced) is some(at) {
     @arguments[at] = argument
@@ -97,6 +117,16 @@ pub fn Lemma.record(edit self, take argument: Argument, original: Argument? = no
 }
 
 pub fn Lemma.discard(edit self, argument: Argument) {
+  claim if (old @arguments).has(argument) {
+    any at, other in old @arguments {
+      other == argument and @arguments == (old @arguments).without(at)
+    }
+  } else {
+    @arguments == old @arguments
+  }
+
+  claim self == Lemma { ..old self, arguments: @arguments }
+
   if @arguments.find(argument) is some(at) { _ = @arguments.remove(at) }
 }
 

@@ -38,3 +38,12 @@ test "an edited argument keeps its place, or is added if the original has gone" 
   lemma.record(Argument { ..original, stage: :conjectured }, original: original)
   expect stages_of(lemma) == [:checked, :written, :conjectured]
 }
+
+test "of two arguments that are alike, only one is replaced or discarded" {
+  var lemma = lemma_at([:sketched, :sketched, :sketched])
+  twin = copy lemma.arguments[0]
+  lemma.record(Argument { ..twin, stage: :checked }, original: twin)
+  expect stages_of(lemma) == [:checked, :sketched, :sketched]
+  lemma.discard(twin)
+  expect stages_of(lemma) == [:checked, :sketched]
+}
