@@ -26,13 +26,7 @@ pub fn Draft.revising(lemma: Id, original: Argument, stage: Stage) -> Draft {
 pub fn Draft.save_to(self, edit board: Board) {
   if board.get(@lemma) is none { return }
 
-  // An assumption that was deleted meanwhile comes back as a conjecture, and isn't just dropped.
-  var assumes = List<Id>()
-  for id in @argument.assumes {
-    assumes.push(if board.get(id) is none { board.add("What was L{id}") } else { id })
-  }
-
-  for title in @new_assumptions { assumes.push(board.add(title)) }
+  assumes = @place_assumptions(edit board)
   finished = Argument {
     title: @argument.title.trim(),
     stage: @argument.stage,
@@ -45,4 +39,17 @@ pub fn Draft.save_to(self, edit board: Board) {
     board.change(@lemma, it => it.move_to(:stage(it.stage())))
     board.reorder(@lemma, drop.before)
   }
+}
+
+// An assumption that was deleted meanwhile comes back as a conjecture, and isn't just dropped.
+fn Draft.place_assumptions(self, edit board: Board) -> List<Id> {
+  // These are found first, since a conjecture may be given the number of one that was undone.
+  gone = @argument.assumes.filter(id => board.get(id) is none)
+  var assumes = List<Id>()
+  for id in @argument.assumes {
+    assumes.push(if gone.has(id) { board.add("What was L{id}") } else { id })
+  }
+
+  for title in @new_assumptions { assumes.push(board.add(title)) }
+  assumes
 }

@@ -8,3 +8,13 @@ test "an assumption that's deleted while the draft is open doesn't close a gap" 
   draft.save_to(edit board)
   expect board.get(1)?.assumptions() == [3] and assess(board).of(1) == :hopeful
 }
+
+// Undoing a new lemma, as another tab may, gives its number back.
+test "an assumption that has gone isn't mistaken for the conjecture that stands in for another" {
+  var board = board_of([""]), draft = Draft.blank(1, :checked)
+  draft.argument.assumes = [3, 2]
+  draft.save_to(edit board)
+  expect board.lemmas[1..].map(lemma => lemma.title) == ["What was L3", "What was L2"]
+  board.change(2, it => it.move_to(:given))
+  expect assess(board).of(1) == :hopeful
+}
