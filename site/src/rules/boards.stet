@@ -30,6 +30,8 @@ fn can_be_on(all: [Lemma], lemma: Lemma) -> Bool {
 
 pub fn Board.new() -> Board { Board { lemmas: [], next_id: 1 } }
 
+pub spec fn Board.has(self, id: Id) -> Bool { has_id(@lemmas, id) }
+
 pub fn Board.get(self, id: Id) -> read Lemma? { @lemmas.first_where(lemma => lemma.id == id) }
 
 // The other lemmas that have an argument which assumes this one.
@@ -40,6 +42,8 @@ pub fn Board.users_of(self, id: Id) -> List<Lemma> {
 // A new lemma is a conjecture. The first on a board is its main theorem.
 pub fn Board.add(edit self, title: Str, statement: Str = "", notes: Str = "") -> Id {
   claim @lemmas == old @lemmas + [Lemma { id: result, title, statement, notes }]
+  claim result == old @next_id and @next_id == result + 1
+  claim @main == if (old @lemmas).is_empty() { some(result) } else { old @main }
 
   id = @next_id
   if @lemmas.is_empty() { @main = id }
@@ -91,6 +95,7 @@ pub fn Board.set_main(edit self, id: Id) {
 // Puts a card just before another, or last.
 pub fn Board.reorder(edit self, id: Id, before: Id?) {
   claim is_permutation(@lemmas, old @lemmas)
+  claim @main == old @main and @next_id == old @next_id
 
   from = @lemmas.find_where(lemma => lemma.id == id) else return
   moved = @lemmas.remove(from)

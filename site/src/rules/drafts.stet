@@ -1,6 +1,6 @@
 // An argument that's being written, which isn't on the board until it's saved.
 import ./boards { Board }
-import ./lemmas { Argument, Id, Stage }
+import ./lemmas { Argument, Id, Lemma, Stage, is_recorded }
 
 // Where in its lane a card was dropped: just before another, or last.
 pub data Drop { before: Id? }
@@ -18,38 +18,140 @@ pub fn Draft.blank(lemma: Id, stage: Stage) -> Draft {
 }
 
 pub fn Draft.revising(lemma: Id, original: Argument, stage: Stage) -> Draft {
+  claim every id: Id { result.argument.assumes.has(id) == original.assumes.has(id) }
+  claim result == Draft {
+    lemma,
+    argument: Argument { ..original, stage, assumes: result.argument.assumes },
+    original,
+  }
+
   // A file that was written by hand may list an assumption twice.
   assumes = Set.of(original.assumes).keys()
   Draft { lemma, argument: Argument { ..original, stage, assumes }, original }
 }
 
-pub fn Draft.save_to(self, edit board: Board) {
-  if board.get(@lemma) is none { return }
+// A lemma that wasn't on the first board, and that nothing has been said for or against.
+pub spec fn is_new_conjecture(lemma: Lemma, first: Board) -> Bool {
+  lemma.id >= first.next_id
+    and lemma.arguments.is_empty()
+    and not lemma.is_accepted
+    and not lemma.is_refuted
+}
 
-  assumes = @place_assumptions(edit board)
+// Each assumption that's on the board is kept. The rest, and the new ones, each get a new lemma.
+pub spec fn keeps_assumptions(draft: Draft, first: Board, assumes: [Id]) -> Bool {
+  picked = draft.argument.assumes
+  assumes.size == picked.size + draft.new_assumptions.size
+    and every at in 0..assumes.size { is_placed(picked, first, assumes, at) }
+}
+
+pub spec fn is_placed(picked: [Id], first: Board, assumes: [Id], at: Int) -> Bool {
+  require 0 <= at < assumes.size
+
+  if at < picked.size and first.has(picked[at]) {
+    assumes[at] == picked[at]
+  } else {
+    assumes[at] >= first.next_id and every earlier in 0..at { assumes[earlier] != assumes[at] }
+  }
+}
+
+pub spec fn is_as_drafted(saved: Argument, draft: Draft, first: Board) -> Bool {
+  saved.stage == draft.argument.stage
+    and keeps_assumptions(draft, first, saved.assumes)
+    and saved.title == draft.argument.title.trim()
+    and saved.notes == draft.argument.notes.trim()
+}
+
+// The lemma has gained the drafted argument. Its marks go if its card was dropped, and the rest
+// stays.
+pub spec fn is_saved(draft: Draft, first: Board, was: Lemma, now: Lemma) -> Bool {
+  now == Lemma {
+    ..was,
+    arguments: now.arguments,
+    is_accepted: was.is_accepted and draft.drop is none,
+    is_refuted: was.is_refuted and draft.drop is none,
+  }
+    and any saved in now.arguments {
+      is_as_drafted(saved, draft, first)
+        and is_recorded(was.arguments, now.arguments, saved, draft.original)
+    }
+}
+
+pub fn Draft.save_to(self, edit board: Board) {
+  claim if not (old board).has(@lemma) { identical(board, old board) }
+  claim every was in old board.lemmas {
+    if was.id == @lemma {
+      any now in board.lemmas { is_saved(self, old board, was, now) }
+    } else {
+      board.lemmas.has(was)
+    }
+  }
+
+  claim every now in board.lemmas { (old board).has(now.id) or is_new_conjecture(now, old board) }
+
+  claim board.main == old board.main
+
+  var lemma = copy (board.get(@lemma) else return)
   finished = Argument {
     title: @argument.title.trim(),
     stage: @argument.stage,
-    assumes,
+    assumes: @place_assumptions(edit board),
     notes: @argument.notes.trim(),
   }
 
-  board.change(@lemma, it => it.record(finished, original: @original))
-  if @drop is some(drop) {
-    board.change(@lemma, it => it.move_to(:stage(it.stage())))
-    board.reorder(@lemma, drop.before)
+  spec unsaved = lemma
+  prove is_as_drafted(finished, self, old board)
+  lemma.record(finished, original: @original)
+  spec recorded = lemma.arguments
+  if @drop is not none { lemma.move_to(:stage(lemma.stage())) }
+  prove lemma.arguments == recorded
+  prove is_saved(self, old board, unsaved, lemma)
+  prove every argument in lemma.arguments {
+    every id in argument.assumes { board.has(id) }
   }
+
+  _ = board.put(lemma)
+  prove board.lemmas.has(lemma)
+  if @drop is some(drop) { board.reorder(@lemma, drop.before) }
+  prove board.lemmas.has(lemma)
+  prove every was in old board.lemmas { was.id != @lemma or was == unsaved }
 }
 
 // An assumption that was deleted meanwhile comes back as a conjecture, and isn't just dropped.
 fn Draft.place_assumptions(self, edit board: Board) -> List<Id> {
+  claim keeps_assumptions(self, old board, result)
+  claim only_adds_conjectures(old board, board, result)
+
+  spec first = board
+
   // These are found first, since a conjecture may be given the number of one that was undone.
   gone = @argument.assumes.filter(id => board.get(id) is none)
   var assumes = List<Id>()
-  for id in @argument.assumes {
+  for at, id in @argument.assumes {
+    invariant assumes.size == at and only_adds_conjectures(first, board, assumes)
+    invariant every done in 0..assumes.size { is_placed(@argument.assumes, first, assumes, done) }
+
     assumes.push(if gone.has(id) { board.add("What was L{id}") } else { id })
   }
 
-  for title in @new_assumptions { assumes.push(board.add(title)) }
+  for at, title in @new_assumptions {
+    invariant assumes.size == @argument.assumes.size + at
+      and only_adds_conjectures(first, board, assumes)
+    invariant every done in 0..assumes.size { is_placed(@argument.assumes, first, assumes, done) }
+
+    assumes.push(board.add(title))
+  }
+
   assumes
+}
+
+// The second board is the first with some conjectures added, and has all of these assumptions.
+spec fn only_adds_conjectures(first: Board, second: Board, assumes: [Id]) -> Bool {
+  first.lemmas.is_prefix_of(second.lemmas)
+    and first.next_id <= second.next_id
+    and (first.lemmas.is_empty() or second.main == first.main)
+    and (every at in first.lemmas.size..second.lemmas.size {
+      is_new_conjecture(second.lemmas[at], first)
+    })
+    and (every id in assumes { second.has(id) })
 }

@@ -18,3 +18,12 @@ test "an assumption that has gone isn't mistaken for the conjecture that stands 
   board.change(2, it => it.move_to(:given))
   expect assess(board).of(1) == :hopeful
 }
+
+test "a new assumption gets its name, and a dropped card its place" {
+  var board = board_of(["refuted", "given"]), draft = Draft.blank(1, :written)
+  draft.new_assumptions = ["Parity", "Sieve"]
+  draft.drop = Drop { before: none }
+  draft.save_to(edit board)
+  expect board.lemmas.map(lemma => lemma.title) == ["given", "Parity", "Sieve", "refuted"]
+  expect board.get(1)?.assumptions() == [3, 4] and board.get(1)?.lane() == :stage(:written)
+}

@@ -1,6 +1,7 @@
 // The rules of the brief, each proved of any standings that are right. `assess` claims that its
 // are.
 import ./boards { Board, is_refutation }
+import ./drafts { Draft, is_as_drafted, is_new_conjecture }
 import ./lemmas { Argument, Id, Lemma, Stage }
 import ./routes { Plan, Step, is_on_board, is_route }
 import ./standings { Standings, are_right }
@@ -85,6 +86,23 @@ pub proof fn refuting_strengthens_nothing(
   } by {
     refuting_strengthens_nothing(first, was, second, now, refuted, other_at)
   }
+}
+
+// The harm to rule out is that saving a form makes a complete proof of an argument that wasn't one.
+pub proof fn saving_invents_no_proof(
+  draft: Draft,
+  first: Board,
+  saved: Argument,
+  second: Board,
+  now: Standings,
+) {
+  require is_as_drafted(saved, draft, first) and are_right(second.lemmas, now)
+  require any lemma in second.lemmas { lemma.arguments.has(saved) }
+  require every lemma in second.lemmas { first.has(lemma.id) or is_new_conjecture(lemma, first) }
+  require is_complete_proof(saved, now)
+
+  claim is_complete_proof(draft.argument, now) and draft.new_assumptions.is_empty()
+  claim every id in draft.argument.assumes { first.has(id) }
 }
 
 // The gap's lemma is now settled, or else its argument has been checked.

@@ -72,6 +72,14 @@ pub fn Lemma.needs_argument_for(self, lane: Lane) -> Bool {
 pub fn Lemma.move_to(edit self, lane: Lane) {
   claim @id == old @id and @arguments.size == (old @arguments).size
   claim if not (old self).needs_argument_for(lane) { @lane() == lane }
+  claim self == Lemma {
+    ..old self,
+    arguments: @arguments,
+    is_accepted: @is_accepted,
+    is_refuted: @is_refuted,
+  }
+
+  claim if lane == :stage((old self).stage()) { @arguments == old @arguments }
   claim if lane == :refuted { self == Lemma { ..old self, is_refuted: true } }
   claim every at, before in old @arguments {
     @arguments[at].stage.rank <= before.stage.rank and @arguments[at].assumes == before.assumes
