@@ -92,3 +92,42 @@ test "an assumption that's typed but not picked stops the form from being saved"
   tab.click("Save")
   expect verdict(tab, 12) == "Rests on hope: Waits on L7"
 }
+
+test "the stage that's saved is the last one that was pressed" {
+  (stage, standing) = each(
+    ("Conjectured", "Rests on hope"),
+    ("Sketched", "Proof sketched"),
+    ("Written", "Proof written"),
+  )
+  tab = open_tab("/")
+  begin_checked_argument(tab, 12)
+  tab.click(role(:button, stage))
+  tab.click("Save")
+  expect lane(tab, stage).contains("L12") and verdict(tab, 12).starts_with(standing)
+}
+
+test "removing one assumption keeps the others, old and new" {
+  tab = open_tab("/")
+  begin_checked_argument(tab, 12)
+  pick(tab, "new:7", "New lemma: new:7")
+  pick(tab, "cheby", "L5 Chebyshev's bound")
+  pick(tab, "mertens", "L7 Mertens conjecture")
+  tab.click("Remove: L5 Chebyshev's bound")
+  tab.click("Save")
+  expect tab.texts(css(".argument .label")) == ["L7", "L16"]
+  expect tab.texts(css("#card-16 h3")) == ["new:7"]
+}
+
+test "assumptions that another tab undoes while the form is open come back as conjectures" {
+  (tab, other) = (open_tab("/"), open_tab("/"))
+  begin_checked_argument(other, 7)
+  for name in ["Odd", "Even"] { pick(other, name, "New lemma: {name}") }
+  other.click("Save")
+  begin_checked_argument(tab, 12)
+  pick(tab, "Even", "L17 Even")
+  pick(tab, "Odd", "L16 Odd")
+  other.click("Undo")
+  tab.click("Save")
+  expect verdict(tab, 12) == "Rests on hope: Waits on L16 and L17"
+  expect tab.texts(css("#card-16 h3, #card-17 h3")) == ["What was L17", "What was L16"]
+}
