@@ -141,4 +141,44 @@ pub proof fn closing_the_gaps_is_enough(
   } by {
     closing_the_gaps_is_enough(plan, goal, route, later, now, earlier)
   }
+
+  prove every id in plan.steps[at].assumes() { now.of(id).is_settled() }
+  a_finished_step_is_settled(plan.steps[at], later, now)
+}
+
+proof fn a_finished_step_is_settled(step: Step, later: Board, now: Standings) {
+  require are_right(later.lemmas, now)
+  require if step.is_gap() { is_closed(step, later, now) } else { is_on_board(step, later.lemmas) }
+  require every id in step.assumes() { now.of(id).is_settled() }
+
+  claim now.of(step.id).is_settled()
+}
+
+// No work is listed that the goal doesn't rest on. Any lemmas that include the goal, and all that
+// their steps assume, include the whole route.
+pub proof fn a_route_has_nothing_spare(
+  plan: Plan,
+  goal: Id,
+  route: [Step],
+  enough: [Id],
+  at: Size,
+) {
+  require is_route(route, plan, goal) and enough.has(goal)
+  require every step in plan.steps {
+    if enough.has(step.id) {
+      every id in step.assumes() { enough.has(id) }
+    }
+  }
+
+  require at < plan.steps.size and route.has(plan.steps[at])
+  decreases plan.steps.size - at
+
+  claim enough.has(plan.steps[at].id)
+
+  // The step that assumes it comes later in the plan.
+  prove every later in at + 1..plan.steps.size {
+    if route.has(plan.steps[later]) { enough.has(plan.steps[later].id) }
+  } by {
+    a_route_has_nothing_spare(plan, goal, route, enough, later)
+  }
 }

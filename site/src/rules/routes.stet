@@ -112,20 +112,25 @@ pub fn Plan.basis(self, id: Id) -> Basis {
   @steps.first_where(step => step.id == id)?.basis else :nothing
 }
 
-// It has the plan's step for the goal, and for all that any of its steps assumes.
+// It has the plan's step for the goal, and for all that any of its steps assumes, and no other.
 pub spec fn is_route(route: [Step], plan: Plan, goal: Id) -> Bool {
-  every step in plan.steps {
-    if step.id == goal or any user in route { user.assumes().has(step.id) } { route.has(step) }
+  (every step in route { plan.steps.has(step) }) and every step in plan.steps {
+    route.has(step) == (step.id == goal or any user in route { user.assumes().has(step.id) })
   }
 }
 
 // The goal's step, and all the steps that it rests on, from the bottom up.
 pub fn Plan.route(self, goal: Id) -> List<Step> {
   claim is_route(result, self, goal)
+  claim result.all_distinct(step => step.id)
 
   var needed: List<Id> = [goal]
   for at, step in reverse @steps {
     invariant needed.has(goal)
+    invariant every id in needed {
+      id == goal or any user in @steps { needed.has(user.id) and user.assumes().has(id) }
+    }
+
     invariant every done in at..@steps.size {
       if needed.has(@steps[done].id) {
         every id in @steps[done].assumes() { needed.has(id) }

@@ -13,6 +13,10 @@ test "a gap is a conjecture or an unchecked argument, and is listed once" {
   expect gaps_of(["checked 2 3 5", "written 4", "checked 4", "", "given, checked 6", ""]) == [2, 4]
 }
 
+test "work that the goal doesn't rest on isn't a gap" {
+  expect gaps_of(["checked 2, sketched 3", "written", "", "sketched 1", "sketched 2"]) == [2]
+}
+
 test "the strongest route is taken, even if a weaker one is shorter" {
   expect gaps_of(["checked 2, checked 3 4", "", "written", "written"]) == [3, 4]
 }
