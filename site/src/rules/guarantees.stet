@@ -143,6 +143,7 @@ pub proof fn closing_the_gaps_is_enough(
   }
 
   prove every id in plan.steps[at].assumes() { now.of(id).is_settled() }
+
   a_finished_step_is_settled(plan.steps[at], later, now)
 }
 

@@ -53,3 +53,18 @@ test "a route has no link that's weaker than its goal" (entries: Entries, goal: 
   found = assess(board)
   expect plan_for(board).route(goal).all(step => found.of(step.id).rank >= found.of(goal).rank)
 }
+
+test "a chosen argument has no flaw, and a lemma goes without only if all of its have one" (
+  entries: Entries,
+) {
+  board = generated_board(entries)
+  (plan, found) = (plan_for(board), Flaws(board))
+  for lemma in board.lemmas.filter(it => it.lane() is :stage(_)) {
+    sound = found.pruned(lemma).arguments
+    if plan.basis(lemma.id) is :argument(chosen) {
+      expect sound.has(chosen)
+    } else {
+      expect sound.is_empty()
+    }
+  }
+}

@@ -68,12 +68,14 @@ pub spec fn is_not_underrated(lemma: Lemma, bar: Stage, found: Standings) -> Boo
   lemma.is_refuted or not found.reaches(lemma, bar) or found.of(lemma.id).rank >= bar.rank
 }
 
-pub spec fn are_right(all: [Lemma], found: Standings) -> Bool {
-  every lemma in all {
-    follows_marks(lemma, found) and every bar: Stage {
-      is_earned(lemma, bar, found) and is_not_underrated(lemma, bar, found)
-    }
+pub spec fn is_right(lemma: Lemma, found: Standings) -> Bool {
+  follows_marks(lemma, found) and every bar: Stage {
+    is_earned(lemma, bar, found) and is_not_underrated(lemma, bar, found)
   }
+}
+
+pub spec fn are_right(all: [Lemma], found: Standings) -> Bool {
+  every lemma in all { is_right(lemma, found) }
 }
 
 // What's true while the standing for `bar` is being handed out, after all the stronger ones.
@@ -142,5 +144,13 @@ fn Standings.award(edit self, id: Id, standing: Standing) {
 
 // The standing that this argument alone would earn.
 pub fn Standings.through(self, argument: Argument) -> Standing {
+  claim result is not :refuted | :given
+  claim every bar: Stage {
+    (result.rank >= bar.rank)
+      == (argument.stage != :conjectured
+        and argument.stage.rank >= bar.rank
+        and every id in argument.assumes { @of(id).rank >= bar.rank })
+  }
+
   earned_at(Stage.all.last_where(bar => @carries(argument, bar)) else return :unproved)
 }

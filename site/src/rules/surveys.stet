@@ -2,7 +2,7 @@
 import ./boards { Board }
 import ./flaws { Flaws }
 import ./lemmas { Argument, Id, Lemma }
-import ./routes { Plan, is_on_board }
+import ./routes { Plan, is_plan_for }
 import ./standings { Standing, Standings, are_right, assess }
 
 pub type Survey {
@@ -12,9 +12,11 @@ pub type Survey {
   pub readonly plan: Plan,
 }
   claim are_right(@board.lemmas, @standings)
-  claim every step in @plan.steps { is_on_board(step, @board.lemmas) }
+  claim is_plan_for(@plan, @board.lemmas, @standings)
 
 pub fn Survey.new(board: Board) -> Survey {
+  claim result.board == board
+
   (found, faults) = (assess(board), Flaws(board))
   Survey { board, standings: found, flaws: faults, plan: Plan(board, found, faults) }
 }
