@@ -3,7 +3,7 @@
 import ./boards { Board, is_refutation }
 import ./drafts { Draft, is_as_drafted, is_new_conjecture }
 import ./lemmas { Argument, Id, Lemma, Stage }
-import ./routes { Plan, Step, is_on_board, is_route }
+import ./routes { Plan, Step, is_on_board, is_plan_for, is_route, is_strongest }
 import ./standings { Standings, are_right }
 
 spec fn is_complete_proof(argument: Argument, found: Standings) -> Bool {
@@ -182,4 +182,45 @@ pub proof fn a_route_has_nothing_spare(
   } by {
     a_route_has_nothing_spare(plan, goal, route, enough, later)
   }
+}
+
+// The harms to rule out are "No gaps" of a goal that isn't settled, and gaps under one that is.
+pub proof fn no_gaps_means_settled(
+  board: Board,
+  found: Standings,
+  plan: Plan,
+  goal: Id,
+  route: [Step],
+) {
+  require are_right(board.lemmas, found) and is_plan_for(plan, board.lemmas, found)
+  require board.has(goal) and is_route(route, plan, goal)
+
+  claim found.of(goal).is_settled() == every step in route { not step.is_gap() }
+
+  if found.of(goal).is_settled() {
+    settled = plan.steps.map(step => step.id).filter(id => found.of(id).is_settled())
+    prove every step in plan.steps { settled.has(step.id) == found.of(step.id).is_settled() }
+    prove every step in plan.steps {
+      if found.of(step.id).is_settled() {
+        not step.is_gap() and every id in step.assumes() { found.of(id).is_settled() }
+      }
+    } by {
+      a_settled_step_is_finished(step, found)
+    }
+
+    prove every at, step in plan.steps {
+      if route.has(step) { settled.has(step.id) }
+    } by {
+      a_route_has_nothing_spare(plan, goal, route, settled, at)
+    }
+  } else if route.all(step => not step.is_gap())
+      and plan.steps.find_where(step => step.id == goal) is some(at) {
+    closing_the_gaps_is_enough(plan, goal, route, board, found, at)
+  }
+}
+
+proof fn a_settled_step_is_finished(step: Step, found: Standings) {
+  require is_strongest(step, found) and found.of(step.id).is_settled()
+
+  claim not step.is_gap() and every id in step.assumes() { found.of(id).is_settled() }
 }

@@ -289,12 +289,3 @@ pub fn Plan.route(self, goal: Id) -> List<Step> {
 
   @steps.filter(step => needed.has(step.id))
 }
-
-// The widest gaps come first.
-pub fn Plan.gaps(self, goal: Id) -> List<Step> {
-  claim if @route(goal) returns route {
-    is_permutation(result, route.filter(step => step.is_gap()))
-  }
-
-  @route(goal).filter(step => step.is_gap()).sorted_by(step => step.stage().rank)
-}

@@ -1,12 +1,11 @@
 import ./sketches { Entries, SmallId, board_of, generated_board }
 import ./standings { assess }
+import ./surveys { Survey }
 
 fn plan_for(board: Board) -> Plan { Plan(board, assess(board), Flaws(board)) }
 
 // The gaps under the first lemma.
-fn gaps_of(rows: [Str]) -> List<Id> {
-  plan_for(board_of(rows)).gaps(1).map(step => step.id).sorted()
-}
+fn gaps_of(rows: [Str]) -> List<Id> { Survey(board_of(rows)).gaps(1).map(step => step.id).sorted() }
 
 test "a gap is a conjecture or an unchecked argument, and is listed once" {
   expect gaps_of([""]) == [1]
@@ -36,11 +35,11 @@ test "a route goes through an equivalence and not round it" {
 
 test "doing all that's listed settles the goal" (entries: Entries, goal: SmallId) {
   var board = generated_board(entries)
-  plan = plan_for(board)
+  (plan, gaps) = (plan_for(board), Survey(board).gaps(goal))
   expect plan.steps.map(step => step.id).sorted() == [1, 2, 3, 4, 5, 6]
-  expect plan.gaps(goal).is_empty() == assess(board).of(goal).is_settled()
+  expect gaps.is_empty() == assess(board).of(goal).is_settled()
   if assess(board).of(goal) == :refuted { return }
-  for gap in plan.gaps(goal) {
+  for gap in gaps {
     finished = Argument { title: "Done", stage: :checked, assumes: gap.assumes() }
     board.change(gap.id, it => it.record(finished))
   }

@@ -1,8 +1,9 @@
 // A board together with all that's worked out from it.
 import ./boards { Board }
 import ./flaws { Flaws }
+import ./guarantees
 import ./lemmas { Argument, Id, Lemma }
-import ./routes { Plan, is_plan_for }
+import ./routes { Plan, Step, is_plan_for }
 import ./standings { Standing, Standings, are_right, assess }
 
 pub type Survey {
@@ -19,6 +20,26 @@ pub fn Survey.new(board: Board) -> Survey {
 
   (found, faults) = (assess(board), Flaws(board))
   Survey { board, standings: found, flaws: faults, plan: Plan(board, found, faults) }
+}
+
+// What the banner counts and the details list. The widest gaps come first.
+pub fn Survey.gaps(self, goal: Id) -> List<Step> {
+  claim if @plan.route(goal) returns steps {
+    is_permutation(result, steps.filter(step => step.is_gap()))
+  }
+
+  claim if @board.has(goal) {
+    result.is_empty() == (@standings.of(goal) is :established | :given)
+  }
+
+  claim every gap in result { @standings.of(gap.id) is not :established | :given }
+
+  route = @plan.route(goal)
+  proof if @board.has(goal) {
+    guarantees.no_gaps_means_settled(@board, @standings, @plan, goal, route)
+  }
+
+  route.filter(step => step.is_gap()).sorted_by(step => step.stage().rank)
 }
 
 // The standing that one argument gives its lemma.

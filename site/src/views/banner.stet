@@ -8,7 +8,7 @@ import ./prose { Prose }
 pub view Banner(theorem: Lemma) {
   live standing = desk.survey.standings.of(theorem.id)
   live steps = desk.survey.plan.route(theorem.id).sorted_by(step => -step.stage().rank)
-  live gap_count = @steps.count(step => step.is_gap())
+  live gap_count = desk.survey.gaps(theorem.id).size
 
   <button class="plain banner" data-standing={@standing.name} on.click={desk.select(theorem.id)}>
     <span class="heading">

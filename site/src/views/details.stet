@@ -95,7 +95,7 @@ fn delete(id: Id) {
 }
 
 view Gaps(id: Id) {
-  live gaps = desk.survey.plan.gaps(id)
+  live gaps = desk.survey.gaps(id)
 
   if @gaps.is_empty() { return }
   <section class="gaps">
