@@ -1,3 +1,4 @@
+import ./searches { leads_to, searched_rank, searched_worth }
 import ./sketches { Entries, SmallId, board_of, generated_board }
 
 test "a dependent falls to its next best route, and survives if that's as good" {
@@ -35,4 +36,61 @@ test "every lemma that weakens is listed, and none is made false" (
   }
 
   expect found.fallen.all(fall => fall.to != :refuted and fall.to.rank < fall.from.rank)
+}
+
+// The title of the argument that's named for each survivor, such as "2 by checked 3".
+fn lifelines(rows: [Str]) -> List<Text> {
+  Fallout(board_of(rows), 1).survivors.map(survivor => match survivor.basis {
+    :argument(argument) => "{survivor.id} by {argument.title}"
+    :given => "{survivor.id} given"
+    :nothing => "{survivor.id} by nothing"
+  })
+}
+
+test "a survivor's argument isn't the lost one, a weaker one, or one that leans on the survivor" {
+  expect lifelines(["given", "checked 1, written, checked 3, checked 4", "checked 2", "given"])
+    == ["2 by checked 4", "3 by checked 2"]
+}
+
+test "a given lemma survives by being given, and an idea puts nothing at risk" {
+  expect lifelines(["", "given, checked 1", "conjectured 1, checked"]) == ["2 given"]
+}
+
+test "what falls and what survives match a search of every proof tree" (entries: Entries) {
+  board = generated_board(entries)
+  for cause in 1..=6 {
+    intact = generated_board(entries.filter(entry => entry != :refute(cause)))
+    damaged = generated_board(entries + [:refute(cause)])
+    var falls = List<(Id, Int, Int)>(), survives = List<(Id, Int)>()
+    for id in 1..=6 {
+      if id == cause { continue }
+      (was, now) = (searched_rank(intact, id, []), searched_rank(damaged, id, []))
+      if now != was { falls.push((id, was, now)) }
+      if now == was and now >= 0 and leads_to(intact, id, cause, []) { survives.push((id, now)) }
+    }
+
+    found = Fallout(board, cause)
+    expect found.fallen.map(it => (it.id, it.from.rank, it.to.rank)).sorted() == falls
+    expect found.survivors.map(it => (it.id, it.standing.rank)).sorted() == survives
+    for id in 1..=6 { expect found.spares(id) == survives.any(it => it.0 == id) }
+  }
+}
+
+test "a survivor's argument earns its standing without the cause or the survivor itself" (
+  entries: Entries,
+) {
+  for cause in 1..=6 {
+    damaged = generated_board(entries + [:refute(cause)])
+    for survivor in Fallout(generated_board(entries), cause).survivors {
+      lemma = damaged.get(survivor.id) else panic("a survivor is on the board")
+      if lemma.is_accepted {
+        expect survivor.basis == :given
+        continue
+      }
+
+      :argument(named) = survivor.basis else panic("a survivor that isn't given has an argument")
+      expect lemma.arguments.has(named) and named.stage != :conjectured
+      expect searched_worth(damaged, named, [survivor.id]) == survivor.standing.rank
+    }
+  }
 }

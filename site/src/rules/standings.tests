@@ -1,3 +1,4 @@
+import ./searches { searched_rank }
 import ./sketches { Entries, board_of, generated_board }
 
 fn standings_of(rows: [Str]) -> Text {
@@ -30,23 +31,6 @@ test "a circle earns nothing until something outside it holds it up" {
 test "what assumes a refuted lemma is unproved, unless it has another route" {
   expect standings_of(["refuted, given, checked", "checked 1", "checked 2", "checked 2, checked"])
     == "refuted unproved unproved established"
-}
-
-// Searches every proof tree from the top down, never using a lemma inside its own proof.
-fn searched_rank(board: Board, id: Id, above: [Id]) -> Int {
-  lemma = board.get(id) else panic("every assumption is on the board")
-  if lemma.is_refuted { return -2 }
-  if lemma.is_accepted { return 4 }
-  if above.has(id) { return -1 }
-  if lemma.stage() == :conjectured { return 0 }
-  var best = -1
-  for argument in lemma.arguments {
-    if argument.stage == :conjectured { continue }
-    ranks = argument.assumes.map(assumed => searched_rank(board, assumed, above + [id]))
-    best = max(best, min(argument.stage.rank, ranks.min() else 4))
-  }
-
-  best
 }
 
 test "standings match a search of every proof tree" (entries: Entries) {
