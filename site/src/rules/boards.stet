@@ -112,6 +112,8 @@ pub spec fn is_refutation(first: Board, second: Board, refuted: Id) -> Bool {
 
 pub fn Board.with_refuted(self, id: Id, is_refuted: Bool) -> Board {
   claim if is_refuted { is_refutation(self, result, id) }
+  claim result.lemmas
+    == @lemmas.map(it => if it.id == id { Lemma { ..it, is_refuted } } else { it })
 
   var changed = self
   changed.change(id, lemma => lemma.is_refuted = is_refuted)

@@ -256,6 +256,8 @@ fn gaps_under(step: Step, gaps: Map<Id, Set<Id>>) -> Set<Id> {
 }
 
 pub fn Plan.basis(self, id: Id) -> Basis {
+  claim if @covers(id) { @steps.has(Step { id, basis: result }) }
+
   @steps.first_where(step => step.id == id)?.basis else :nothing
 }
 
