@@ -21,19 +21,38 @@ pub type Piece = prose(Text) | formula(List<Node>)
 type Unreadable {}
 
 const letters = ascii_set_where(c => c is 'a'..='z' | 'A'..='Z')
+const markup = ascii_set(`\{^_$`)
 
-pub fn read(text: Str) -> List<Piece> {
-  // There's no room on a card for a displayed formula, so it's set in the line.
-  undisplayed = text.replace("$$", "$")
-  var pieces = List<Piece>(), rest = undisplayed[..]
-  while rest.cut('$') is (before, some(opened)) and opened.cut('$') is (source, some(after)) {
-    pieces.push(:prose(before))
-    pieces.push(read_formula(source) catch _ { :prose("${source}$") })
-    rest = after
+// A stretch of the text. If it's a formula, `source` is what's between its dollar signs.
+data Span { typed: Str, source: Str? = none }
+
+pub fn read(text: Str) -> List<Piece> { spans(text).map(read_span) }
+
+fn spans(text: Str) -> List<Span> {
+  var found = List<Span>(), rest = text
+  while not rest.is_empty() {
+    span = first_span(rest)
+    rest = rest[span.typed.size..]
+    found.push(span)
   }
 
-  pieces.push(:prose(rest))
-  pieces.filter(piece => piece != :prose(""))
+  found
+}
+
+fn first_span(text: Str) -> Span {
+  (before, some(opened)) = text.cut('$') else return Span { typed: text }
+
+  // There's no room on a card for a displayed formula, so it's set in the line like any other.
+  fence: Str = if opened.starts_with("$") { "$$" } else { "$" }
+  inside = text[before.size + fence.size..]
+  (source, some(after)) = inside.cut_text(fence) else return Span { typed: text }
+  if not before.is_empty() { return Span { typed: before } }
+  Span { typed: text[..text.size - after.size], source }
+}
+
+fn read_span(span: Span) -> Piece {
+  source = span.source else return :prose(span.typed)
+  read_formula(source) catch _ { :prose(span.typed) }
 }
 
 // Cuts a formula after each relation, which is where a line may break.
@@ -88,7 +107,7 @@ fn read_atom(edit input: Scanner) -> Node {
       :row(nodes)
     }
     '\\' => read_command(edit input)
-    '}' | '^' | '_' => fail Unreadable {}
+    '}' | '^' | '_' | '$' => fail Unreadable {}
     '=' | '<' | '>' => :relation("{first}")
     '+' | ',' | ';' | ':' => :operator("{first}")
     '-' => :operator("−")
@@ -125,10 +144,11 @@ fn read_command(edit input: Scanner) -> Node {
   }
 }
 
+// Reads plain words, and so fails if there's TeX among them.
 fn read_braced(edit input: Scanner) -> Text {
   if not input.eat_token("\{") { fail Unreadable {} }
   inside = Text(input.eat_until('}'))
-  if not input.eat("}") { fail Unreadable {} }
+  if not input.eat("}") or inside.bytes.find_in(markup) is not none { fail Unreadable {} }
   inside
 }
 

@@ -26,3 +26,91 @@ test "so is a formula that's nested too deeply" {
 }
 
 test "no text makes it panic" (source: Text) { _ = read("${source}$") }
+
+// The text that's shown, with ▯ for each formula that's typeset.
+fn shown(text: Str) -> Text {
+  read(text).map(piece => if piece is :prose(words) { words } else { "▯" }).join("")
+}
+
+test "doubled dollar signs stay as they were typed too" {
+  text = each(`$$\unknown x$$`, `costs $$5`, `$$`, `$$x$`, `$$x \text{ if $y$}$$`)
+  expect shown(text) == text
+}
+
+expect shown(`$a$$b$, $$c$$$d$`) == "▯▯, ▯▯"
+
+test "TeX inside a command that takes plain words isn't passed off as words" {
+  text = each(`$\mathrm{\pi}$`, `$\mathrm{d^2}$`, `$\operatorname{SL_2}$`, `${\text{a{b}}$`)
+  expect shown(text) == text
+}
+
+// Random text is seldom a formula, so these tests build one from parts.
+table Simple | tex: Str {
+  letter     | `x`
+  digit      | `2`
+  greek      | `\alpha `
+  relation   | `\le `
+  wide       | `é`
+  brace      | `\{`
+  blackboard | `\mathbb{R}`
+  words      | `\text{ if }`
+}
+
+table Wrapper | before: Str | after: Str {
+  group       | `{`         | `}`
+  root        | `\sqrt{`    | `}`
+  numerator   | `\frac{`    | `}{2}`
+  denominator | `\frac{1}{` | `}`
+  power       | `e^{`       | `}`
+  index       | `a_{`       | `}^2`
+  accent      | `\hat{`     | `}`
+  fence       | `\left(`    | `\right)`
+}
+
+// Each of these makes a formula unreadable, wherever it stands.
+table Mistake      | tex: Str {
+  unknown          | `\unknown `
+  unknown_in_words | `\text{a \unknown b}`
+  unknown_in_name  | `\operatorname{\unknown}`
+  unopened         | `}`
+  unclosed         | `{`
+  bare_script      | `{x^}`
+  double_script    | `x^1^2`
+  half_fraction    | `{\frac1}`
+  cube_root        | `\sqrt[3]{x}`
+  small_blackboard | `\mathbb{k}`
+  line_break       | `\\`
+}
+
+type Layer = before(Simple) | after(Simple) | around(Wrapper)
+
+// More would pass the limit on nesting, which has its own test.
+type Layers = List<Layer> where it.size <= 16
+
+data Sample { lead: Text, layers: Layers, mistake: Mistake?, is_displayed: Bool }
+
+fn Sample.formula(self) -> Text {
+  var source = Text(@mistake?.tex else "y")
+  for layer in @layers {
+    source = match layer {
+      :before(simple) => "{simple.tex}{source}"
+      :after(simple) => "{source}{simple.tex}"
+      :around(wrapper) => "{wrapper.before}{source}{wrapper.after}"
+    }
+  }
+
+  if @is_displayed { "$${source}$$" } else { "${source}$" }
+}
+
+test "just the formulas without a mistake are typeset, and all else stays as typed" (
+  samples: List<Sample>,
+) {
+  var typed = "", expected = ""
+  for sample in samples {
+    lead = sample.lead.replace("$", "")
+    typed += lead + sample.formula()
+    expected += lead + if sample.mistake is none { "▯" } else { sample.formula() }
+  }
+
+  expect shown(typed) == expected
+}
