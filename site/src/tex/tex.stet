@@ -26,11 +26,30 @@ const markup = ascii_set(`\{^_$`)
 // A stretch of the text. If it's a formula, `source` is what's between its dollar signs.
 data Span { typed: Str, source: Str? = none }
 
-pub fn read(text: Str) -> List<Piece> { spans(text).map(read_span) }
+spec fn is_fenced(span: Span) -> Bool {
+  source = span.source else return true
+  span.typed == "${source}$" or span.typed == "$${source}$$"
+}
+
+// The spans add up to the text, and each is either typeset or shown as it was typed.
+pub fn read(text: Str) -> List<Piece> {
+  claim if spans(text) returns all {
+    result.size == all.size and every at, span in all {
+      result[at] == :prose(span.typed) or (result[at] is :formula(_) and span.source is not none)
+    }
+  }
+
+  spans(text).map(read_span)
+}
 
 fn spans(text: Str) -> List<Span> {
+  claim result.flat_map(span => span.typed.bytes) == text.bytes
+  claim every span in result { is_fenced(span) }
+
   var found = List<Span>(), rest = text
   while not rest.is_empty() {
+    invariant found.flat_map(it => it.typed.bytes) + rest.bytes == text.bytes
+
     span = first_span(rest)
     rest = rest[span.typed.size..]
     found.push(span)
@@ -40,6 +59,9 @@ fn spans(text: Str) -> List<Span> {
 }
 
 fn first_span(text: Str) -> Span {
+  claim result.typed.bytes.is_prefix_of(text.bytes)
+  claim is_fenced(result)
+
   (before, some(opened)) = text.cut('$') else return Span { typed: text }
 
   // There's no room on a card for a displayed formula, so it's set in the line like any other.
@@ -68,6 +90,8 @@ pub fn clauses(nodes: [Node]) -> List<List<Node>> {
 }
 
 fn read_formula(source: Str) -> Piece {
+  claim if succeeds { result is :formula(_) }
+
   var input = scan.new(source)
   nodes = read_row(edit input)
   if not input.is_at_end() { fail Unreadable {} }

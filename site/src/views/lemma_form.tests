@@ -46,6 +46,12 @@ test "a lemma needs a name, and a form that's abandoned leaves nothing behind" {
   expect tab.value("Statement") == ""
 }
 
+test "a formula that can't be read is on the card as it was typed" {
+  tab = open_tab("/")
+  add_lemma(tab, `Is $$\binom{n}{k}$$ <b>even</b>?`)
+  expect tab.texts(css("#card-16 h3")) == [`Is $$\binom{n}{k}$$ <b>even</b>?`]
+}
+
 test "renaming a lemma keeps its arguments, and can be undone and redone" {
   tab = open_tab("/")
   tab.click("Edit lemma")
