@@ -1,6 +1,6 @@
 import json
-import test_tabs { css, open_tab }
-import ./reading { banner }
+import test_tabs { css, open_tab, role }
+import ./reading { banner, lane }
 import ./rules/sketches { board_of }
 
 // Each lemma has a written argument from the next two, and a checked one from the one before it, so
@@ -26,4 +26,35 @@ test "a board of 200 lemmas can be worked on" with test_tabs {
   expect banner(tab).ends_with("Proof written, 99 gaps left")
   tab.click("Map")
   expect tab.count(css(".node[data-standing=established]")) == 99
+}
+
+test "Undo goes back 100 steps, and a reload clears it" with test_tabs {
+  set_time_limit(2m)
+  tab = open_tab("/")
+  tab.store(:unsent, "board", json.encode(board_of(["sketched"])))
+  for step in 0..101 {
+    tab.type("Stage of sketched", if step % 2 == 0 { "Written" } else { "Checked" })
+  }
+
+  for _ in 0..100 { tab.click("Undo") }
+  expect tab.is_disabled("Undo") and tab.is_enabled("Redo") and lane(tab, "Written") == "L1"
+  tab.click("Redo")
+  tab.reload()
+  expect tab.is_disabled("Undo") and tab.is_disabled("Redo") and lane(tab, "Checked") == "L1"
+}
+
+test "saving an argument for a lemma that another tab deleted says so, and adds nothing"
+    with test_tabs {
+  var board = board_of(["", ""])
+  tab = open_tab("/")
+  tab.store(:unsent, "board", json.encode(board))
+  tab.click("Add an argument")
+  tab.type("Name", "Sieve")
+  tab.type("Assumes", "Parity")
+  tab.click(role(:option, "New lemma: Parity"))
+  board.delete(1)
+  tab.store(:unsent, "board", json.encode(board))
+  tab.click("Save")
+  expect tab.is_visible("That lemma was deleted in another tab.")
+  expect tab.texts(css(".lemma .label")) == ["L2"]
 }
