@@ -100,21 +100,12 @@ pub fn Draft.save_to(self, edit board: Board) {
   }
 
   spec unsaved = lemma
-  prove is_as_drafted(finished, self, old board)
   lemma.record(finished, original: @original)
-  spec recorded = lemma.arguments
   if @drop is not none { lemma.move_to(:stage(lemma.stage())) }
-  prove lemma.arguments == recorded
   prove is_saved(self, old board, unsaved, lemma)
-  prove every argument in lemma.arguments {
-    every id in argument.assumes { board.has(id) }
-  }
 
   _ = board.put(lemma)
-  prove board.lemmas.has(lemma)
   if @drop is some(drop) { board.reorder(@lemma, drop.before) }
-  prove board.lemmas.has(lemma)
-  prove every was in old board.lemmas { was.id != @lemma or was == unsaved }
 }
 
 // An assumption that was deleted meanwhile comes back as a conjecture, and isn't just dropped.

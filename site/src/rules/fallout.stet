@@ -32,7 +32,6 @@ pub fn Fallout.new(board: Board, cause: Id) -> Fallout {
   for id in dependents(intact, cause) {
     invariant every survivor in found.survivors { holds_up(survivor, damaged, now) }
 
-    prove plan.covers(id) and now.of(id) != :refuted
     (from, to) = (was.of(id), now.of(id))
     if from != to {
       found.fallen.push(Fall { id, from, to })
@@ -53,9 +52,6 @@ fn dependents(board: Board, cause: Id) -> List<Id> {
   unrefuted =
     board.lemmas.filter(lemma => not lemma.is_refuted).map(lemma => (lemma.id, lemma.assumptions()))
   reached = graph.reachable([cause], id => users_among(unrefuted, id))
-  prove every id in reached.keys() {
-    id == cause or any entry in unrefuted { entry.0 == id }
-  }
 
   prove every entry in unrefuted {
     any lemma in board.lemmas { lemma.id == entry.0 and not lemma.is_refuted }

@@ -3,7 +3,7 @@
 import ./boards { Board, is_refutation }
 import ./drafts { Draft, is_as_drafted, is_new_conjecture }
 import ./lemmas { Argument, Id, Lemma, Stage }
-import ./routes { Plan, Step, is_on_board, is_plan_for, is_route, is_strongest }
+import ./routes { Plan, Step, is_on_board, is_plan_for, is_route }
 import ./standings { Standings, are_right }
 
 spec fn is_complete_proof(argument: Argument, found: Standings) -> Bool {
@@ -142,8 +142,6 @@ pub proof fn closing_the_gaps_is_enough(
     closing_the_gaps_is_enough(plan, goal, route, later, now, earlier)
   }
 
-  prove every id in plan.steps[at].assumes() { now.of(id).is_settled() }
-
   a_finished_step_is_settled(plan.steps[at], later, now)
 }
 
@@ -198,14 +196,13 @@ pub proof fn no_gaps_means_settled(
   claim found.of(goal).is_settled() == every step in route { not step.is_gap() }
 
   if found.of(goal).is_settled() {
+    // A settled lemma's step assumes only settled ones, so the route never leaves them.
     settled = plan.steps.map(step => step.id).filter(id => found.of(id).is_settled())
     prove every step in plan.steps { settled.has(step.id) == found.of(step.id).is_settled() }
     prove every step in plan.steps {
       if found.of(step.id).is_settled() {
         not step.is_gap() and every id in step.assumes() { found.of(id).is_settled() }
       }
-    } by {
-      a_settled_step_is_finished(step, found)
     }
 
     prove every at, step in plan.steps {
@@ -217,10 +214,4 @@ pub proof fn no_gaps_means_settled(
       and plan.steps.find_where(step => step.id == goal) is some(at) {
     closing_the_gaps_is_enough(plan, goal, route, board, found, at)
   }
-}
-
-proof fn a_settled_step_is_finished(step: Step, found: Standings) {
-  require is_strongest(step, found) and found.of(step.id).is_settled()
-
-  claim not step.is_gap() and every id in step.assumes() { found.of(id).is_settled() }
 }

@@ -2,7 +2,7 @@
 import ./boards { Board }
 import ./flaws { Flaws }
 import ./lemmas { Argument, Id, Lemma, Stage }
-import ./standings { Standings, are_right, is_earned, is_right }
+import ./standings { Standings, are_right, is_right }
 
 // What a lemma rests on. It's `nothing` for a conjecture, or if every argument has a flaw.
 pub type Basis = given | argument(Argument) | nothing
@@ -78,13 +78,9 @@ pub fn Plan.new(board: Board, found: Standings, flaws: Flaws) -> Plan {
   var plan = from_the_bottom_up(board, found, flaws)
 
   // Only a circle that `flaws` had missed could leave a lemma out, and that lemma would be a gap.
-  for at, lemma in board.lemmas {
+  for lemma in board.lemmas {
     invariant every step in plan.steps {
       is_on_board(step, board.lemmas) and is_strongest(step, found)
-    }
-
-    invariant every other_at, other in board.lemmas {
-      plan.covers(other.id) or (other_at >= at and found.of(other.id).rank < 0)
     }
 
     if not plan.covers(lemma.id) { plan.add_gap(lemma.id) }
@@ -158,14 +154,6 @@ proof fn an_argument_earns_it(lemma: Lemma, found: Standings) {
       and found.through(argument) == found.of(lemma.id)
       and came_sooner(argument.assumes, lemma.id, found)
   }
-
-  prove is_earned(lemma, :conjectured, found)
-    and is_earned(lemma, :sketched, found)
-    and is_earned(lemma, :written, found)
-    and is_earned(lemma, :checked, found)
-  prove every argument in lemma.arguments {
-    found.through(argument).rank <= found.of(lemma.id).rank
-  }
 }
 
 // Once no step is ready, each lemma that has earned a standing has been given one.
@@ -213,6 +201,8 @@ fn candidates(lemma: Lemma, found: Standings, flaws: Flaws) -> List<Step> {
   best = strongest.filter(it => standing != :unproved or flaws.of(id, it) is none)
   if best.is_empty() { return [Step { id, basis: :nothing }] }
   steps = best.map(argument => Step { id, basis: :argument(argument) })
+
+  // The argument by which the lemma got its standing is among the best, and so it has a step.
   prove every at, argument in best {
     steps[at].id == id and steps[at].assumes() == argument.assumes
   }

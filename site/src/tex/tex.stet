@@ -48,6 +48,7 @@ fn spans(text: Str) -> List<Span> {
 
   var found = List<Span>(), rest = text
   while not rest.is_empty() {
+    // What's been cut off and what's left always make up the text.
     invariant found.flat_map(it => it.typed.bytes) + rest.bytes == text.bytes
 
     span = first_span(rest)
