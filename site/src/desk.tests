@@ -58,3 +58,12 @@ test "saving an argument for a lemma that another tab deleted says so, and adds 
   expect tab.is_visible("That lemma was deleted in another tab.")
   expect tab.texts(css(".lemma .label")) == ["L2"]
 }
+
+test "an open form warns if another tab gives its number to another lemma" with test_tabs {
+  tab = open_tab("/")
+  tab.click(each("Add an argument", "Edit lemma"))
+  expect tab.count(css("dialog .alert")) == 0
+  tab.store(:unsent, "board", json.encode(board_of(["sketched"])))
+  expect tab.texts(css("dialog .alert"))
+    == ["Another tab has changed the board, and L1 is now “sketched”."]
+}

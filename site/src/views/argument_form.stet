@@ -7,7 +7,7 @@ import ../rules/surveys { Survey }
 import ../wording
 import ./assumption_picker { AssumptionPicker }
 import ./badges { StandingBadge }
-import ./lemma_form { TexField }
+import ./lemma_form { RenameWarning, TexField }
 
 pub view ArgumentForm(start: Draft) {
   var draft = start
@@ -52,6 +52,7 @@ pub view ArgumentForm(start: Draft) {
         }
       </div>
       <Forecast draft={@draft}/>
+      <RenameWarning id={start.lemma}/>
       <footer>
         <button type="button" on.click={prompts.close()}>"Cancel"</button>
         <button class="primary" disabled={not @can_save}>"Save"</button>

@@ -1,7 +1,7 @@
 import widgets/dialog
 import ../desk
 import ../prompts
-import ../rules/lemmas { Lemma }
+import ../rules/lemmas { Id, Lemma }
 import ../wording
 import ./prose { Prose }
 
@@ -43,6 +43,7 @@ pub view LemmaForm(original: Lemma?) {
         text={edit @draft.notes}
         placeholder="A source, a counterexample, or who is working on it."
       />
+      if original is some(lemma) { <RenameWarning id={lemma.id}/> }
       <footer>
         <button type="button" on.click={prompts.close()}>"Cancel"</button>
         <button class="primary" disabled={@draft.title.is_blank()}>"Save"</button>
@@ -54,4 +55,15 @@ pub view LemmaForm(original: Lemma?) {
 pub view TexField(label: Str, edit text: Text, placeholder: Str) {
   <label>{label} <textarea placeholder={placeholder} value={edit @text}></textarea></label>
   if @text.has('$') { <p class="statement preview"><Prose text={@text}/></p> }
+}
+
+// A form knows its lemma by number, which may be another lemma's once another tab opens a board.
+pub view RenameWarning(id: Id) {
+  var first_title: Text? = desk.survey.board.get(id)?.title
+
+  if desk.survey.board.get(id) is some(lemma) and lemma.title != @first_title {
+    <p class="alert warning" role="alert">
+      "Another tab has changed the board, and {wording.label(id)} is now “{lemma.title}”."
+    </p>
+  }
 }
