@@ -50,12 +50,16 @@ Where SPEC.md is silent, the page does this:
   gaps, choosing one lemma at a time, so the list isn't always the shortest there could be.
 - A lemma can't be deleted while another assumes it, since that would close a gap by forgetting it.
 - Rewording a lemma or an argument changes no stage. Whether it needs checking again is up to you.
+- A form knows lemmas by number. If another tab removes one of its assumptions, that comes back as a
+  conjecture. If its lemma's number comes to have another name, the form warns you, and still saves.
 - Undo goes back 100 steps. A reload, or a change in another tab, clears it.
 
 ## What's proved
 
-These hold for every board, of any call that returns. The claims are in site/src/rules, and
-guarantees.stet is the place to start.
+These hold for every board, of any call that returns. The claims are in site/src/rules, where
+guarantees.stet is the place to start, and in site/src/tex/tex.stet. None says what the page draws.
+
+**Standings**
 
 - A lemma that's neither refuted nor given is established exactly when it has a checked argument
   whose assumptions are all established or given.
@@ -63,20 +67,48 @@ guarantees.stet is the place to start.
   assumes one of the group, then none of them is established.
 - A lemma is refuted exactly when it's marked so. Refuting one makes no other refuted, and raises no
   standing.
-- Each lemma gets the strongest standing that its arguments earn, and no more.
-- Closing a route's gaps leaves every step of that route established or given. That each lemma gets
-  a route, and that it's the strongest, is only tested.
-- No two lemmas share a number, and every assumption is on the board. A file or a saved board is
-  checked for both when it's read.
+- Each lemma gets the strongest standing that its arguments earn, and no more. Below Established,
+  the claim shares its meaning of "earn" with the code, so that meaning is only tested.
+
+**Gaps**
+
+- A lemma has no gaps exactly when it's established or given.
+- Every lemma has a route, which has no circle. Each argument on it earns its lemma's whole standing.
+- The gaps are the unchecked steps of that route, once each. The route has only what its goal rests
+  on, and no gap is established or given already. A shorter route may exist.
+- Closing a route's gaps leaves every step of that route established or given.
+- An argument that's named for a survivor of a refutation is its own, and still earns the standing
+  that's shown. Which lemmas are listed as falling or surviving is only tested.
+
+**Changing the board**
+
+- A draft for a lemma that's on the board is saved with its stage and all of its assumptions. Each
+  one that's new, or has gone, becomes a conjecture of its own. So what's saved is a complete proof
+  only if the draft was. That the form or the drag makes the right draft is only tested.
+- Saving replaces the argument that was being edited, or adds one if that isn't there. It changes no
+  other argument or lemma, and withdraws a refutation or an acceptance only when the card was moved.
+- Discarding an argument removes that one, and leaves the rest of its lemma alone.
+- No two lemmas share a number, and every assumption is on the board. For a file or a saved board,
+  both are checked at run time, as it's read.
+
+**Formulas**
+
+- Reading a text keeps all of it as typed, apart from whole formulas between dollar signs that get
+  typeset. Which formulas can be read, and what they're read as, is only tested.
 
 ## What's only tested
 
-- On generated boards and by example: the choice of routes, which arguments are called circular, the
-  lists of what falls and what survives, and the map's layout. The standings are also compared with a
-  search of every proof tree.
-- By example: the TeX reader.
+- On generated boards of six lemmas, against a search of every proof tree: the standings below
+  Established, the lists of what falls and what survives, and that a survivor's argument doesn't lean
+  on the survivor.
+- On those boards and by example: where an unproved lemma's route stops, which arguments are called
+  circular, and the map's layout.
+- On generated formulas: one with a mistake anywhere in it stays as typed, and one without is typeset.
+- By example: the choice between routes that are as strong, the order of the gaps, and what a formula
+  is read as.
 - In Chromium: all that the page draws, and what dragging, the forms, undo, saving, files and two
-  tabs do to the board. The largest board tried has 200 lemmas. Dragging by touch isn't tested.
+  tabs do to the board. Dragging is tried by mouse, and by emulated touch at a tablet's and a phone's
+  size. The largest board tried has 200 lemmas.
 
 ## The code
 
