@@ -1,0 +1,28 @@
+import json
+import test_tabs { BrowserTab, css, open_tab }
+import ../rules/sketches { board_of }
+
+with test_tabs
+
+fn open_board(rows: [Str]) -> BrowserTab {
+  tab = open_tab("/")
+  tab.store(:unsent, "board", json.encode(board_of(rows)))
+  tab
+}
+
+test "a given lemma isn't proved by what follows from it" {
+  tab = open_board(["given, checked 2", "checked 1"])
+  expect tab.texts(css(".worth")) == ["Circular through L2"]
+  tab.click("More for checked 2")
+  tab.click("Edit argument")
+  expect tab.texts(css(".forecast strong")) == ["Circular through L2"]
+  tab.click("Cancel")
+  tab.click("Map")
+  expect tab.attribute(css("#knot-1-0"), "data-standing") == "unproved"
+}
+
+test "an argument gets no credit for what its assumption owes to the lemma itself" {
+  tab = open_board(["checked 2, checked", "checked 1, sketched"])
+  expect tab.texts(css(".worth"))
+    == ["Proof sketched: partly circular through L2", "A complete proof"]
+}
