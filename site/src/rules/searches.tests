@@ -6,8 +6,8 @@ import ./lemmas { Argument, Id }
 pub fn searched_rank(board: Board, id: Id, above: [Id]) -> Int {
   lemma = board.get(id) else panic("every assumption is on the board")
   if lemma.is_refuted { return -2 }
-  if lemma.is_accepted { return 4 }
   if above.has(id) { return -1 }
+  if lemma.is_accepted { return 4 }
   argued = lemma.arguments.filter(argument => argument.stage != :conjectured)
   argued.map(argument => searched_worth(board, argument, above + [id])).max() else 0
 }
