@@ -3,7 +3,7 @@ import ./rules/flaws { Flaw }
 import ./rules/lemmas { Argument, Id, Lane, Lemma }
 import ./rules/routes { Step }
 import ./rules/standings { Standing }
-import ./rules/surveys { Survey }
+import ./rules/surveys { Survey, Worth }
 
 pub fn label(id: Id) -> Text { "L{id}" }
 
@@ -37,6 +37,7 @@ pub fn flaw_phrase(flaw: Flaw) -> Text {
     :only_an_idea => "Only an idea so far"
     :assumes_refuted(ids) => "Assumes refuted {labels(ids)}"
     :circular(ids) => "Circular through {labels(ids)}"
+    :partly_circular(ids) => "Partly circular through {labels(ids)}"
   }
 }
 
@@ -68,9 +69,13 @@ pub table meaning(standing: Standing) -> Str {
 }
 
 // What one argument does for its lemma.
-pub fn worth(survey: Survey, id: Id, argument: Argument) -> Text {
-  if survey.flaws.of(id, argument) is some(flaw) { return flaw_phrase(flaw) }
-  earned = survey.standings.through(argument)
+pub fn worth(survey: Survey, argument: Argument, found: Worth) -> Text {
+  earned = found.standing
+  if found.flaw is some(:partly_circular(ids)) {
+    return "{earned.label}: partly circular through {labels(ids)}"
+  }
+
+  if found.flaw is some(flaw) { return flaw_phrase(flaw) }
   if earned == :established { return "A complete proof" }
   weakest = survey.weakest_links(argument)
   if weakest.is_empty() { earned.label } else { "{earned.label}: waits on {labels(weakest)}" }

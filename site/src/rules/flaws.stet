@@ -5,7 +5,12 @@ import ./boards { Board }
 import ./lemmas { Argument, Id, Lemma }
 
 // Each list has the assumptions that are to blame.
-pub type Flaw = only_an_idea | assumes_refuted(List<Id>) | circular(List<Id>)
+pub type Flaw =
+  | only_an_idea
+  | assumes_refuted(List<Id>)
+  | circular(List<Id>)
+  // It earns something, but no more without a circle. That takes standings, so Survey finds it.
+  | partly_circular(List<Id>)
 
 // `captives` has, for each lemma on a circle, the lemmas that can't be argued for without it.
 pub type Flaws { refuted: Set<Id>, captives: Map<Id, Set<Id>> = Map() }

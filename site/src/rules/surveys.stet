@@ -1,6 +1,6 @@
 // A board together with all that's worked out from it.
 import ./boards { Board }
-import ./flaws { Flaws }
+import ./flaws { Flaw, Flaws }
 import ./guarantees
 import ./lemmas { Argument, Id, Lemma }
 import ./routes { Plan, Step, is_plan_for }
@@ -42,9 +42,27 @@ pub fn Survey.gaps(self, goal: Id) -> List<Step> {
   route.filter(step => step.is_gap()).sorted_by(step => step.stage().rank)
 }
 
-// The standing that one argument gives its lemma.
-pub fn Survey.worth(self, id: Id, argument: Argument) -> Standing {
-  if @flaws.of(id, argument) is none { @standings.through(argument) } else { :unproved }
+// The standing that one argument gives its lemma, and the flaw that holds it back.
+pub data Worth { standing: Standing, flaw: Flaw? = none }
+
+// An assumption counts only for what it has earned without the lemma that's being argued for.
+pub fn Survey.worth(self, id: Id, argument: Argument) -> Worth {
+  if @flaws.of(id, argument) is some(flaw) { return Worth { standing: :unproved, flaw } }
+  apparent = @standings.through(argument)
+
+  // What got its standing before this lemma did owes it nothing, which saves assessing again.
+  if argument.assumes.all(assumed => @standings.turn(assumed) < @standings.turn(id)) {
+    return Worth { standing: apparent }
+  }
+
+  unaided = assess(@board.with_refuted(id, true))
+  standing = unaided.through(argument)
+  if standing == apparent { return Worth { standing } }
+  ids = argument.assumes.filter(assumed => unaided.of(assumed).rank < apparent.rank)
+  Worth {
+    standing,
+    flaw: if standing == :unproved { :circular(ids) } else { :partly_circular(ids) },
+  }
 }
 
 // The assumptions that keep an argument from earning as much as its own stage would.

@@ -14,7 +14,7 @@ test "an argument is worth what its best proof tree earns without its own lemma"
         searched_worth(board, argument, [lemma.id])
       }
 
-      expect survey.worth(lemma.id, argument).rank == searched
+      expect survey.worth(lemma.id, argument).standing.rank == searched
     }
   }
 }

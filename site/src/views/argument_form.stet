@@ -70,7 +70,7 @@ view Forecast(draft: Draft) {
   <p class="forecast row" role="status">
     <span>"Where {wording.label(draft.lemma)} will stand:"</span>
     <StandingBadge standing={@outcome.standings.of(draft.lemma)}/>
-    if @outcome.flaws.of(draft.lemma, draft.argument) is some(flaw) {
+    if @outcome.worth(draft.lemma, @wordless.argument).flaw is some(flaw) {
       <strong class="warning">{wording.flaw_phrase(flaw)}</strong>
     }
   </p>

@@ -28,9 +28,9 @@ pub view Arguments(lemma: Lemma) {
 }
 
 view Entry(id: Id, argument: Argument, is_best: Bool) {
-  live earned = desk.survey.worth(id, argument)
+  live worth = desk.survey.worth(id, argument)
 
-  <article class="argument" data-standing={@earned.name}>
+  <article class="argument" data-standing={@worth.standing.name}>
     <header>
       <h4><Prose text={argument.title}/></h4>
       <Controls id={id} argument={argument}/>
@@ -43,7 +43,7 @@ view Entry(id: Id, argument: Argument, is_best: Bool) {
       for at, assumed in argument.assumes key at { <LemmaLink id={assumed}/> }
     </div>
     <footer>
-      <span class="worth">{wording.worth(desk.survey, id, argument)}</span>
+      <span class="worth">{wording.worth(desk.survey, argument, @worth)}</span>
       if is_best { <span class="best">"Best route"</span> }
     </footer>
   </article>

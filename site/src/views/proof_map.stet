@@ -57,12 +57,13 @@ view Knot(lemma: Lemma, at: Int, places: Layout, route: [Step]) {
   argument = lemma.arguments.get(at) else return
   box = places.boxes.get(lemma.id) else return
   knot = paths.knot(box, at, lemma.arguments.size)
+  worth = desk.survey.worth(lemma.id, argument)
 
   <g
     id="knot-{lemma.id}-{at}"
     class="knot"
     class.bold={route.has(Step { id: lemma.id, basis: :argument(argument) })}
-    data-standing={desk.survey.worth(lemma.id, argument).name}
+    data-standing={worth.standing.name}
   >
     <path d="M{knot.x} {box.y + box_height} V{knot.y}"/>
     for n, wire in places.wires.filter(it => it.link.user == lemma.id and it.link.argument == at)
@@ -74,7 +75,7 @@ view Knot(lemma: Lemma, at: Int, places: Layout, route: [Step]) {
       cx={knot.x}
       cy={knot.y}
       r="6"
-      data-tip="{argument.title} ({argument.stage.name}). {wording.worth(desk.survey, lemma.id, argument)}."
+      data-tip="{argument.title} ({argument.stage.name}). {wording.worth(desk.survey, argument, worth)}."
     />
   </g>
 }
