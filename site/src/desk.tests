@@ -1,5 +1,5 @@
 import json
-import test_tabs { css, open_tab, role }
+import test_tabs { BrowserTab, css, open_tab, role }
 import ./reading { banner, lane }
 import ./rules/sketches { board_of }
 
@@ -66,4 +66,52 @@ test "an open form warns if another tab gives its number to another lemma" with 
   tab.store(:unsent, "board", json.encode(board_of(["sketched"])))
   expect tab.texts(css("dialog .alert"))
     == ["Another tab has changed the board, and L1 is now “sketched”."]
+}
+
+fn open_board(board: Board) -> BrowserTab {
+  tab = open_tab("/")
+  tab.store(:unsent, "board", json.encode(board))
+  tab
+}
+
+// Begins a checked argument for L1 that assumes L2.
+fn argue_from_second(tab: BrowserTab) {
+  tab.click("Add an argument")
+  tab.type("Name", "Sieve")
+  tab.click(role(:button, "Checked"))
+  tab.type("Assumes", "L2")
+  tab.click(role(:option, "L2 sketched"))
+}
+
+test "an assumption isn't swapped for the lemma that another tab gives its number to"
+    with test_tabs {
+  tab = open_board(board_of(["sketched", "sketched"]))
+  argue_from_second(tab)
+  tab.store(:unsent, "board", json.encode(board_of(["sketched", "given"])))
+  tab.press_in("Name", "enter")
+  expect banner(tab) == "sketched, Proof sketched, 1 gap left"
+  expect tab.texts(css("dialog .alert p"))
+    == ["Another tab has changed the board, and L2 is now “given”."]
+}
+
+test "renaming a lemma keeps the statement that another tab has given it" with test_tabs {
+  (tab, other) = (open_tab("/"), open_tab("/"))
+  tab.click("Edit lemma")
+  tab.type("Name", "PNT")
+  other.click("Edit lemma")
+  other.type("Statement", "Primes thin out.")
+  other.click("Save")
+  tab.click(css("dialog button:enabled", showing: "Save"))
+  expect tab.texts(css(".details h2, .details > header .statement")) == ["PNT", "Primes thin out."]
+}
+
+test "what's typed for a lemma that another tab deletes stays in the form" with test_tabs {
+  var board = board_of(["", ""])
+  tab = open_board(board)
+  tab.click(each("Add an argument", "Edit lemma"))
+  tab.type("Name", "An hour's work")
+  board.delete(1)
+  tab.store(:unsent, "board", json.encode(board))
+  tab.press_in("Name", "enter")
+  expect tab.count(css("dialog")) == 1 and tab.value("Name") == "An hour's work"
 }
