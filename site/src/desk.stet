@@ -81,14 +81,17 @@ pub fn open(other: Board) {
   select(none)
 }
 
+// A tab that was frozen may not have heard what the others have saved.
+pub fn catch_up() { @saved.read_again() }
+
 pub fn step_back() {
-  @saved.read_again()
+  catch_up()
   var board = copy @saved.value
   if @history.undo(edit board) { @saved.set(board) }
 }
 
 pub fn step_forward() {
-  @saved.read_again()
+  catch_up()
   var board = copy @saved.value
   if @history.redo(edit board) { @saved.set(board) }
 }

@@ -54,9 +54,17 @@ test "saving an argument for a lemma that another tab deleted says so, and adds 
   tab.click(role(:option, "New lemma: Parity"))
   board.delete(1)
   tab.store(:unsent, "board", json.encode(board))
-  tab.click("Save")
+  tab.press_in("Name", "enter")
+  expect tab.texts(css("dialog .alert"))
+    == ["Another tab has deleted L1. This can be saved if it's brought back."]
+  expect tab.is_disabled("Save") and tab.texts(css(".lemma .label")) == ["L2"]
+}
+
+test "setting a stage on a lemma that has gone unnoticed says so" with test_tabs {
+  tab = open_board(board_of(["sketched"]))
+  tab.store(:unsent, "board", json.encode(Board()), is_heard: false)
+  tab.type("Stage of sketched", "Checked")
   expect tab.is_visible("That lemma was deleted in another tab.")
-  expect tab.texts(css(".lemma .label")) == ["L2"]
 }
 
 test "an open form warns if another tab gives its number to another lemma" with test_tabs {
@@ -64,7 +72,7 @@ test "an open form warns if another tab gives its number to another lemma" with 
   tab.click(each("Add an argument", "Edit lemma"))
   expect tab.count(css("dialog .alert")) == 0
   tab.store(:unsent, "board", json.encode(board_of(["sketched"])))
-  expect tab.texts(css("dialog .alert"))
+  expect tab.texts(css("dialog .alert p:first-child"))
     == ["Another tab has changed the board, and L1 is now “sketched”."]
 }
 
@@ -101,7 +109,7 @@ test "renaming a lemma keeps the statement that another tab has given it" with t
   other.click("Edit lemma")
   other.type("Statement", "Primes thin out.")
   other.click("Save")
-  tab.click(css("dialog button:enabled", showing: "Save"))
+  tab.click("Save anyway")
   expect tab.texts(css(".details h2, .details > header .statement")) == ["PNT", "Primes thin out."]
 }
 
@@ -114,4 +122,32 @@ test "what's typed for a lemma that another tab deletes stays in the form" with 
   tab.store(:unsent, "board", json.encode(board))
   tab.press_in("Name", "enter")
   expect tab.count(css("dialog")) == 1 and tab.value("Name") == "An hour's work"
+}
+
+test "an argument that another tab has changed is saved beside it, after a warning" with test_tabs {
+  tab = open_board(board_of(["sketched"]))
+  tab.click("More for sketched")
+  tab.click("Edit argument")
+  tab.type("Name", "Mine")
+  var board = board_of(["sketched"])
+  board.change(1, it => it.arguments[0].title = "Theirs")
+  tab.store(:unsent, "board", json.encode(board))
+  expect tab.texts(css("dialog .alert p")) == [
+    "Another tab has changed L1 since you saw it.",
+    "This argument isn't there as it was, so saving adds it as another.",
+  ]
+  tab.click("Save anyway")
+  expect tab.texts(css(".argument h4")) == ["Theirs", "Mine"]
+}
+
+test "a lemma that another tab adds while the form is open can be assumed with no warning"
+    with test_tabs {
+  tab = open_board(board_of(["sketched"]))
+  tab.click("Add an argument")
+  tab.type("Name", "Sieve")
+  tab.store(:unsent, "board", json.encode(board_of(["sketched", "given"])))
+  tab.type("Assumes", "L2")
+  tab.click(role(:option, "L2 given"))
+  tab.click("Save")
+  expect tab.texts(css(".argument .label")) == ["L2"]
 }

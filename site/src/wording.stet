@@ -1,4 +1,5 @@
 // The phrases in which the page explains what it has worked out.
+import ./rules/clashes { Clash }
 import ./rules/flaws { Flaw }
 import ./rules/lemmas { Argument, Id, Lane, Lemma }
 import ./rules/routes { Step }
@@ -38,6 +39,14 @@ pub fn flaw_phrase(flaw: Flaw) -> Text {
     :assumes_refuted(ids) => "Assumes refuted {labels(ids)}"
     :circular(ids) => "Circular through {labels(ids)}"
     :partly_circular(ids) => "Partly circular through {labels(ids)}"
+  }
+}
+
+pub fn clash_phrase(clash: Clash) -> Text {
+  match clash {
+    :deleted(id) => "Another tab has deleted {label(id)}. This can be saved if it's brought back."
+    :renamed(id, title) => "Another tab has changed the board, and {label(id)} is now “{title}”."
+    :changed(id) => "Another tab has changed {label(id)} since you saw it."
   }
 }
 

@@ -1,64 +1,66 @@
-import widgets/dialog
 import ../desk
-import ../prompts
+import ../rules/clashes
 import ../rules/drafts { Draft }
 import ../rules/lemmas { Argument, Stage }
 import ../rules/surveys { Survey }
 import ../wording
 import ./assumption_picker { AssumptionPicker }
 import ./badges { StandingBadge }
-import ./lemma_form { RenameWarning, TexField }
+import ./forms { FormDialog }
+import ./lemma_form { TexField }
 
 pub view ArgumentForm(start: Draft) {
   var draft = start
   var query = ""
+  var seen = clashes.seen_on(desk.survey.board)
 
   // Saving without an assumption that's only half entered would make the argument look too strong.
   live can_save = not @draft.argument.title.is_blank() and @query.is_blank()
   live heading = "An argument for {wording.label(start.lemma)}"
 
-  fn save() {
-    desk.save_argument(copy @draft)
-    prompts.close()
-  }
-
-  <dialog.AlertDialog aria-label={@heading} on.close={prompts.close()}>
-    <h2>{@heading}</h2>
-    <form on.submit={save()}>
-      <label>
-        "Name"
-        <input
-          autofocus
-          autocomplete="off"
-          placeholder="Induction on n"
-          value={edit @draft.argument.title}
-        />
-      </label>
-      <AssumptionPicker draft={edit @draft} query={edit @query}/>
-      <TexField
-        label="How it goes"
-        text={edit @draft.argument.notes}
-        placeholder="The main idea, or where it's written down."
+  <FormDialog
+    heading={@heading}
+    subject={start.lemma}
+    seen={@seen}
+    assumes={@draft.argument.assumes}
+    is_complete={@can_save}
+    on.save={desk.save_argument(copy @draft)}
+  >
+    view caution() {
+      if start.original is some(original)
+          and desk.survey.board.get(start.lemma) is some(lemma)
+          and not lemma.arguments.has(original) {
+        <p>"This argument isn't there as it was, so saving adds it as another."</p>
+      }
+    }
+    <label>
+      "Name"
+      <input
+        autofocus
+        autocomplete="off"
+        placeholder="Induction on n"
+        value={edit @draft.argument.title}
       />
-      <div class="segmented" role="group" aria-label="Stage">
-        for stage in Stage.all {
-          <button
-            type="button"
-            aria-pressed={@draft.argument.stage == stage}
-            on.click={@draft.argument.stage = stage}
-          >
-            {stage.label}
-          </button>
-        }
-      </div>
-      <Forecast draft={@draft}/>
-      <RenameWarning id={start.lemma}/>
-      <footer>
-        <button type="button" on.click={prompts.close()}>"Cancel"</button>
-        <button class="primary" disabled={not @can_save}>"Save"</button>
-      </footer>
-    </form>
-  </dialog.AlertDialog>
+    </label>
+    <AssumptionPicker draft={edit @draft} query={edit @query} seen={edit @seen}/>
+    <TexField
+      label="How it goes"
+      text={edit @draft.argument.notes}
+      placeholder="The main idea, or where it's written down."
+    />
+    <div class="segmented" role="group" aria-label="Stage">
+      for stage in Stage.all {
+        <button
+          type="button"
+          aria-pressed={@draft.argument.stage == stage}
+          on.click={@draft.argument.stage = stage}
+        >
+          {stage.label}
+        </button>
+      }
+    </div>
+    <Forecast draft={@draft}/>
+  </FormDialog>
 }
 
 // Says what saving would do, so that a circle is noticed as it's being drawn.

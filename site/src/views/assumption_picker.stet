@@ -2,6 +2,7 @@
 import unicode
 import widgets/combobox { MultiSelect, Option }
 import ../desk
+import ../rules/clashes { Seen }
 import ../rules/drafts { Draft }
 import ../rules/lemmas { Id }
 import ../wording
@@ -9,12 +10,17 @@ import ../wording
 // An option's value is a lemma's number, or else this and a new lemma's name.
 const new_prefix = "new:"
 
-pub view AssumptionPicker(edit draft: Draft, edit query: Text) {
+pub view AssumptionPicker(edit draft: Draft, edit query: Text, edit seen: Seen) {
   live chosen =
     @draft.argument.assumes.map(existing) + @draft.new_assumptions.map(title => invented(title))
 
   fn choose(options: [Option]) {
-    @draft.argument.assumes = options.filter_map(option => option.value.to_int())
+    picked = options.filter_map(option => option.value.to_int())
+    for id in picked {
+      if not @draft.argument.assumes.has(id) { @seen[id] = desk.survey.board.get(id) else continue }
+    }
+
+    @draft.argument.assumes = picked
     @draft.new_assumptions =
       options.filter_map(option => Text(try option.value.strip_prefix(new_prefix)))
   }
