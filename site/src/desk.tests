@@ -151,3 +151,12 @@ test "a lemma that another tab adds while the form is open can be assumed with n
   tab.click("Save")
   expect tab.texts(css(".argument .label")) == ["L2"]
 }
+
+test "work that the browser couldn't store isn't lost to a reload without a question"
+    with test_tabs {
+  tab = open_board(board_of(["sketched"]))
+  tab.set_storage_full(true)
+  tab.type("Stage of sketched", "Written")
+  tab.reload()
+  expect tab.browser_messages() == ["Leave site?"]
+}

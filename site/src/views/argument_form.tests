@@ -131,3 +131,14 @@ test "assumptions that another tab undoes while the form is open come back as co
   expect verdict(tab, 12) == "Rests on hope: Waits on L16 and L17"
   expect tab.texts(css("#card-16 h3, #card-17 h3")) == ["What was L17", "What was L16"]
 }
+
+test "an Escape too many at the list of assumptions doesn't throw the argument away" {
+  tab = open_tab("/")
+  begin_checked_argument(tab, 12)
+  tab.type("How it goes", "An hour's work")
+  tab.type("Assumes", "L7")
+  for _ in 0..2 { tab.press("escape") }
+  expect tab.is_visible("Discard what you've entered?")
+  tab.click("Keep editing")
+  expect tab.value("How it goes") == "An hour's work"
+}
