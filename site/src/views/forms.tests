@@ -8,7 +8,7 @@ with test_tabs
 // Each is a form for L1. Those for an argument assume L2.
 type Opening = lemma | argument | new_argument | move
 
-fn begin(tab: BrowserTab, opening: Opening) {
+fn open_form(tab: BrowserTab, opening: Opening) {
   tab.store(:unsent, "board", json.encode(first_board()))
   match opening {
     :lemma => tab.click("Edit lemma")
@@ -23,7 +23,10 @@ fn begin(tab: BrowserTab, opening: Opening) {
       tab.click("A new argument")
     }
   }
+}
 
+fn begin(tab: BrowserTab, opening: Opening) {
+  open_form(tab, opening)
   tab.type("Name", "Typed here")
   if opening is :new_argument | :move {
     tab.type("Assumes", "L2")
@@ -83,5 +86,47 @@ test "a form saves unasked only if its lemma, and what its assumptions say, are 
     } else {
       expect stored(tab).contains("Typed here") and tab.count(css("dialog")) == 0
     }
+  }
+}
+
+// Each way to put something in a form.
+type Input = nothing | field(Text) | new_assumption | stage
+
+fn enter(tab: BrowserTab, input: Input) {
+  match input {
+    :nothing => {}
+    :field(label) => tab.type(label, "Typed here")
+    :new_assumption => {
+      tab.type("Assumes", "Parity")
+      tab.click(role(:option, "New lemma: Parity"))
+    }
+    :stage => tab.click(role(:button, "Written"))
+  }
+
+  tab.focus("Name")
+}
+
+test "Escape and a reload ask first exactly when something has been entered in a form" {
+  set_time_limit(3m)
+  opening = each(Opening.lemma, Opening.argument, Opening.new_argument)
+  inputs: List<Input> = if opening == :lemma {
+    [:nothing, :field("Name"), :field("Statement"), :field("Notes")]
+  } else {
+    [:nothing, :field("Name"), :field("How it goes"), :field("Assumes"), :new_assumption, :stage]
+  }
+
+  tab = open_tab("/")
+  for asked, input in inputs {
+    open_form(tab, opening)
+    enter(tab, input)
+    tab.press("escape")
+    if input != :nothing {
+      expect tab.is_visible("Discard what you've entered?")
+      tab.click("Keep editing")
+    }
+
+    expect tab.count(css("dialog")) == if input == :nothing { 0 } else { 1 }
+    tab.reload()
+    expect tab.browser_messages().size == asked
   }
 }
