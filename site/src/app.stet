@@ -9,7 +9,7 @@ import ./desk
 import ./views/banner { Banner }
 import ./views/details { Details }
 import ./views/dialogs { Dialogs }
-import ./views/guidance { EmptyBoard, ExampleHint, NothingShown }
+import ./views/guidance { EmptyBoard, ExampleHint, NothingShown, StorageWarning }
 import ./views/lanes { Lanes }
 import ./views/proof_map { ProofMap }
 import ./views/toolbar { Toolbar }
@@ -89,6 +89,7 @@ view NarrowBody() {
 
 view Workspace() {
   <main class="workspace">
+    <StorageWarning/>
     if desk.is_example { <ExampleHint/> }
     if desk.main_theorem is some(theorem) { <Banner theorem={theorem}/> }
     <tabs.Panel id="display" class="display">

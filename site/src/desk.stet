@@ -1,4 +1,5 @@
 // The board that's open, which the browser keeps between visits.
+import router
 import storage
 import extra/undo { History }
 import widgets/toasts
@@ -24,8 +25,15 @@ pub live main_theorem = find(@survey.board.main)
 
 pub live is_example = @saved.value == example.prime_number_theorem()
 pub live is_unreadable = @saved.is_unreadable
+pub live is_unsaved = @saved.has_failed
 pub live can_undo = @history.can_undo()
 pub live can_redo = @history.can_redo()
+
+task guard_unsaved {
+  run while @is_unsaved
+
+  await router.ask_before_leaving("Leave without saving?")
+}
 
 var selected_id: Id? = none
 

@@ -160,3 +160,16 @@ test "work that the browser couldn't store isn't lost to a reload without a ques
   tab.reload()
   expect tab.browser_messages() == ["Leave site?"]
 }
+
+test "the board can be downloaded for as long as it isn't stored" with test_tabs {
+  tab = open_board(board_of(["sketched"]))
+  tab.set_storage_full(true)
+  tab.type("Stage of sketched", "Written")
+  tab.click("Download the board")
+  expect json.decode<Board>(tab.downloads()[0].text()).get(1)?.stage() == :written
+  tab.set_storage_full(false)
+  tab.type("Stage of sketched", "Checked")
+  expect tab.count(css(".alert")) == 0
+  tab.reload()
+  expect tab.browser_messages().is_empty() and lane(tab, "Checked") == "L1"
+}

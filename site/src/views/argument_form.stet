@@ -24,6 +24,7 @@ pub view ArgumentForm(start: Draft) {
     seen={@seen}
     assumes={@draft.argument.assumes}
     is_complete={@can_save}
+    has_changes={@draft != start or not @query.is_blank()}
     on.save={desk.save_argument(copy @draft)}
   >
     view caution() {

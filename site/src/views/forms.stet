@@ -1,4 +1,5 @@
 // What the forms for a lemma and for an argument have in common.
+import router
 import widgets/dialog
 import ../desk
 import ../prompts
@@ -15,6 +16,7 @@ pub view FormDialog(
   seen: Seen,
   assumes: [Id] = [],
   is_complete: Bool,
+  has_changes: Bool,
   on.save,
   caution: view(),
   children: view(),
@@ -32,8 +34,31 @@ pub view FormDialog(
     prompts.close()
   }
 
+  // Escape is easily pressed once too often, so it asks where Cancel doesn't.
+  action escape() {
+    skip if running
+
+    if has_changes
+        and not await dialog.confirm(
+          "Discard what you've entered?",
+          accept: "Discard",
+          decline: "Keep editing",
+          is_destructive: true,
+        ) {
+      return
+    }
+
+    prompts.close()
+  }
+
+  task guard_changes {
+    run while has_changes
+
+    await router.ask_before_leaving("Leave without saving?")
+  }
+
   // A stray click outside an AlertDialog doesn't throw away what has been typed.
-  <dialog.AlertDialog aria-label={heading} on.close={prompts.close()}>
+  <dialog.AlertDialog aria-label={heading} on.close={escape()}>
     <h2>{heading}</h2>
     <form on.submit={save([])}>
       children()

@@ -1,8 +1,17 @@
-// What the page says to someone who has no board of their own yet.
+// What the page says to someone who has no board of their own yet, or may lose theirs.
 import ../board_files
 import ../desk
 import ../prompts
 import ../rules/boards { Board }
+
+pub view StorageWarning() {
+  if desk.is_unsaved {
+    <p class="alert warning" role="alert">
+      "Your latest changes aren't saved in this browser."
+      <button class="link" on.click={board_files.download()}>"Download the board"</button>
+    </p>
+  }
+}
 
 pub view ExampleHint() {
   if desk.is_unreadable {

@@ -6,7 +6,8 @@ import ./forms { FormDialog }
 import ./prose { Prose }
 
 pub view LemmaForm(original: Lemma?) {
-  var draft = original else Lemma { id: 0, title: "" }
+  live start = original else Lemma { id: 0, title: "" }
+  var draft = @start
   var seen = clashes.seen_on(desk.survey.board)
   live heading = if original is some(lemma) {
     "Edit {wording.label(lemma.id)}"
@@ -37,6 +38,7 @@ pub view LemmaForm(original: Lemma?) {
     subject={original?.id}
     seen={@seen}
     is_complete={not @draft.title.is_blank()}
+    has_changes={@draft != @start}
     on.save={save()}
   >
     view caution() { <p>"Saving replaces just the fields that you've edited."</p> }

@@ -41,6 +41,7 @@ test "a lemma needs a name, and a form that's abandoned leaves nothing behind" {
   tab.type("Statement", `$\alpha$`)
   expect tab.is_disabled("Save") and tab.texts(css(".preview mi")) == ["α"]
   tab.press("escape")
+  tab.click("Discard")
   expect tab.is_disabled("Undo")
   tab.click("New lemma")
   expect tab.value("Statement") == ""
