@@ -67,3 +67,30 @@ test "the page says when what was saved can't be read" {
   tab.store(:unsent, "board", "garbage")
   expect tab.is_visible("The board that was saved in this browser couldn't be read.")
 }
+
+test "a saved board that can't be read can be downloaded, even after it has been replaced" {
+  tab = open_tab("/")
+  tab.store(:unsent, "board", "a year's work")
+  if each(false, true) {
+    tab.click("start your own board")
+    tab.reload()
+  }
+
+  tab.click("File")
+  tab.click("Download the unreadable board")
+  expect tab.downloads()[0].text() == "a year's work"
+}
+
+test "work that this tab hasn't heard of isn't replaced without asking" {
+  tab = open_tab("/")
+  tab.store(:unsent, "board", json.encode(board_of(["checked"])), is_heard: false)
+  tab.click("start your own board")
+  expect tab.is_visible("Replace this board?")
+}
+
+test "a file that has no numbers left for new lemmas is refused" {
+  tab = open_tab("/")
+  open_text(tab, `{"lemmas":[],"next_id":9223372036854775807}`)
+  expect tab.count(css(".toast"), showing: "That file isn't a board") == 1
+  expect tab.is_disabled("Undo")
+}
