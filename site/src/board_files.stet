@@ -6,9 +6,14 @@ import widgets/toasts
 import ./desk
 import ./rules/boards { Board }
 
+// Past this, other programs that read JSON lose a number's last digits.
+const largest_number = 9_007_199_254_740_991
+
 pub fn download() {
   Files.download(File([json.pretty(json.encode(desk.survey.board))], "lemmas.json"))
 }
+
+pub fn download_unread(text: Str) { Files.download(File([text], "unreadable.json")) }
 
 pub action open_file(file: File) {
   queue if running
@@ -19,15 +24,19 @@ pub action open_file(file: File) {
     return toasts.show("That file isn't a board: {problem}", kind: :error, duration: 12s)
   }
 
+  if board.next_id > largest_number {
+    return toasts.show("That file isn't a board: its numbers are too large.", kind: :error)
+  }
+
   replace_with(board)
 }
 
 pub action replace_with(board: Board) {
   skip if running
 
+  desk.catch_up()
   has_work = not desk.is_example and not desk.survey.board.lemmas.is_empty()
-  detail =
-    "Undo can bring it back until you close or reload this page. To keep it, download it first."
+  detail = "Undo can bring it back, but not after a reload or a change in another tab. To keep it, download it first."
   if has_work
       and not await dialog.confirm(
         "Replace this board?",

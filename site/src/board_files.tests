@@ -65,7 +65,9 @@ test "an argument from a file can be edited even if it assumes itself, or one le
 test "the page says when what was saved can't be read" {
   tab = open_tab("/")
   tab.store(:unsent, "board", "garbage")
-  expect tab.is_visible("The board that was saved in this browser couldn't be read.")
+  expect tab.is_visible(
+    "The board that was saved in this browser couldn't be read. You can download it from File."
+  )
 }
 
 test "a saved board that can't be read can be downloaded, even after it has been replaced" {

@@ -10,11 +10,13 @@ import ./rules/fallout { Fallout }
 import ./rules/lemmas { Id, Lemma }
 import ./rules/surveys { Survey }
 
+const key = "board"
+
 var history = History<Board>.new(max_steps: 100)
 
 // Undo would erase another tab's work, so a change from outside forgets the history.
 live saved = storage.slot(
-  "board",
+  key,
   example.prime_number_theorem(),
   area: :unsent,
   on.outside_change: @history.clear(),
@@ -28,6 +30,15 @@ pub live is_unreadable = @saved.is_unreadable
 pub live is_unsaved = @saved.has_failed
 pub live can_undo = @history.can_undo()
 pub live can_redo = @history.can_redo()
+
+// The text of a saved board that couldn't be read, which the slot sets aside at the next save.
+pub var unread: Text? = none
+
+task find_unread {
+  restart on @is_unreadable
+
+  @unread = Storage.get(:unsent, if @is_unreadable { key } else { "{key}.unread" })
+}
 
 task guard_unsaved {
   run while @is_unsaved

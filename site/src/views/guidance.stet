@@ -16,7 +16,7 @@ pub view StorageWarning() {
 pub view ExampleHint() {
   if desk.is_unreadable {
     <p class="alert warning" role="alert">
-      "The board that was saved in this browser couldn't be read."
+      "The board that was saved in this browser couldn't be read. You can download it from File."
     </p>
   }
   <p class="hint">
