@@ -39,6 +39,16 @@ test "doubled dollar signs stay as they were typed too" {
 
 expect shown(`$a$$b$, $$c$$$d$`) == "▯▯, ▯▯"
 
+test "a dollar sign that's escaped neither opens nor closes a formula" {
+  expect shown(`Pay \$5 if $x$ and $y$.`) == `Pay \$5 if ▯ and ▯.`
+  expect read(`$\$5$`) == [:formula([:upright("$"), :upright("5")])]
+}
+
+test "a tie is a space, and not the sign for being asymptotic" {
+  expect read(`$f~g$`) == read(`$f\ g$`)
+  expect read(`$\text{if~so}$`) == read(`$\text{if so}$`)
+}
+
 test "TeX inside a command that takes plain words isn't passed off as words" {
   text = each(`$\mathrm{\pi}$`, `$\mathrm{d^2}$`, `$\operatorname{SL_2}$`, `${\text{a{b}}$`)
   expect shown(text) == text

@@ -97,3 +97,24 @@ test "a double click on Save adds one lemma" {
   tab.double_click("Save")
   expect lane(tab, "Conjectured") == "L7 L12 L16"
 }
+
+test "an overline covers all that it's over" {
+  tab = open_tab("/")
+  add_lemma(tab, `$\overline{A \cup B}$`)
+  bar = tab.bounding_box(css("#card-16 :is(mover > mo, .overlined)"))
+  expect bar.width > 0.9 * tab.bounding_box(css("#card-16 math")).width
+}
+
+test "a long formula in a name stays inside its card and the details" {
+  tab = open_tab("/")
+  formula = "${"a + ".repeat(30)}b$"
+  add_lemma(tab, formula)
+  tab.click("Add an argument")
+  tab.type("Name", formula)
+  tab.click("Save")
+  tab.click("More for this lemma")
+  tab.click("Make it the main theorem")
+  for place in ["#card-16", ".details", ".argument", ".lemma-link", ".banner"] {
+    expect not tab.overflows_horizontally(css(place))
+  }
+}
