@@ -62,6 +62,7 @@ table Simple | tex: Str {
   relation   | `\le `
   wide       | `é`
   brace      | `\{`
+  dollar     | `\$`
   blackboard | `\mathbb{R}`
   words      | `\text{ if }`
 }
@@ -117,7 +118,7 @@ test "just the formulas without a mistake are typeset, and all else stays as typ
 ) {
   var typed = "", expected = ""
   for sample in samples {
-    lead = sample.lead.replace("$", "")
+    lead = sample.lead.replace(`\`, `\\`).replace("$", `\$`)
     typed += lead + sample.formula()
     expected += lead + if sample.mistake is none { "▯" } else { sample.formula() }
   }
