@@ -35,16 +35,19 @@ body { background: var(--paper); }
 .label { color: var(--tone); font: 700 0.75rem / 1.3 var(--font-sans); white-space: nowrap; }
 
 /* A formula that's too wide to wrap scrolls. The padding keeps its scripts from being clipped. */
-.statement {
+.statement, :where(:has(> .formula)) {
+  max-width: 100%;
   padding-block: 0.15em;
   overflow: auto hidden;
-  font-family: var(--font-heading);
-  line-height: 1.4;
   scrollbar-width: thin;
-  white-space: pre-line;
 }
 
+.statement { font-family: var(--font-heading); line-height: 1.4; white-space: pre-line; }
+
 .formula { display: inline-block; }
+
+/* Few fonts can stretch a bar, so an overline is a border. */
+.overlined { padding-top: 0.12em; border-top: 1px solid; }
 
 math {
   margin-block: 0.1em;

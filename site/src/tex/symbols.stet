@@ -19,7 +19,7 @@ pub const italic_letters = by_name([
 
 pub const upright_letters = by_name([
   "Gamma Γ  Delta Δ  Theta Θ  Lambda Λ  Xi Ξ  Pi Π  Sigma Σ  Phi Φ  Psi Ψ  Omega Ω  aleph ℵ",
-  "infty ∞  nabla ∇  emptyset ∅  forall ∀  exists ∃  neg ¬  dots …  ldots …  cdots ⋯  # #  % %",
+  "infty ∞  nabla ∇  emptyset ∅  forall ∀  exists ∃  neg ¬  dots …  ldots …  cdots ⋯  # #  % %  $ $",
   `langle ⟨  rangle ⟩  lfloor ⌊  rfloor ⌋  lceil ⌈  rceil ⌉  { {  } }  | ‖`,
 ])
 
@@ -43,4 +43,4 @@ pub const functions: List<Text> =
 pub const alphabets =
   by_name(["mathbb 𝔸𝔹ℂ𝔻𝔼𝔽𝔾ℍ𝕀𝕁𝕂𝕃𝕄ℕ𝕆ℙℚℝ𝕊𝕋𝕌𝕍𝕎𝕏𝕐ℤ", "mathcal 𝒜ℬ𝒞𝒟ℰℱ𝒢ℋℐ𝒥𝒦ℒℳ𝒩𝒪𝒫𝒬ℛ𝒮𝒯𝒰𝒱𝒲𝒳𝒴𝒵"])
 
-pub const accents = by_name(["hat ^  widehat ^  bar ¯  overline ‾  tilde ~  widetilde ~"])
+pub const accents = by_name(["hat ^  widehat ^  bar ¯  tilde ~  widetilde ~"])

@@ -14,11 +14,15 @@ pub type Node =
   | root(Node)
   | fraction(Node, Node)
   | accented(Node, Text)
+  | overlined(Node)
   | scripted(base: Node, below: Node, above: Node)
 
 pub type Piece = prose(Text) | formula(List<Node>)
 
 type Unreadable {}
+
+// MathML trims an ordinary space.
+const space = "\u{a0}"
 
 const letters = ascii_set_where(c => c is 'a'..='z' | 'A'..='Z')
 const markup = ascii_set(`\{^_$`)
@@ -63,14 +67,27 @@ fn first_span(text: Str) -> Span {
   claim result.typed.bytes.is_prefix_of(text.bytes)
   claim is_fenced(result)
 
-  (before, some(opened)) = text.cut('$') else return Span { typed: text }
+  start = find_fence(text, "$") else return Span { typed: text }
 
   // There's no room on a card for a displayed formula, so it's set in the line like any other.
-  fence: Str = if opened.starts_with("$") { "$$" } else { "$" }
-  inside = text[before.size + fence.size..]
-  (source, some(after)) = inside.cut_text(fence) else return Span { typed: text }
-  if not before.is_empty() { return Span { typed: before } }
-  Span { typed: text[..text.size - after.size], source }
+  fence: Str = if text[start..].starts_with("$$") { "$$" } else { "$" }
+  inside = text[start + fence.size..]
+  end = find_fence(inside, fence) else return Span { typed: text }
+  if start > 0 { return Span { typed: text[..start] } }
+  Span { typed: text[..end + 2 * fence.size], source: inside[..end] }
+}
+
+// A backslash takes the next character for itself, so `\$` is no fence.
+fn find_fence(text: [u8], fence: [u8]) -> Size? {
+  claim if result is some(at) { at < text.size and text[at..].starts_with(fence) }
+
+  var at = 0
+  while at < text.size {
+    if text[at..].starts_with(fence) { return at }
+    at += if text[at] == '\\' { 2 } else { 1 }
+  }
+
+  none
 }
 
 fn read_span(span: Span) -> Piece {
@@ -136,6 +153,7 @@ fn read_atom(edit input: Scanner) -> Node {
     '=' | '<' | '>' => :relation("{first}")
     '+' | ',' | ';' | ':' => :operator("{first}")
     '-' => :operator("−")
+    '~' => :words(space)
     '\'' => :upright("′")
     'a'..='z' | 'A'..='Z' | 'α'..='ω' => :italic("{first}")
     else => :upright("{first}")
@@ -161,10 +179,11 @@ fn read_command(edit input: Scanner) -> Node {
       :fraction(numerator, read_atom(edit input))
     }
     "sqrt" if input.skip_to_token() != '[' => :root(read_atom(edit input))
-    "text" | "mathrm" => :words(read_braced(edit input).replace(" ", "\u{a0}"))
+    "overline" => :overlined(read_atom(edit input))
+    "text" | "mathrm" => :words(read_braced(edit input).replace(" ", space))
     "operatorname" => :function(read_braced(edit input))
     "left" | "right" => if input.eat_token(".") { :row([]) } else { read_atom(edit input) }
-    "," | ";" | " " | "quad" => :words("\u{a0}")
+    "," | ";" | " " | "quad" => :words(space)
     else => fail Unreadable {}
   }
 }
@@ -174,7 +193,7 @@ fn read_braced(edit input: Scanner) -> Text {
   if not input.eat_token("\{") { fail Unreadable {} }
   inside = Text(input.eat_until('}'))
   if not input.eat("}") or inside.bytes.find_in(markup) is not none { fail Unreadable {} }
-  inside
+  inside.replace("~", space)
 }
 
 fn restyled(node: Node, capitals: Str) -> Node {

@@ -15,7 +15,7 @@
 }
 
 .banner[data-standing="established"] { background: var(--wash); box-shadow: 0 0 0 2px var(--tone); }
-.heading { display: grid; }
+.heading { display: grid; max-width: 100%; }
 strong { font: 700 1.35rem / 1.2 var(--font-heading); }
 .tally { font: italic 1.15rem var(--font-heading); }
 

@@ -56,7 +56,7 @@ p, h2, h3 { margin: 0; }
 .caption, .reason { color: var(--muted-foreground); font-size: 0.75rem; line-height: 1.3; }
 .caption { display: flex; gap: 0.5em; }
 h3 { font: 700 1rem / 1.2 var(--font-heading); }
-.statement { max-width: 100%; font-size: 0.875rem; }
+.statement { font-size: 0.875rem; }
 .selected { box-shadow: 0 0 0 2px var(--foreground); }
 
 /* A card that falls is knocked askew. */

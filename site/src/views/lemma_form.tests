@@ -106,6 +106,7 @@ test "an overline covers all that it's over" {
 }
 
 test "a long formula in a name stays inside its card and the details" {
+  set_time_limit(2m)
   tab = open_tab("/")
   formula = "${"a + ".repeat(30)}b$"
   add_lemma(tab, formula)

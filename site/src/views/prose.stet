@@ -33,6 +33,7 @@ view Term(node: Node) {
     :root(inner) => <msqrt><Term node={inner}/></msqrt>
     :fraction(top, bottom) => <mfrac><Term node={top}/><Term node={bottom}/></mfrac>
     :accented(base, mark) => <mover accent="true"><Term node={base}/><mo>{mark}</mo></mover>
+    :overlined(inner) => <mrow class="overlined"><Term node={inner}/></mrow>
     :scripted(base, below, above) => <msubsup>
       <Term node={base}/><Term node={below}/><Term node={above}/>
     </msubsup>
