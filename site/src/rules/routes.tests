@@ -24,6 +24,13 @@ test "of two routes that are as strong, the one with fewer gaps is taken" {
   expect gaps_of(["checked 2 3, checked 4", "written", "written", "checked 5", "written"]) == [5]
 }
 
+test "tidying a lane doesn't change which gaps are listed" {
+  var board = board_of(["checked 2, checked 3", "written", "written"])
+  expect Survey(board).gaps(1).map(step => step.id) == [2]
+  board.reorder(3, 2)
+  expect Survey(board).gaps(1).map(step => step.id) == [2]
+}
+
 test "where a route is broken, the gap is the lemma that needs a new argument" {
   expect gaps_of(["checked 2 4", "checked 3", "refuted", "sketched"]) == [2, 4]
   expect gaps_of(["checked 2", "checked 3", "checked 2"]) == [2]
