@@ -74,3 +74,13 @@ test "a chosen argument has no flaw, and a lemma goes without only if all of its
     }
   }
 }
+
+test "the order of the cards makes no difference to a plan" (
+  entries: Entries,
+  moved: List<SmallId>,
+) {
+  var board = generated_board(entries)
+  before = plan_for(board)
+  for id in moved { board.reorder(id, none) }
+  expect plan_for(board).steps == before.steps
+}
