@@ -36,7 +36,9 @@ view FileMenu() {
     <menus.MenuItem on.click={prompts.open(:open_file)}>"Open…"</menus.MenuItem>
     <menus.MenuItem on.click={board_files.download()}>"Download"</menus.MenuItem>
     if desk.unread is some(text) {
-      <menus.MenuItem on.click={board_files.download_unread(text)}>"Download the unreadable board"</menus.MenuItem>
+      <menus.MenuItem on.click={board_files.download_unread(text)}>
+        "Download the unreadable board"
+      </menus.MenuItem>
     }
     <hr/>
     <menus.MenuItem on.click={board_files.replace_with(example.prime_number_theorem())}>
