@@ -221,7 +221,8 @@ fn candidates(lemma: Lemma, found: Standings, flaws: Flaws) -> List<Step> {
   steps
 }
 
-// Looks only at the steps whose assumptions all have their own step already.
+// Looks only at the steps whose assumptions all have their own step already. A tie goes by number,
+// since the cards' order changes with every drag.
 fn easiest(waiting: [Step], gaps: Map<Id, Set<Id>>) -> Step? {
   claim if result is some(step) {
     waiting.has(step) and every id in step.assumes() { gaps.has(id) }
@@ -232,7 +233,7 @@ fn easiest(waiting: [Step], gaps: Map<Id, Set<Id>>) -> Step? {
   }
 
   ready = waiting.filter(step => step.assumes().all(id => gaps.has(id)))
-  ready.min_by(step => gaps_under(step, gaps).size)
+  ready.min_by(step => (gaps_under(step, gaps).size, step.id))
 }
 
 fn gaps_under(step: Step, gaps: Map<Id, Set<Id>>) -> Set<Id> {
