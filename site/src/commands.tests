@@ -28,3 +28,22 @@ test "a card moves by the keys that the help names" {
   for name in ["space", "right", "space"] { tab.press(name) }
   expect lane(tab, "Written") == "L2 L6" and verdict(tab, 4).starts_with("Established")
 }
+
+test "the keys work while the details cover a narrow window" {
+  tab = open_tab("/")
+  tab.resize(1100, 800)
+  tab.click("Open L12")
+  tab.press("a")
+  tab.type("Name", "Random model")
+  tab.press("enter")
+  expect tab.texts(css(".argument h4")) == ["Random model"]
+  tab.press("ctrl+z")
+  expect tab.count(css(".argument")) == 0
+
+  // Escape closes a menu first, and then the details.
+  tab.click("More for this lemma")
+  for left in [1, 0] {
+    tab.press("escape")
+    expect tab.count(css(".details")) == left
+  }
+}
