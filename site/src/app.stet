@@ -38,13 +38,14 @@ task follow_width {
   }
 }
 
-view Page() {
-  var listener = shortcuts.Listener()
+var listener = shortcuts.Listener()
 
-  <div
-    class="app"
-    on.keydown={if @listener.press(event, commands.keyed) is some(chosen) { commands.run(chosen) }}
-  >
+fn run_shortcut(key: KeyEvent) {
+  if @listener.press(key, commands.keyed) is some(chosen) { commands.run(chosen) }
+}
+
+view Page() {
+  <div class="app" on.keydown={run_shortcut(event)}>
     <Masthead/>
     if @is_narrow { <NarrowBody/> } else { <WideBody/> }
     <Dialogs/>
@@ -81,7 +82,8 @@ view WideBody() {
 view NarrowBody() {
   <Workspace/>
   if desk.selected is some(lemma) {
-    <dialog.Sheet class="drawer" side={:right} aria-label="Details" on.close={desk.select(none)}>
+    // A key never leaves a dialog, so this one listens for itself.
+    <dialog.Sheet class="drawer" side={:right} aria-label="Details" on.keydown={run_shortcut(event)} on.close={desk.select(none)}>
       <Details key={lemma.id} lemma={lemma}/>
     </dialog.Sheet>
   }
