@@ -75,25 +75,12 @@ pub fn Plan.new(board: Board, found: Standings, flaws: Flaws) -> Plan {
   proved require are_right(board.lemmas, found)
   claim is_plan_for(result, board.lemmas, found)
 
-  var plan = from_the_bottom_up(board, found, flaws)
-
-  // Only a circle that `flaws` had missed could leave a lemma out, and that lemma would be a gap.
-  for lemma in board.lemmas {
-    invariant every step in plan.steps {
-      is_on_board(step, board.lemmas) and is_strongest(step, found)
-    }
-
-    if not plan.covers(lemma.id) { plan.add_gap(lemma.id) }
+  plan = from_the_bottom_up(board, found, flaws)
+  if not board.lemmas.all(lemma => plan.covers(lemma.id)) {
+    panic("the flaws cut every circle of unproved lemmas")
   }
 
   plan
-}
-
-fn Plan.add_gap(edit self, id: Id) {
-  proved require not @covers(id)
-  claim @steps == old @steps + [Step { id, basis: :nothing }]
-
-  @steps.push(Step { id, basis: :nothing })
 }
 
 fn from_the_bottom_up(board: Board, found: Standings, flaws: Flaws) -> Plan {
