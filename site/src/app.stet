@@ -83,7 +83,13 @@ view NarrowBody() {
   <Workspace/>
   if desk.selected is some(lemma) {
     // A key never leaves a dialog, so this one listens for itself.
-    <dialog.Sheet class="drawer" side={:right} aria-label="Details" on.keydown={run_shortcut(event)} on.close={desk.select(none)}>
+    <dialog.Sheet
+      class="drawer"
+      side={:right}
+      aria-label="Details"
+      on.keydown={run_shortcut(event)}
+      on.close={desk.select(none)}
+    >
       <Details key={lemma.id} lemma={lemma}/>
     </dialog.Sheet>
   }

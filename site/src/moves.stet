@@ -20,11 +20,7 @@ pub fn move(id: Id, lane: Lane, before: Id? = none) {
     return
   }
 
-  desk.change(board => {
-    board.change(id, it => it.move_to(lane))
-    board.reorder(id, before)
-  })
-
+  desk.change(board => board.move_card(id, lane, before))
   report_setback(lemma, lane)
   if lane == :refuted { desk.select(id) }
 }

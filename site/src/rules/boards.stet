@@ -1,6 +1,6 @@
 // The whole document: every lemma in the order of its card, and which is the main theorem.
 import json { Json }
-import ./lemmas { Id, Lemma }
+import ./lemmas { Id, Lane, Lemma }
 
 pub type Board {
   pub readonly lemmas: List<Lemma>,
@@ -56,7 +56,7 @@ pub fn Board.add(edit self, title: Str, statement: Str = "", notes: Str = "") ->
 pub fn Board.put(edit self, lemma: Lemma) -> Bool {
   claim result == (has_id(old @lemmas, lemma.id) and can_be_on(old @lemmas, lemma))
   claim if not result { identical(self, old self) }
-  claim @lemmas.size == (old @lemmas).size
+  claim @lemmas.size == (old @lemmas).size and @main == old @main and @next_id == old @next_id
   claim every at, before in old @lemmas {
     @lemmas[at] == if result and before.id == lemma.id { lemma } else { before }
   }
@@ -80,6 +80,8 @@ pub fn Board.delete(edit self, id: Id) -> ignorable Bool {
   claim result == (has_id(old @lemmas, id) and not is_used)
   claim if result { not has_id(@lemmas, id) } else { identical(self, old self) }
   claim every lemma in old @lemmas { lemma.id == id or @lemmas.has(lemma) }
+  claim every lemma in @lemmas { (old @lemmas).has(lemma) }
+  claim @main == if result and old @main == id { none } else { old @main }
 
   at = @lemmas.find_where(lemma => lemma.id == id) else return false
   if @lemmas.any(lemma => lemma.id != id and lemma.assumes(id)) { return false }
@@ -103,11 +105,26 @@ pub fn Board.reorder(edit self, id: Id, before: Id?) {
   @lemmas.insert(to, moved)
 }
 
-// The second board is the first with one lemma refuted.
+// Drops a card in a lane, as far as that needs no argument to advance.
+pub fn Board.move_card(edit self, id: Id, lane: Lane, before: Id?) {
+  claim every lemma in old @lemmas { lemma.id == id or @lemmas.has(lemma) }
+  claim if lane == :refuted { is_refutation(old self, self, id) }
+  claim @main == old @main
+
+  @change(id, lemma => lemma.move_to(lane))
+  @reorder(id, before)
+}
+
+// The second board is the first with one lemma refuted, and its cards in any order.
 pub spec fn is_refutation(first: Board, second: Board, refuted: Id) -> Bool {
-  first.lemmas.size == second.lemmas.size and every at, lemma in first.lemmas {
-    second.lemmas[at] == Lemma { ..lemma, is_refuted: lemma.is_refuted or lemma.id == refuted }
-  }
+  (every was in first.lemmas { second.lemmas.has(after_refuting(was, refuted)) })
+    and every now in second.lemmas {
+      any was in first.lemmas { now == after_refuting(was, refuted) }
+    }
+}
+
+pub spec fn after_refuting(lemma: Lemma, refuted: Id) -> Lemma {
+  Lemma { ..lemma, is_refuted: lemma.is_refuted or lemma.id == refuted }
 }
 
 pub fn Board.with_refuted(self, id: Id, is_refuted: Bool) -> Board {

@@ -79,10 +79,16 @@ pub fn Lemma.move_to(edit self, lane: Lane) {
     is_refuted: @is_refuted,
   }
 
+  claim @is_refuted == (lane == :refuted) and @is_given() == (lane == :given)
   claim if lane == :stage((old self).stage()) { @arguments == old @arguments }
   claim if lane == :refuted { self == Lemma { ..old self, is_refuted: true } }
   claim every at, before in old @arguments {
-    @arguments[at].stage.rank <= before.stage.rank and @arguments[at].assumes == before.assumes
+    @arguments[at]
+      == if lane is :stage(stage) and before.stage.rank > stage.rank {
+        Argument { ..before, stage }
+      } else {
+        before
+      }
   }
 
   @is_refuted = lane == :refuted
