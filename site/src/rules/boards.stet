@@ -1,6 +1,6 @@
 // The whole document: every lemma in the order of its card, and which is the main theorem.
 import json { Json }
-import ./lemmas { Id, Lane, Lemma }
+import ./lemmas { Id, Lane, Lemma, are_taken_back }
 
 pub type Board {
   pub readonly lemmas: List<Lemma>,
@@ -108,6 +108,10 @@ pub fn Board.reorder(edit self, id: Id, before: Id?) {
 // Drops a card in a lane, as far as that needs no argument to advance.
 pub fn Board.move_card(edit self, id: Id, lane: Lane, before: Id?) {
   claim every lemma in old @lemmas { lemma.id == id or @lemmas.has(lemma) }
+  claim every was in old @lemmas {
+    was.id != id or any now in @lemmas { now.id == id and are_taken_back(was.arguments, now.arguments, lane) }
+  }
+
   claim if lane == :refuted { is_refutation(old self, self, id) }
   claim @main == old @main
 

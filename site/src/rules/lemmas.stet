@@ -67,6 +67,17 @@ pub fn Lemma.needs_argument_for(self, lane: Lane) -> Bool {
   lane is :stage(stage) and stage.rank > @stage().rank
 }
 
+// The second list is the first, with each argument that was further on than the lane now at its stage.
+pub spec fn are_taken_back(first: [Argument], second: [Argument], lane: Lane) -> Bool {
+  first.size == second.size and every at, before in first {
+    if lane is :stage(stage) and before.stage.rank > stage.rank {
+      second[at] == Argument { ..before, stage }
+    } else {
+      second[at] == before
+    }
+  }
+}
+
 // Moves the card as near to a lane as it can go without advancing an argument. Moving it back takes
 // each argument that was further along back with it.
 pub fn Lemma.move_to(edit self, lane: Lane) {
@@ -82,14 +93,7 @@ pub fn Lemma.move_to(edit self, lane: Lane) {
   claim @is_refuted == (lane == :refuted) and @is_given() == (lane == :given)
   claim if lane == :stage((old self).stage()) { @arguments == old @arguments }
   claim if lane == :refuted { self == Lemma { ..old self, is_refuted: true } }
-  claim every at, before in old @arguments {
-    @arguments[at]
-      == if lane is :stage(stage) and before.stage.rank > stage.rank {
-        Argument { ..before, stage }
-      } else {
-        before
-      }
-  }
+  claim are_taken_back(old @arguments, @arguments, lane)
 
   @is_refuted = lane == :refuted
   if lane != :refuted { @is_accepted = lane == :given }
