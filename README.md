@@ -11,6 +11,21 @@ It's written in Stet, whose pages are experimental, and has only been tried in C
     stet test           # runs the tests, of which the page's need Chromium
     stet release        # writes the site to site/dist
 
+## Questions for the owner
+
+SPEC.md doesn't settle these. The first can mislead someone, so answer it before a release.
+
+1. **Should an edit take back a check?** Today it doesn't. Rewrite an established lemma's statement,
+   or take an assumption off a checked argument, and it stays Checked, so the main theorem can say "No
+   gaps" of something that nobody has checked. The page could ask at such an edit, or put the
+   arguments that it touches back to Written, which would also happen for a mended typo.
+2. **Must the list of gaps be the shortest?** Today it's always enough, but may be longer than it need
+   be. If the theorem needs A and B, A follows from either P or Q, and B follows from Q, it may list
+   both P and Q. Finding the shortest takes a search that can be slow on a large board.
+3. **Is Undo enough of a safeguard?** Deleting a lemma or an argument doesn't ask, and nor does
+   dragging a card back. Undo is cleared by a reload or by a change in another tab, and the only other
+   copy is one that was downloaded. The page could ask first, or keep earlier boards.
+
 ## Using it
 
 A first visit shows the prime number theorem, half proved. Drag the Mertens conjecture to Refuted:
@@ -21,7 +36,8 @@ the Riemann hypothesis falls, and the theorem survives by another route.
 - **Click a card** to see its gaps and its arguments, or to ask "What if it's false?"
 - **Add an argument,** and pick what it assumes. A name that isn't on the board becomes a new card.
 - **The Map** draws every argument, with the best route in bold.
-- Everyday TeX between dollar signs is typeset. A formula that the page can't read stays as typed.
+- Everyday TeX between dollar signs is typeset. A formula that the page can't read stays as typed,
+  and so does `\$`.
 - The browser keeps one board, and **File** downloads or opens one. Press `?` for the keys.
 
 ## Its rules
@@ -46,12 +62,19 @@ Where SPEC.md is silent, the page does this:
 - An argument at Conjectured is kept as an idea, and counts for nothing.
 - A refutation overrides a proof or an acceptance, and erases neither, so it can be withdrawn. A
   refuted lemma that has a complete proof is flagged as a conflict.
+- What an argument is said to be worth leaves out all that its assumptions owe to its own lemma, even
+  if that lemma is given, or has another proof.
 - A lemma's gaps are those of its strongest route. Between routes that are as strong, it prefers fewer
-  gaps, choosing one lemma at a time, so the list isn't always the shortest there could be.
+  gaps, choosing one lemma at a time. The order of the cards makes no difference.
 - A lemma can't be deleted while another assumes it, since that would close a gap by forgetting it.
 - Rewording a lemma or an argument changes no stage. Whether it needs checking again is up to you.
-- A form knows lemmas by number. If another tab removes one of its assumptions, that comes back as a
-  conjecture. If its lemma's number comes to have another name, the form warns you, and still saves.
+- If another tab changes an open form's lemma, or the name or statement of one of its assumptions, the
+  form says so, and only "Save anyway" saves it. If its lemma is deleted it stays open, and can't be
+  saved. An assumption that's deleted comes back as a conjecture.
+- Escape and a reload ask before they drop what's in a form. Cancel doesn't.
+- If the browser can't store the board, the page says so, and asks before a reload. If it can't read
+  the one that's stored, **File** offers that text for download.
+- A file whose lemmas are numbered past 2^53 is refused.
 - Undo goes back 100 steps. A reload, or a change in another tab, clears it.
 
 ## What's proved
@@ -74,6 +97,7 @@ guarantees.stet is the place to start, and in site/src/tex/tex.stet. None says w
 
 - A lemma has no gaps exactly when it's established or given.
 - Every lemma has a route, which has no circle. Each argument on it earns its lemma's whole standing.
+  For an unproved or refuted lemma, that it has one is checked on every call.
 - The gaps are the unchecked steps of that route, once each. The route has only what its goal rests
   on, and no gap is established or given already. A shorter route may exist.
 - Closing a route's gaps leaves every step of that route established or given.
@@ -87,6 +111,11 @@ guarantees.stet is the place to start, and in site/src/tex/tex.stet. None says w
   only if the draft was. That the form or the drag makes the right draft is only tested.
 - Saving replaces the argument that was being edited, or adds one if that isn't there. It changes no
   other argument or lemma, and withdraws a refutation or an acceptance only when the card was moved.
+- A form's check finds no clash exactly when its lemma is as it was seen, and each assumption that's
+  still there has the same name and statement. That the forms ask, and remember what was seen, is only
+  tested.
+- Moving a card, where no argument has to advance, changes no other lemma. Of its own arguments it
+  changes only the stages that were further on.
 - Discarding an argument removes that one, and leaves the rest of its lemma alone.
 - No two lemmas share a number, and every assumption is on the board. For a file or a saved board,
   both are checked at run time, as it's read.
@@ -99,15 +128,16 @@ guarantees.stet is the place to start, and in site/src/tex/tex.stet. None says w
 ## What's only tested
 
 - On generated boards of six lemmas, against a search of every proof tree: the standings below
-  Established, the lists of what falls and what survives, and that a survivor's argument doesn't lean
-  on the survivor.
+  Established, what each argument is worth, the lists of what falls and what survives, and that a
+  survivor's argument doesn't lean on the survivor.
 - On those boards and by example: where an unproved lemma's route stops, which arguments are called
-  circular, and the map's layout.
+  circular, that the order of the cards changes no route, and the map's layout.
 - On generated formulas: one with a mistake anywhere in it stays as typed, and one without is typeset.
 - By example: the choice between routes that are as strong, the order of the gaps, and what a formula
   is read as.
 - In Chromium: all that the page draws, and what dragging, the forms, undo, saving, files and two
-  tabs do to the board. Dragging is tried by mouse, and by emulated touch at a tablet's and a phone's
+  tabs do to the board. Two tabs that save within a few milliseconds can lose one of the changes,
+  since a browser has no lock for that. Dragging is tried by mouse, and by emulated touch at a tablet's and a phone's
   size. The largest board tried has 200 lemmas.
 
 ## The code
