@@ -109,7 +109,9 @@ pub fn Board.reorder(edit self, id: Id, before: Id?) {
 pub fn Board.move_card(edit self, id: Id, lane: Lane, before: Id?) {
   claim every lemma in old @lemmas { lemma.id == id or @lemmas.has(lemma) }
   claim every was in old @lemmas {
-    was.id != id or any now in @lemmas { now.id == id and are_taken_back(was.arguments, now.arguments, lane) }
+    was.id != id or any now in @lemmas {
+      now.id == id and are_taken_back(was.arguments, now.arguments, lane)
+    }
   }
 
   claim if lane == :refuted { is_refutation(old self, self, id) }

@@ -67,7 +67,7 @@ pub fn Lemma.needs_argument_for(self, lane: Lane) -> Bool {
   lane is :stage(stage) and stage.rank > @stage().rank
 }
 
-// The second list is the first, with each argument that was further on than the lane now at its stage.
+// The second list is the first, with each argument that was past the lane taken back to it.
 pub spec fn are_taken_back(first: [Argument], second: [Argument], lane: Lane) -> Bool {
   first.size == second.size and every at, before in first {
     if lane is :stage(stage) and before.stage.rank > stage.rank {
