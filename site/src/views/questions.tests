@@ -1,0 +1,132 @@
+import json
+import test_tabs { BrowserTab, css, open_tab }
+import ../reading { banner, lane, verdict }
+import ../rules/sketches { board_of }
+
+with test_tabs
+
+fn set_checked(tab: BrowserTab, id: Int, title: Str) {
+  tab.click("Open L{id}")
+  tab.type("Stage of {title}", "Checked")
+}
+
+fn open_finished_board() -> BrowserTab {
+  tab = open_tab("/")
+  set_checked(tab, 3, "The 3-4-1 trick")
+  set_checked(tab, 4, "Contour integral")
+  set_checked(tab, 2, "Newman's method")
+  tab
+}
+
+fn reword(tab: BrowserTab, id: Int, field: Str, text: Str) {
+  tab.click("Open L{id}")
+  tab.click("Edit lemma")
+  tab.type(field, text)
+  tab.click("Save")
+}
+
+fn listed(tab: BrowserTab) -> List<Text> { tab.texts(css(".question li")) }
+
+fn standings(tab: BrowserTab, ids: [Int]) -> List<Text> {
+  ids.flat_map(id => tab.texts(css("#card-{id} .standing")))
+}
+
+fn stage_of(tab: BrowserTab, id: Int, title: Str) -> Text {
+  tab.click("Open L{id}")
+  tab.value("Stage of {title}")
+}
+
+const false_statement = `$\psi(x) = x + O(\sqrt{x})$`
+
+test "a new claim takes back the checks of the old one, and the same claim keeps them" {
+  set_time_limit(2m)
+  tab = open_finished_board()
+  finished = tab.stored(:unsent, "board")
+  reword(tab, 2, "Statement", false_statement)
+  expect listed(tab) == ["“Newman's method” (L2)", "“Partial summation” (L1)"]
+  tab.press("escape")
+  expect listed(tab).is_empty() and tab.value("Statement") == false_statement
+  expect tab.stored(:unsent, "board") == finished
+
+  tab.click("Save")
+  tab.click("New claim")
+  expect stage_of(tab, 2, "Newman's method") == "written"
+  expect stage_of(tab, 1, "Partial summation") == "written"
+  expect standings(tab, [1, 2]) == ["Proof written", "Proof written"]
+  expect tab.texts(css(".gaps .label")) == ["L2", "L1"]
+  expect standings(tab, [3, 4, 5]) == ["Established", "Established", "Established"]
+  expect tab.count(css("#card-2 msqrt")) == 1
+
+  tab.click("Undo")
+  expect tab.stored(:unsent, "board") == finished
+  expect banner(tab) == "Prime number theorem, Established, No gaps ∎"
+
+  reword(tab, 2, "Statement", false_statement)
+  tab.click("Same claim")
+  expect tab.count(css("#card-2 msqrt")) == 1 and standings(tab, [1]) == ["Established"]
+}
+
+test "a new claim isn't given because the old one was" {
+  tab = open_finished_board()
+  reword(tab, 14, "Statement", "Something else.")
+  expect listed(tab)
+    == ["Its acceptance as given", "“Newman's method” (L2)", "“The 3-4-1 trick” (L3)"]
+  tab.click("New claim")
+  expect stage_of(tab, 3, "The 3-4-1 trick") == "written"
+  expect stage_of(tab, 2, "Newman's method") == "written"
+  expect stage_of(tab, 1, "Partial summation") == "checked"
+  expect lane(tab, "Conjectured") == "L7 L12 L14"
+  expect standings(tab, [1, 2, 3, 14]) == List.filled(4, Text("Rests on hope"))
+  expect standings(tab, [15]) == ["Given"]
+}
+
+test "a new claim isn't refuted because the old one was" {
+  tab = open_tab("/")
+  reword(tab, 13, "Statement", "Something else.")
+  expect listed(tab) == ["Its refutation", "“Pólya's route” (L8)"]
+  tab.click("New claim")
+  expect lane(tab, "Conjectured") == "L7 L12 L13" and lane(tab, "Checked") == "L1 L5 L8 L10"
+  expect standings(tab, [13, 8]) == ["Rests on hope", "Rests on hope"]
+  expect stage_of(tab, 8, "Pólya's route") == "written"
+  expect stage_of(tab, 8, "Stieltjes' route") == "checked"
+}
+
+test "an edit doesn't ask if it leaves the claim alone, or if nothing is at stake" {
+  set_time_limit(2m)
+  tab = open_tab("/")
+  for (id, field, text) in [
+    (4, "Statement", "Something else."),
+    (12, "Statement", "Something else."),
+    (5, "Name", "Chebyshev"),
+    (5, "Notes", "From 1850."),
+    (5, "Statement", `$\psi(x) = O(x)$ `),
+  ] {
+    reword(tab, id, field, text)
+    expect tab.count(css("dialog")) == 0
+  }
+
+  expect verdict(tab, 5) == "Established: By “Central binomials”"
+}
+
+test "the name of a lemma that has no statement is its claim" {
+  var board = board_of(["checked"])
+  board.change(1, it => it.title = "Key bound")
+  tab = open_tab("/")
+  tab.store(:unsent, "board", json.encode(board))
+  reword(tab, 1, "Name", "Sharper bound")
+  expect listed(tab) == ["“checked” (L1)"]
+  tab.click("New claim")
+  expect banner(tab) == "Sharper bound, Proof written, 1 gap left"
+}
+
+test "a new claim takes back a check that another tab made while it was asking" {
+  (tab, other) = (open_tab("/"), open_tab("/"))
+  reword(tab, 5, "Statement", "Something else.")
+  expect listed(tab) == ["“Central binomials” (L5)"]
+  set_checked(other, 2, "Newman's method")
+  expect listed(tab) == ["“Central binomials” (L5)", "“Newman's method” (L2)"]
+  tab.click("New claim")
+  expect stage_of(tab, 5, "Central binomials") == "written"
+  expect stage_of(tab, 2, "Newman's method") == "written"
+  expect standings(tab, [5]) == ["Proof written"]
+}
