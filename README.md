@@ -11,21 +11,6 @@ It's written in Stet, whose pages are experimental, and has only been tried in C
     stet test           # runs the tests, of which the page's need Chromium
     stet release        # writes the site to site/dist
 
-## Questions for the owner
-
-SPEC.md doesn't settle these. The first can mislead someone, so answer it before a release.
-
-1. **Should an edit take back a check?** Today it doesn't. Rewrite an established lemma's statement,
-   or take an assumption off a checked argument, and it stays Checked, so the main theorem can say "No
-   gaps" of something that nobody has checked. The page could ask at such an edit, or put the
-   arguments that it touches back to Written, which would also happen for a mended typo.
-2. **Must the list of gaps be the shortest?** Today it's always enough, but may be longer than it need
-   be. If the theorem needs A and B, A follows from either P or Q, and B follows from Q, it may list
-   both P and Q. Finding the shortest takes a search that can be slow on a large board.
-3. **Is Undo enough of a safeguard?** Deleting a lemma or an argument doesn't ask, and nor does
-   dragging a card back. Undo is cleared by a reload or by a change in another tab, and the only other
-   copy is one that was downloaded. The page could ask first, or keep earlier boards.
-
 ## Using it
 
 A first visit shows the prime number theorem, half proved. Drag the Mertens conjecture to Refuted:
@@ -55,6 +40,19 @@ as its best argument.
 | Unproved | Every route to it runs into a circle or a refutation. |
 | Refuted | You marked it false. |
 
+A check doesn't outlive what was checked, unless you say that it does.
+
+- **Restating a lemma** asks, if anything is at stake. That's a change to its statement, or to its
+  name if it has no statement, and spaces at either end aren't a change. At stake are each Checked
+  argument that's for it or assumes it directly, and its being accepted or refuted.
+  - "Same claim" saves the words, and changes nothing else.
+  - "New claim" also puts those arguments back to Written, and withdraws the acceptance and the
+    refutation. Every other argument keeps its stage.
+- An edit and its answer are one step of Undo. A second Enter gives neither answer, and Escape goes
+  back to the form with nothing saved.
+- Whether it asks, and what goes back, follow the board as it is on saving. If another tab changes the
+  form's lemma while it's asking, the answer saves nothing, and the form comes back with its warning.
+
 Where SPEC.md is silent, the page does this:
 
 - Only an argument takes a card forward. If the card has none the page asks for one, and if it has
@@ -66,8 +64,9 @@ Where SPEC.md is silent, the page does this:
   if that lemma is given, or has another proof.
 - A lemma's gaps are those of its strongest route. Between routes that are as strong, it prefers fewer
   gaps, choosing one lemma at a time. The order of the cards makes no difference.
+- The list of gaps is always enough, but needn't be the shortest. If the theorem needs A and B, A
+  follows from either P or Q, and B follows from Q, it may list both P and Q.
 - A lemma can't be deleted while another assumes it, since that would close a gap by forgetting it.
-- Rewording a lemma or an argument changes no stage. Whether it needs checking again is up to you.
 - If another tab changes an open form's lemma, or the name or statement of one of its assumptions, the
   form says so, and only "Save anyway" saves it. If its lemma is deleted it stays open, and can't be
   saved. An assumption that's deleted comes back as a conjecture.

@@ -8,6 +8,7 @@ import ./rules/boards { Board }
 import ./rules/drafts { Draft }
 import ./rules/fallout { Fallout }
 import ./rules/lemmas { Id, Lemma }
+import ./rules/rewordings { Rewording }
 import ./rules/surveys { Survey }
 
 const key = "board"
@@ -82,6 +83,11 @@ pub fn change(make_change: pure fn(edit Board)) {
 pub fn change_lemma(id: Id, make_change: pure fn(edit Lemma)) {
   change(board => board.change(id, make_change))
   warn_if_gone(id)
+}
+
+pub fn reword(rewording: Rewording, is_new_claim: Bool) {
+  change(board => rewording.save_to(edit board, is_new_claim))
+  warn_if_gone(rewording.lemma)
 }
 
 pub fn save_argument(draft: Draft) {

@@ -90,6 +90,11 @@ pub fn Board.delete(edit self, id: Id) -> ignorable Bool {
   true
 }
 
+// Takes back all that was vouched for while a lemma made another claim.
+pub fn Board.reopen(edit self, id: Id) {
+  for edit lemma in @lemmas { lemma.reopen(id) }
+}
+
 pub fn Board.set_main(edit self, id: Id) {
   if has_id(@lemmas, id) { @main = id }
 }

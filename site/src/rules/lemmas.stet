@@ -27,6 +27,11 @@ Argument is Json
 
 pub fn Argument.counts(self) -> Bool { @stage != :conjectured }
 
+// Whether checking this argument for `owner` went by what the lemma `id` says.
+pub fn Argument.was_checked_against(self, id: Id, owner: Id) -> Bool {
+  @stage == :checked and (owner == id or @assumes.has(id))
+}
+
 // A refutation overrides the rest and erases none of it, so that it can be withdrawn.
 pub data Lemma {
   key id: Id,
@@ -146,6 +151,18 @@ pub fn Lemma.discard(edit self, argument: Argument) {
   claim self == Lemma { ..old self, arguments: @arguments }
 
   if @arguments.find(argument) is some(at) { _ = @arguments.remove(at) }
+}
+
+// Takes back whatever on this card went by what the lemma `id` used to say.
+pub fn Lemma.reopen(edit self, id: Id) {
+  if @id == id {
+    @is_accepted = false
+    @is_refuted = false
+  }
+
+  for edit argument in @arguments {
+    if argument.was_checked_against(id, @id) { argument.stage = :written }
+  }
 }
 
 pub fn Lemma.assumes(self, id: Id) -> Bool { @arguments.any(argument => argument.assumes.has(id)) }

@@ -5,11 +5,13 @@ import ../desk
 import ../prompts
 import ../rules/clashes { Clash, Seen }
 import ../rules/lemmas { Id }
+import ../rules/rewordings { Rewording }
 import ../wording
+import ./questions { Question }
 
 // `subject` is the lemma that's being changed, and is none for a new one. If another tab has
 // changed it or one of `assumes`, the form shows that and its `caution`, and only "Save anyway"
-// saves.
+// saves. `on.save` is true if the person was asked, and chose to take back what's at stake.
 pub view FormDialog(
   heading: Str,
   subject: Id?,
@@ -17,20 +19,36 @@ pub view FormDialog(
   assumes: [Id] = [],
   is_complete: Bool,
   has_changes: Bool,
-  on.save,
+  rewording: Rewording? = none,
+  on.save: Bool,
   caution: view(),
   children: view(),
 ) {
-  live found: List<Clash> = if subject is some(id) {
-    clashes.find(seen, desk.survey.board, id, assumes: assumes)
-  } else {
-    []
-  }
+  live found = clashes_since(seen, subject, assumes)
+
+  // While the question is open, this has the lemmas as they were when it was asked.
+  var asked: Seen? = none
 
   fn save(accepted: [Clash]) {
     desk.catch_up()
     if @found != accepted { return }
-    on.save()
+    if rewording is some(change) and change.needs_answer(desk.survey.board) {
+      @asked = clashes.seen_on(desk.survey.board)
+    } else {
+      finish(false)
+    }
+  }
+
+  // After a clash the answer may be about another lemma, so the form comes back with its warning.
+  fn answer(takes_back: Bool) {
+    desk.catch_up()
+    if @asked.take() is some(then) and clashes_since(then, subject, assumes).is_empty() {
+      finish(takes_back)
+    }
+  }
+
+  fn finish(takes_back: Bool) {
+    on.save(takes_back)
     prompts.close()
   }
 
@@ -79,4 +97,11 @@ pub view FormDialog(
       </footer>
     </form>
   </dialog.AlertDialog>
+  if @asked is not none and rewording is some(change) {
+    <Question rewording={change} on.answer={answer(value)} on.close={@asked = none}/>
+  }
+}
+
+fn clashes_since(seen: Seen, subject: Id?, assumes: [Id]) -> List<Clash> {
+  clashes.find(seen, desk.survey.board, subject else return [], assumes: assumes)
 }

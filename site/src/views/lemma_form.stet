@@ -1,6 +1,7 @@
 import ../desk
 import ../rules/clashes
 import ../rules/lemmas { Lemma }
+import ../rules/rewordings { Rewording }
 import ../wording
 import ./forms { FormDialog }
 import ./prose { Prose }
@@ -17,17 +18,14 @@ pub view LemmaForm(original: Lemma?) {
     "A new lemma"
   }
 
-  fn save() {
-    (title, statement, notes) =
-      (Text(@draft.title.trim()), Text(@draft.statement.trim()), Text(@draft.notes.trim()))
-    if original is some(was) {
-      // A field that wasn't edited here keeps what another tab may have put in it.
-      desk.change_lemma(was.id, it => {
-        if title != was.title { it.title = title }
-        if statement != was.statement { it.statement = statement }
-        if notes != was.notes { it.notes = notes }
-      })
+  live rewording = original.map(was => Rewording.between(was, @draft))
+
+  fn save(is_new_claim: Bool) {
+    if @rewording is some(rewording) {
+      desk.reword(copy rewording, is_new_claim)
     } else {
+      (title, statement, notes) =
+        (Text(@draft.title.trim()), Text(@draft.statement.trim()), Text(@draft.notes.trim()))
       desk.change(board => _ = board.add(title, statement: statement, notes: notes))
       desk.select(desk.survey.board.lemmas.last()?.id)
     }
@@ -39,7 +37,8 @@ pub view LemmaForm(original: Lemma?) {
     seen={@seen}
     is_complete={not @draft.title.is_blank()}
     has_changes={@draft != @start}
-    on.save={save()}
+    rewording={@rewording}
+    on.save={save(value)}
   >
     view caution() { <p>"Saving replaces just the fields that you've edited."</p> }
     <label>"Name" <input autofocus autocomplete="off" value={edit @draft.title}/></label>

@@ -1,5 +1,5 @@
 import json
-import test_tabs { BrowserTab, css, open_tab }
+import test_tabs { BrowserTab, css, open_tab, wait }
 import ../reading { banner, lane, verdict }
 import ../rules/sketches { board_of }
 
@@ -129,4 +129,54 @@ test "a new claim takes back a check that another tab made while it was asking" 
   expect stage_of(tab, 5, "Central binomials") == "written"
   expect stage_of(tab, 2, "Newman's method") == "written"
   expect standings(tab, [5]) == ["Proof written"]
+}
+
+test "pressing Enter twice gives neither answer, and the form gets the focus back" {
+  tab = open_tab("/")
+  tab.click("Open L5")
+  tab.click("Edit lemma")
+  tab.type("Statement", "Something else.")
+  tab.press_in("Name", "enter")
+  wait(1s)
+  tab.press("enter")
+  expect listed(tab) == ["“Central binomials” (L5)"] and tab.is_disabled("Undo")
+  tab.click("Keep editing")
+  expect tab.is_focused("Name") and tab.value("Statement") == "Something else."
+}
+
+test "an answer isn't taken for a lemma that another tab has changed while it was asking" {
+  (tab, is_heard) = (open_tab("/"), each(true, false))
+  tab.store(:unsent, "board", json.encode(board_of(["checked"])))
+  reword(tab, 1, "Name", "Mine")
+
+  // The second change comes after the person has agreed to save over the first.
+  for row in ["checked, given", "checked, given, refuted"] {
+    var board = board_of([row])
+    board.change(1, it => it.title = "checked")
+    tab.store(:unsent, "board", json.encode(board), is_heard: is_heard)
+    tab.click("Same claim")
+    expect tab.stored(:unsent, "board") == json.encode(board) and listed(tab).is_empty()
+    expect tab.has_text(css("dialog .alert"), "Another tab has changed L1 since you saw it.")
+    tab.click("Save anyway")
+  }
+
+  expect listed(tab) == ["Its acceptance as given", "Its refutation", "“checked” (L1)"]
+  tab.click("New claim")
+  expect banner(tab) == "Mine, Proof written, 1 gap left"
+}
+
+test "a new claim goes by the board as it's saved, even if this tab hasn't heard of it" {
+  tab = open_tab("/")
+  tab.store(:unsent, "board", json.encode(board_of(["", "checked 1", "written 1"])))
+  reword(tab, 1, "Name", "Mine")
+  tab.store(:unsent, "board", json.encode(board_of(["", "written 1", "written 1"])))
+  expect tab.has_text(css(".question"), "nothing is at stake now")
+  tab.store(
+    :unsent,
+    "board",
+    json.encode(board_of(["", "written 1", "checked 1"])),
+    is_heard: false,
+  )
+  tab.click("New claim")
+  expect lane(tab, "Written") == "L2 L3" and banner(tab).starts_with("Mine")
 }

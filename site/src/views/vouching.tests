@@ -64,48 +64,47 @@ test "nothing that was vouched for outlives a change of claim, unless the person
   entries: Entries,
   id: SmallId,
   has_statement: Bool,
+  typing: Typing,
   is_heard: Bool,
   reply: Reply,
 ) {
-  set_time_limit(3m)
+  set_time_limit(2m)
   var board = generated_board(entries), early = generated_board([])
   statement = if has_statement { "It holds." } else { "" }
   board.change(id, it => it = Lemma { ..it, title: "Bound", statement })
   was = copy (board.get(id) else panic("the board has six lemmas"))
   _ = early.put(was)
   tab = open_tab("/")
-  for typing in Typing.all {
-    tab.store(:unsent, "board", json.encode(early))
-    tab.click("Open L{id}")
-    tab.click("Edit lemma")
-    tab.type(typing.field, typing.text)
-    tab.store(:unsent, "board", json.encode(board), is_heard: is_heard)
-    tab.click("Save")
+  tab.store(:unsent, "board", json.encode(early))
+  tab.click("Open L{id}")
+  tab.click("Edit lemma")
+  tab.type(typing.field, typing.text)
+  tab.store(:unsent, "board", json.encode(board), is_heard: is_heard)
+  tab.click("Save")
 
-    now = typing.applied_to(was)
-    var expected = copy board
-    _ = expected.put(now)
-    is_restated = now.statement != was.statement or (not has_statement and now.title != was.title)
-    if is_restated and not vouchers(board, id).is_empty() {
-      expect saved(tab) == board
-      expect tab.texts(css(".question li")).sorted() == vouchers(board, id).sorted()
-      match reply {
-        :keep => tab.click("Same claim")
-        :take_back => {
-          tab.click("New claim")
-          expected = without_vouchers(expected, id)
-        }
-        :dismiss => {
-          tab.press("escape")
-          expect tab.value(typing.field) == typing.text
-          tab.click("Cancel")
-          expected = copy board
-        }
+  now = typing.applied_to(was)
+  var expected = copy board
+  _ = expected.put(now)
+  is_restated = now.statement != was.statement or (not has_statement and now.title != was.title)
+  if is_restated and not vouchers(board, id).is_empty() {
+    expect saved(tab) == board
+    expect tab.texts(css(".question li")).sorted() == vouchers(board, id).sorted()
+    match reply {
+      :keep => tab.click("Same claim")
+      :take_back => {
+        tab.click("New claim")
+        expected = without_vouchers(expected, id)
+      }
+      :dismiss => {
+        tab.press("escape")
+        expect tab.value(typing.field) == typing.text
+        tab.click("Cancel")
+        expected = copy board
       }
     }
-
-    expect tab.count(css("dialog")) == 0 and saved(tab) == expected
-    if expected != board { tab.click("Undo") }
-    expect saved(tab) == board and tab.is_disabled("Undo")
   }
+
+  expect tab.count(css("dialog")) == 0 and saved(tab) == expected
+  if expected != board { tab.click("Undo") }
+  expect saved(tab) == board and tab.is_disabled("Undo")
 }
