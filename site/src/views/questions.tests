@@ -1,5 +1,5 @@
 import json
-import test_tabs { BrowserTab, css, open_tab, wait }
+import test_tabs { BrowserTab, css, open_tab, role, wait }
 import ../reading { banner, lane, verdict }
 import ../rules/sketches { board_of }
 
@@ -179,4 +179,60 @@ test "a new claim goes by the board as it's saved, even if this tab hasn't heard
   )
   tab.click("New claim")
   expect lane(tab, "Written") == "L2 L3" and banner(tab).starts_with("Mine")
+}
+
+fn edit_partial_summation(tab: BrowserTab, is_taken_off: Bool) {
+  tab.click("More for Partial summation")
+  tab.click("Edit argument")
+  if is_taken_off { tab.click("Remove: L2 Weighted prime count") }
+}
+
+fn assume_chebyshev(tab: BrowserTab) {
+  tab.type("Assumes", "L5")
+  tab.click(role(:option, "L5 Chebyshev's bound"))
+}
+
+test "taking an assumption off a checked argument asks whether it's still checked" {
+  tab = open_tab("/")
+  edit_partial_summation(tab, true)
+  tab.click("Save")
+  expect listed(tab) == ["L2 Weighted prime count"]
+  tab.click("Back to Written")
+  expect banner(tab) == "Prime number theorem, Proof written, 1 gap left"
+  expect tab.texts(css(".gaps .label")) == ["L1"]
+
+  tab.click("Undo")
+  expect banner(tab) == "Prime number theorem, Proof sketched, 3 gaps left"
+  edit_partial_summation(tab, true)
+  tab.click("Save")
+  tab.click("Still checked")
+  expect banner(tab) == "Prime number theorem, Established, No gaps ∎"
+}
+
+test "swapping an assumption asks too, and a second Enter doesn't answer" {
+  tab = open_tab("/")
+  edit_partial_summation(tab, true)
+  assume_chebyshev(tab)
+  tab.press_in("Name", "enter")
+  wait(1s)
+  tab.press("enter")
+  expect listed(tab) == ["L2 Weighted prime count"]
+  tab.press("escape")
+  expect listed(tab).is_empty() and tab.is_disabled("Undo")
+  expect tab.is_visible("Remove: L5 Chebyshev's bound")
+}
+
+test "adding an assumption doesn't ask, and nor does taking one off and choosing Written" {
+  tab = open_tab("/")
+  edit_partial_summation(tab, false)
+  assume_chebyshev(tab)
+  tab.click("Save")
+  expect tab.count(css("dialog")) == 0 and tab.texts(css(".argument .label")) == ["L2", "L5"]
+  expect tab.value("Stage of Partial summation") == "checked"
+
+  edit_partial_summation(tab, true)
+  tab.click(role(:button, "Written"))
+  tab.click("Save")
+  expect tab.count(css("dialog")) == 0
+  expect banner(tab) == "Prime number theorem, Proof written, 1 gap left"
 }
