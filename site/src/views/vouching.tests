@@ -1,9 +1,9 @@
-// Drives the forms on generated boards, and compares what's saved with a plain model.
+// Tries each kind of edit in the forms, and compares what's saved with a plain model.
 import json
-import test_tabs { BrowserTab, css, open_tab }
+import test_tabs { BrowserTab, css, open_tab, role }
 import ../rules/boards { Board }
-import ../rules/lemmas { Lemma }
-import ../rules/sketches { Entries, SmallId, generated_board }
+import ../rules/lemmas { Argument, Id, Lemma, Stage }
+import ../rules/sketches { Entries, SmallId, board_of, generated_board }
 
 with test_tabs
 
@@ -107,4 +107,66 @@ test "nothing that was vouched for outlives a change of claim, unless the person
   expect tab.count(css("dialog")) == 0 and saved(tab) == expected
   if expected != board { tab.click("Undo") }
   expect saved(tab) == board and tab.is_disabled("Undo")
+}
+
+// An edit to an argument that assumes L2 and L3, and what it assumes afterward.
+data Picking { removed: List<Id> = [], query: Text = "", option: Text = "", assumes: List<Id> }
+
+const pickings: List<Picking> = [
+  Picking { assumes: [2, 3] },
+  Picking { query: "L4", option: "L4 given", assumes: [2, 3, 4] },
+  Picking { removed: [3], assumes: [2] },
+  Picking { removed: [2, 3], assumes: [] },
+  Picking { removed: [2], query: "L2", option: "L2 given", assumes: [3, 2] },
+  Picking { removed: [2], query: "L4", option: "L4 given", assumes: [3, 4] },
+  Picking { removed: [3], query: "Parity", option: "New lemma: Parity", assumes: [2, 5] },
+]
+
+test "an argument stays checked without an assumption that it had only if the person says so" {
+  set_time_limit(3m)
+  (before, after) = (each(Stage.written, Stage.checked), each(Stage.all))
+  stays_checked = before == :checked and after == :checked
+  reply = if stays_checked { each(Reply.all) } else { Reply.keep }
+  board = board_of(["{before.name} 2 3, checked 2", "given", "given", "given"])
+  tab = open_tab("/")
+  tab.store(:unsent, "board", json.encode(board))
+  for picking in pickings {
+    tab.click("More for {before.name} 2 3")
+    tab.click("Edit argument")
+    tab.type("Name", "Edited")
+    for id in picking.removed { tab.click("Remove: L{id} given") }
+    if not picking.query.is_empty() {
+      tab.type("Assumes", picking.query)
+      tab.click(role(:option, picking.option))
+    }
+
+    tab.click(role(:button, after.label))
+    tab.click("Save")
+
+    var expected = copy board
+    if picking.assumes.has(5) { _ = expected.add("Parity") }
+    edited = Argument { title: "Edited", stage: after, assumes: picking.assumes }
+    expected.change(1, it => it.arguments[0] = edited)
+    lost = [2, 3].filter(id => not picking.assumes.has(id))
+    if stays_checked and not lost.is_empty() {
+      expect saved(tab) == board
+      expect tab.texts(css(".question li")) == lost.map(id => "L{id} given")
+      match reply {
+        :keep => tab.click("Still checked")
+        :take_back => {
+          tab.click("Back to Written")
+          expected.change(1, it => it.arguments[0].stage = :written)
+        }
+        :dismiss => {
+          tab.press("escape")
+          tab.click("Cancel")
+          expected = copy board
+        }
+      }
+    }
+
+    expect tab.count(css("dialog")) == 0 and saved(tab) == expected
+    if expected != board { tab.click("Undo") }
+    expect saved(tab) == board and tab.is_disabled("Undo")
+  }
 }
