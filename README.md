@@ -48,10 +48,14 @@ A check doesn't outlive what was checked, unless you say that it does.
   - "Same claim" saves the words, and changes nothing else.
   - "New claim" also puts those arguments back to Written, and withdraws the acceptance and the
     refutation. Every other argument keeps its stage.
+- **Taking an assumption off** a Checked argument asks, if it would stay Checked. The answers are
+  "Still checked" and "Back to Written". Adding an assumption, or changing the argument's name or
+  text, doesn't ask, so a proof that's rewritten stays Checked unless you choose another stage.
 - An edit and its answer are one step of Undo. A second Enter gives neither answer, and Escape goes
   back to the form with nothing saved.
 - Whether it asks, and what goes back, follow the board as it is on saving. If another tab changes the
-  form's lemma while it's asking, the answer saves nothing, and the form comes back with its warning.
+  form's lemma, or what one of its assumptions says, while it's asking, the answer saves nothing, and
+  the form comes back with its warning.
 
 Where SPEC.md is silent, the page does this:
 

@@ -30,6 +30,17 @@ pub fn Draft.revising(lemma: Id, original: Argument, stage: Stage) -> Draft {
   Draft { lemma, argument: Argument { ..original, stage, assumes }, original }
 }
 
+// The assumptions that the argument had, and that the draft doesn't, once each.
+pub fn Draft.taken_off(self) -> List<Id> {
+  original = @original else return []
+  Set.of(original.assumes).keys().filter(id => not @argument.assumes.has(id))
+}
+
+// It asks even if another tab has changed the original, since the draft is then saved beside it.
+pub fn Draft.needs_answer(self) -> Bool {
+  @original?.stage == :checked and @argument.stage == :checked and not @taken_off().is_empty()
+}
+
 // A lemma that wasn't on the first board, and that nothing has been said for or against.
 pub spec fn is_new_conjecture(lemma: Lemma, first: Board) -> Bool {
   lemma.id >= first.next_id

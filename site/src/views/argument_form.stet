@@ -18,6 +18,11 @@ pub view ArgumentForm(start: Draft) {
   live can_save = not @draft.argument.title.is_blank() and @query.is_blank()
   live heading = "An argument for {wording.label(start.lemma)}"
 
+  fn save(is_unchecked: Bool) {
+    if is_unchecked { @draft.argument.stage = :written }
+    desk.save_argument(copy @draft)
+  }
+
   <FormDialog
     heading={@heading}
     subject={start.lemma}
@@ -25,7 +30,8 @@ pub view ArgumentForm(start: Draft) {
     assumes={@draft.argument.assumes}
     is_complete={@can_save}
     has_changes={@draft != start or not @query.is_blank()}
-    on.save={desk.save_argument(copy @draft)}
+    change={:argument(@draft)}
+    on.save={save(value)}
   >
     view caution() {
       if start.original is some(original)

@@ -5,9 +5,8 @@ import ../desk
 import ../prompts
 import ../rules/clashes { Clash, Seen }
 import ../rules/lemmas { Id }
-import ../rules/rewordings { Rewording }
 import ../wording
-import ./questions { Question }
+import ./questions { Edit, Question }
 
 // `subject` is the lemma that's being changed, and is none for a new one. If another tab has
 // changed it or one of `assumes`, the form shows that and its `caution`, and only "Save anyway"
@@ -19,7 +18,7 @@ pub view FormDialog(
   assumes: [Id] = [],
   is_complete: Bool,
   has_changes: Bool,
-  rewording: Rewording? = none,
+  change: Edit,
   on.save: Bool,
   caution: view(),
   children: view(),
@@ -32,7 +31,7 @@ pub view FormDialog(
   fn save(accepted: [Clash]) {
     desk.catch_up()
     if @found != accepted { return }
-    if rewording is some(change) and change.needs_answer(desk.survey.board) {
+    if questions.needs_answer(change) {
       @asked = clashes.seen_on(desk.survey.board)
     } else {
       finish(false)
@@ -97,8 +96,8 @@ pub view FormDialog(
       </footer>
     </form>
   </dialog.AlertDialog>
-  if @asked is not none and rewording is some(change) {
-    <Question rewording={change} on.answer={answer(value)} on.close={@asked = none}/>
+  if @asked is not none {
+    <Question change={change} on.answer={answer(value)} on.close={@asked = none}/>
   }
 }
 

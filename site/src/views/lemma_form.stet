@@ -5,6 +5,7 @@ import ../rules/rewordings { Rewording }
 import ../wording
 import ./forms { FormDialog }
 import ./prose { Prose }
+import ./questions { Edit }
 
 pub view LemmaForm(original: Lemma?) {
   live start = original else Lemma { id: 0, title: "" }
@@ -18,10 +19,10 @@ pub view LemmaForm(original: Lemma?) {
     "A new lemma"
   }
 
-  live rewording = original.map(was => Rewording.between(was, @draft))
+  live change: Edit = if original is some(was) { :lemma(Rewording.between(was, @draft)) } else { :new_lemma }
 
   fn save(is_new_claim: Bool) {
-    if @rewording is some(rewording) {
+    if @change is :lemma(rewording) {
       desk.reword(copy rewording, is_new_claim)
     } else {
       (title, statement, notes) =
@@ -37,7 +38,7 @@ pub view LemmaForm(original: Lemma?) {
     seen={@seen}
     is_complete={not @draft.title.is_blank()}
     has_changes={@draft != @start}
-    rewording={@rewording}
+    change={@change}
     on.save={save(value)}
   >
     view caution() { <p>"Saving replaces just the fields that you've edited."</p> }

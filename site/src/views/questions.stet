@@ -1,23 +1,57 @@
 // Asks whether what was vouched for still stands, when an edit may have changed what it was about.
 import widgets/dialog
 import ../desk
+import ../rules/drafts { Draft }
 import ../rules/lemmas { Id }
 import ../rules/rewordings { Rewording }
 import ../wording
 import ./prose { Prose }
 
-// `on.answer` is true to take it back.
-pub view Question(rewording: Rewording, on.answer: Bool, on.close) {
-  live heading = "Is {wording.label(rewording.lemma)} still the same claim?"
+// What a form would save.
+pub type Edit = new_lemma | lemma(Rewording) | argument(Draft)
 
-  <dialog.AlertDialog class="question" aria-label={@heading} on.close={on.close()}>
+pub fn needs_answer(change: Edit) -> Bool {
+  match change {
+    :new_lemma => false
+    :lemma(rewording) => rewording.needs_answer(desk.survey.board)
+    :argument(draft) => draft.needs_answer()
+  }
+}
+
+// `on.answer` is true to take back what was vouched for.
+pub view Question(change: Edit, on.answer: Bool, on.close) {
+  match change {
+    :new_lemma => {}
+    :lemma(rewording) => <Choice
+      heading="Is {wording.label(rewording.lemma)} still the same claim?"
+      keep="Same claim"
+      take_back="New claim"
+      on.answer={on.answer(value)}
+      on.close={on.close()}
+    >
+      <Stakes id={rewording.lemma}/>
+    </Choice>
+    :argument(draft) => <Choice
+      heading="Is this argument still checked?"
+      keep="Still checked"
+      take_back="Back to Written"
+      on.answer={on.answer(value)}
+      on.close={on.close()}
+    >
+      <TakenOff ids={draft.taken_off()}/>
+    </Choice>
+  }
+}
+
+view Choice(heading: Str, keep: Str, take_back: Str, children: view(), on.answer: Bool, on.close) {
+  <dialog.AlertDialog class="question" aria-label={heading} on.close={on.close()}>
     // The focus starts here, so that a second Enter gives neither answer.
-    <h2 tabindex="-1" autofocus>{@heading}</h2>
-    <Stakes id={rewording.lemma}/>
+    <h2 tabindex="-1" autofocus>{heading}</h2>
+    children()
     <footer>
       <button on.click={on.close()}>"Keep editing"</button>
-      <button on.click={on.answer(false)}>"Same claim"</button>
-      <button on.click={on.answer(true)}>"New claim"</button>
+      <button on.click={on.answer(false)}>{keep}</button>
+      <button on.click={on.answer(true)}>{take_back}</button>
     </footer>
   </dialog.AlertDialog>
 }
@@ -40,6 +74,18 @@ view Stakes(id: Id) {
             "“" <Prose text={argument.title}/> "” ({wording.label(owner)})"
           }
         }
+      </li>
+    }
+  </ul>
+}
+
+view TakenOff(ids: [Id]) {
+  <p>"It was checked with these assumptions, which you've taken off."</p>
+  <ul>
+    for at, id in ids key at {
+      <li>
+        "{wording.label(id)} "
+        <Prose text={desk.survey.board.get(id)?.title else "(deleted)"}/>
       </li>
     }
   </ul>

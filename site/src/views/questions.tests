@@ -236,3 +236,20 @@ test "adding an assumption doesn't ask, and nor does taking one off and choosing
   expect tab.count(css("dialog")) == 0
   expect banner(tab) == "Prime number theorem, Proof written, 1 gap left"
 }
+
+test "it asks too when the argument is saved beside one that another tab has changed" {
+  var board = board_of(["checked 2", ""])
+  tab = open_tab("/")
+  tab.store(:unsent, "board", json.encode(board))
+  tab.click("More for checked 2")
+  tab.click("Edit argument")
+  tab.click(css(".chip-remove"))
+  board.change(1, it => it.arguments[0].assumes = [])
+  board.change(1, it => it.arguments[0].stage = :sketched)
+  board.delete(2)
+  tab.store(:unsent, "board", json.encode(board))
+  tab.click("Save anyway")
+  expect listed(tab) == ["L2 (deleted)"]
+  tab.click("Back to Written")
+  expect tab.texts(css(".worth")) == ["Proof sketched", "Proof written"]
+}
