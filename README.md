@@ -51,6 +51,7 @@ A check doesn't outlive what was checked, unless you say that it does.
 - **Taking an assumption off** a Checked argument asks, if it would stay Checked. The answers are
   "Still checked" and "Back to Written". Adding an assumption, or changing the argument's name or
   text, doesn't ask, so a proof that's rewritten stays Checked unless you choose another stage.
+- An argument's form shows the name and the statement of its lemma.
 - An edit and its answer are one step of Undo. A second Enter gives neither answer, and Escape goes
   back to the form with nothing saved.
 - Whether it asks, and what goes back, follow the board as it is on saving. If another tab changes the

@@ -1,13 +1,14 @@
 import ../desk
 import ../rules/clashes
 import ../rules/drafts { Draft }
-import ../rules/lemmas { Argument, Stage }
+import ../rules/lemmas { Argument, Id, Stage }
 import ../rules/surveys { Survey }
 import ../wording
 import ./assumption_picker { AssumptionPicker }
 import ./badges { StandingBadge }
 import ./forms { FormDialog }
 import ./lemma_form { TexField }
+import ./prose { Prose }
 
 pub view ArgumentForm(start: Draft) {
   var draft = start
@@ -40,6 +41,7 @@ pub view ArgumentForm(start: Draft) {
         <p>"This argument isn't there as it was, so saving adds it as another."</p>
       }
     }
+    <Subject id={start.lemma}/>
     <label>
       "Name"
       <input
@@ -68,6 +70,16 @@ pub view ArgumentForm(start: Draft) {
     </div>
     <Forecast draft={@draft}/>
   </FormDialog>
+}
+
+// What the argument is for, as the board has it now.
+view Subject(id: Id) {
+  lemma = desk.survey.board.get(id) else return
+
+  <div class="subject">
+    <h3><Prose text={lemma.title}/></h3>
+    if not lemma.statement.is_empty() { <p class="statement"><Prose text={lemma.statement}/></p> }
+  </div>
 }
 
 // Says what saving would do, so that a circle is noticed as it's being drawn.

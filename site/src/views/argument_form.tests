@@ -1,5 +1,7 @@
+import json
 import test_tabs { BrowserTab, css, open_tab, role }
 import ../reading { banner, lane, rows, verdict }
+import ../rules/sketches { board_of }
 
 with test_tabs
 
@@ -141,4 +143,42 @@ test "an Escape too many at the list of assumptions doesn't throw the argument a
   expect tab.is_visible("Discard what you've entered?")
   tab.click("Keep editing")
   expect tab.value("How it goes") == "An hour's work"
+}
+
+test "the form shows its lemma's name and statement, typeset, and follows another tab" {
+  (tab, other) = (open_tab("/"), open_tab("/"))
+  tab.click("More for Partial summation")
+  tab.click("Edit argument")
+  expect tab.texts(css(".subject h3")) == ["Prime number theorem"]
+  expect tab.texts(css(".subject p")) == tab.texts(css(".details > header .statement"))
+  expect tab.texts(css(".subject mi")).has("π")
+  other.click("Edit lemma")
+  other.type("Name", `On $\theta$`)
+  other.type("Statement", "")
+  other.click("Save")
+  other.click("Same claim")
+  expect tab.texts(css(".subject h3 mi")) == ["θ"] and tab.count(css(".subject p")) == 0
+}
+
+test "a long formula stays inside the form and its questions, on a phone" {
+  set_time_limit(2m)
+  formula = "${"a + ".repeat(30)}b$"
+  var board = board_of(["checked 2", ""])
+  for id in [1, 2] { board.change(id, it => it.title = formula) }
+  board.change(1, it => it.arguments[0].title = formula)
+  tab = open_tab("/")
+  tab.store(:unsent, "board", json.encode(board))
+  tab.resize(390, 800)
+  tab.click(css(".banner"))
+  if each(true, false) {
+    tab.click("Edit lemma")
+    tab.type("Name", "Another")
+  } else {
+    tab.click("More for {formula}")
+    tab.click("Edit argument")
+    tab.click(css(".chip-remove"))
+  }
+
+  tab.click("Save")
+  expect tab.count(css(".question li")) == 1 and not tab.overflows_horizontally(css("dialog"))
 }
