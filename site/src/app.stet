@@ -6,6 +6,8 @@ import widgets/toasts
 import widgets/tooltips
 import ./commands
 import ./desk
+import ./rules/boards { Board }
+import ./rules/lemmas { Lemma }
 import ./views/banner { Banner }
 import ./views/details { Details }
 import ./views/dialogs { Dialogs }
@@ -13,6 +15,12 @@ import ./views/guidance { EmptyBoard, ExampleHint, NothingShown, StorageWarning 
 import ./views/lanes { Lanes }
 import ./views/proof_map { ProofMap }
 import ./views/toolbar { Toolbar }
+
+// Undo doesn't outlast a reload, so nothing is deleted until the person has agreed to it.
+claim before desk.delete_lemma(_) { dialog.confirm returned true }
+claim before desk.delete_argument(_, _) { dialog.confirm returned true }
+claim never uses Board.delete except [desk.delete_lemma]
+claim never uses Lemma.discard except [desk.delete_argument]
 
 table Display | label: Str {
   lanes       | "Board"

@@ -7,7 +7,7 @@ import ./example
 import ./rules/boards { Board }
 import ./rules/drafts { Draft }
 import ./rules/fallout { Fallout }
-import ./rules/lemmas { Id, Lemma }
+import ./rules/lemmas { Argument, Id, Lemma }
 import ./rules/rewordings { Rewording }
 import ./rules/surveys { Survey }
 
@@ -93,6 +93,12 @@ pub fn reword(rewording: Rewording, is_new_claim: Bool) {
 pub fn save_argument(draft: Draft) {
   change(board => draft.save_to(edit board))
   warn_if_gone(draft.lemma)
+}
+
+pub fn delete_lemma(id: Id) { change(board => board.delete(id)) }
+
+pub fn delete_argument(id: Id, argument: Argument) {
+  change_lemma(id, lemma => lemma.discard(argument))
 }
 
 fn warn_if_gone(id: Id) {

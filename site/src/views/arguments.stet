@@ -64,8 +64,6 @@ view Controls(id: Id, argument: Argument) {
     >
       "Edit argument"
     </menus.MenuItem>
-    <menus.MenuItem on.click={delete(id, argument)}>"Delete argument"</menus.MenuItem>
+    <menus.MenuItem on.click={desk.delete_argument(id, argument)}>"Delete argument"</menus.MenuItem>
   </menus.Menu>
 }
-
-fn delete(id: Id, argument: Argument) { desk.change_lemma(id, lemma => lemma.discard(argument)) }

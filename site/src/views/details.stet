@@ -84,7 +84,7 @@ fn make_main(id: Id) { desk.change(board => board.set_main(id)) }
 fn delete(id: Id) {
   users = desk.survey.board.users_of(id).map(user => user.id)
   if users.is_empty() {
-    desk.change(board => board.delete(id))
+    desk.delete_lemma(id)
     toasts.show("{wording.label(id)} was deleted.")
   } else {
     toasts.show(

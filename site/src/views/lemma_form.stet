@@ -19,7 +19,11 @@ pub view LemmaForm(original: Lemma?) {
     "A new lemma"
   }
 
-  live change: Edit = if original is some(was) { :lemma(Rewording.between(was, @draft)) } else { :new_lemma }
+  live change: Edit = if original is some(was) {
+    :lemma(Rewording.between(was, @draft))
+  } else {
+    :new_lemma
+  }
 
   fn save(is_new_claim: Bool) {
     if @change is :lemma(rewording) {
