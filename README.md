@@ -71,6 +71,8 @@ Where SPEC.md is silent, the page does this:
   gaps, choosing one lemma at a time. The order of the cards makes no difference.
 - The list of gaps is always enough, but needn't be the shortest. If the theorem needs A and B, A
   follows from either P or Q, and B follows from Q, it may list both P and Q.
+- Deleting an argument or a lemma asks first, by name, and says how many arguments go with a lemma. If
+  another tab changes it before the answer, it isn't deleted. Dragging a card back doesn't ask.
 - A lemma can't be deleted while another assumes it, since that would close a gap by forgetting it.
 - If another tab changes an open form's lemma, or the name or statement of one of its assumptions, the
   form says so, and only "Save anyway" saves it. If its lemma is deleted it stays open, and can't be

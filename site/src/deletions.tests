@@ -1,5 +1,7 @@
-import test_tabs { BrowserTab, css, open_tab }
+import json
+import test_tabs { BrowserTab, css, open_tab, wait }
 import ./reading { lane, verdict }
+import ./rules/sketches { board_of }
 
 with test_tabs
 
@@ -45,4 +47,55 @@ test "a lemma that another assumes is refused, with no question" {
   delete_lemma(tab, 2)
   expect tab.is_visible("L2 can't be deleted while it's assumed by L1 and L6.")
   expect tab.count(css("dialog")) == 0 and tab.is_disabled("Undo")
+}
+
+test "every argument is counted, even one that's only an idea" {
+  (row, count) = each(("", "No arguments go"), ("conjectured, checked 1", "2 arguments go"))
+  tab = open_tab("/")
+  tab.store(:unsent, "board", json.encode(board_of([row])))
+  delete_lemma(tab, 1)
+  expect tab.is_visible("{count} with it.")
+}
+
+test "a stray Enter deletes nothing" {
+  tab = open_tab("/")
+  if each(true, false) { delete_lemma(tab, 1) } else { delete_argument(tab, 4, "Contour integral") }
+  wait(1s)
+  tab.press("enter")
+  expect tab.count(css("dialog")) == 0 and tab.is_disabled("Undo")
+}
+
+test "a lemma or an argument can be deleted from the drawer on a phone" {
+  tab = open_tab("/")
+  tab.resize(390, 800)
+  delete_argument(tab, 1, "Partial summation")
+  tab.click("Delete")
+  expect tab.count(css(".drawer")) == 1 and tab.count(css(".argument")) == 0
+  tab.click("More for this lemma")
+  tab.click("Delete lemma")
+  tab.click("Delete")
+  expect tab.count(css("dialog, #card-1")) == 0
+}
+
+test "a yes doesn't delete what another tab has changed or assumed while it was asking" {
+  set_time_limit(2m)
+  changed = "Another tab has changed L1, so nothing was deleted."
+  (is_lemma, id, argument, notice) = each(
+    (true, 1, Argument { title: "Theirs", stage: :written, assumes: [] }, changed),
+    (
+      true,
+      2,
+      Argument { title: "Theirs", stage: :written, assumes: [1] },
+      "L1 can't be deleted while it's assumed by L2.",
+    ),
+    (false, 1, Argument { title: "sketched", stage: :written, assumes: [] }, changed),
+  )
+  var board = board_of(["sketched", "sketched"])
+  tab = open_tab("/")
+  tab.store(:unsent, "board", json.encode(board))
+  if is_lemma { delete_lemma(tab, 1) } else { delete_argument(tab, 1, "sketched") }
+  board.change(id, it => it.arguments[0] = argument)
+  tab.store(:unsent, "board", json.encode(board), is_heard: each(true, false))
+  tab.click("Delete")
+  expect tab.stored(:unsent, "board") == json.encode(board) and tab.is_visible(notice)
 }

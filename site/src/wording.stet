@@ -50,6 +50,14 @@ pub fn clash_phrase(clash: Clash) -> Text {
   }
 }
 
+pub fn arguments_lost(count: Size) -> Text {
+  match count {
+    0 => "No arguments go with it."
+    1 => "1 argument goes with it."
+    else => "{count} arguments go with it."
+  }
+}
+
 // Why a lemma stands where it does, in few enough words for its card.
 pub fn reason(survey: Survey, lemma: Lemma) -> Text? {
   if survey.is_contradicted(lemma) { return "Conflicts with its own proof" }

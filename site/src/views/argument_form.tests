@@ -76,6 +76,7 @@ test "editing an argument replaces it, and deleting it leaves the others" {
   expect tab.texts(css(".argument .label")) == ["L14", "L15", "L8"]
   tab.click("More for Cosines")
   tab.click("Delete argument")
+  tab.click("Delete")
   expect verdict(tab, 3) == "Rests on hope: Waits on L8"
   expect banner(tab) == "Prime number theorem, Rests on hope, 3 gaps left"
 

@@ -1,6 +1,7 @@
 // A lemma's arguments, each with what it assumes and what it's worth.
 import icons { Icon }
 import widgets/menus
+import ../deletions
 import ../desk
 import ../prompts
 import ../rules/drafts { Draft }
@@ -64,6 +65,6 @@ view Controls(id: Id, argument: Argument) {
     >
       "Edit argument"
     </menus.MenuItem>
-    <menus.MenuItem on.click={desk.delete_argument(id, argument)}>"Delete argument"</menus.MenuItem>
+    <menus.MenuItem on.click={deletions.ask_about_argument(id, argument)}>"Delete argument"</menus.MenuItem>
   </menus.Menu>
 }

@@ -1,7 +1,7 @@
 // The panel that tells all about one lemma.
 import icons { Icon }
 import widgets/menus
-import widgets/toasts
+import ../deletions
 import ../desk
 import ../moves
 import ../prompts
@@ -75,24 +75,11 @@ view Actions(lemma: Lemma) {
     if desk.survey.board.main != lemma.id {
       <menus.MenuItem on.click={make_main(lemma.id)}>"Make it the main theorem"</menus.MenuItem>
     }
-    <menus.MenuItem on.click={delete(lemma.id)}>"Delete lemma"</menus.MenuItem>
+    <menus.MenuItem on.click={deletions.ask_about_lemma(lemma.id)}>"Delete lemma"</menus.MenuItem>
   </menus.Menu>
 }
 
 fn make_main(id: Id) { desk.change(board => board.set_main(id)) }
-
-fn delete(id: Id) {
-  users = desk.survey.board.users_of(id).map(user => user.id)
-  if users.is_empty() {
-    desk.delete_lemma(id)
-    toasts.show("{wording.label(id)} was deleted.")
-  } else {
-    toasts.show(
-      "{wording.label(id)} can't be deleted while it's assumed by {wording.labels(users)}.",
-      kind: :warning,
-    )
-  }
-}
 
 view Gaps(id: Id) {
   live gaps = desk.survey.gaps(id)

@@ -69,6 +69,7 @@ test "a lemma can be deleted only if nothing assumes it" {
   choose_for(tab, 7, "Delete lemma")
   expect tab.is_visible("L7 can't be deleted while it's assumed by L6 and L8.")
   choose_for(tab, 12, "Delete lemma")
+  tab.click("Delete")
   expect lane(tab, "Conjectured") == "L7"
 }
 
