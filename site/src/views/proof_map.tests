@@ -1,4 +1,4 @@
-import test_tabs { BrowserTab, css, open_tab }
+import test_tabs { BrowserTab, css, open_tab, wait }
 
 with test_tabs
 
@@ -55,4 +55,34 @@ test "the map shows what would fall" {
   tab.click(css("#node-7 button"))
   tab.click("What if it's false?")
   expect tab.count(css(".falls")) == 2 and tab.count(css("#node-8 .falls, #node-9 .falls")) == 2
+}
+
+fn is_in_frame(tab: BrowserTab, id: Int) -> Bool {
+  (box, frame) =
+    (tab.bounding_box(css("#node-{id} button")), tab.bounding_box(css(".zoomable-frame")))
+  frame.x <= box.x
+    and box.x + box.width <= frame.x + frame.width
+    and frame.y <= box.y
+    and box.y + box.height <= frame.y + frame.height
+}
+
+fn drawn_width(tab: BrowserTab) -> F64 {
+  tab.bounding_box(css(".map svg:has(.node)")).width.round()
+}
+
+test "each box that Tab reaches on a zoomed map comes into view, at the same zoom" {
+  set_time_limit(2m)
+  tab = open_map()
+  tab.resize(1440, 900)
+  whole = drawn_width(tab)
+  for _ in 0..2 { tab.click("Zoom in") }
+  wait(1s)
+  zoomed = drawn_width(tab)
+  expect zoomed > 2.0 * whole
+  tab.focus(css(".zoomable-frame"))
+  for id in 1..=15 {
+    tab.press("tab")
+    expect tab.is_focused(css("#node-{id} button"))
+    expect is_in_frame(tab, id) and drawn_width(tab) == zoomed
+  }
 }
