@@ -1,4 +1,6 @@
+import json
 import test_tabs { BrowserTab, css, open_tab, wait }
+import ../rules/sketches { board_of }
 
 with test_tabs
 
@@ -84,5 +86,47 @@ test "each box that Tab reaches on a zoomed map comes into view, at the same zoo
     tab.press("tab")
     expect tab.is_focused(css("#node-{id} button"))
     expect is_in_frame(tab, id) and drawn_width(tab) == zoomed
+  }
+}
+
+// Whether all of it can be seen: in the frame, in the window, and clear of the zoom buttons.
+fn is_in_sight(tab: BrowserTab, id: Int) -> Bool {
+  box = tab.bounding_box(css("#node-{id} button"))
+  workspace = tab.bounding_box(css(".workspace"))
+
+  // Scrolling goes by whole pixels.
+  is_in_frame(tab, id)
+    and workspace.y - 1.0 <= box.y
+    and box.y + box.height <= workspace.y + workspace.height + 1.0
+    and not box.overlaps(tab.bounding_box(css(".zoomable-buttons")))
+}
+
+test "the box that has the focus is in sight, whatever the map, the window and the zoom" {
+  set_time_limit(3m)
+  rows: List<Str> = each(
+    List.filled(12, ""),
+    ["written 2", "written 3", "written 4", "written 5", "written 6", "written 7", ""],
+    ["", "checked 7 1", "sketched 2 6", "", "written 3, written 8", "checked 5", "given", ""],
+  )
+  (width, height) = each((1440, 900), (390, 800), (844, 390))
+  tab = open_map()
+  tab.store(:unsent, "board", json.encode(board_of(rows)))
+  tab.resize(width, height)
+  for _ in 0..2 {
+    tab.press_in(css(".zoomable-frame"), "+")
+    tab.press("+")
+    wait(1s)
+    zoomed = drawn_width(tab)
+    for id in 1..=rows.size {
+      tab.press("tab")
+      expect tab.is_focused(css("#node-{id} button")) and is_in_sight(tab, id)
+    }
+
+    for id in reverse 1..rows.size {
+      tab.press("shift+tab")
+      expect tab.is_focused(css("#node-{id} button")) and is_in_sight(tab, id)
+    }
+
+    expect drawn_width(tab) == zoomed
   }
 }
