@@ -20,7 +20,8 @@ the Riemann hypothesis falls, and the theorem survives by another route.
   it without proof. Its menu moves it too.
 - **Click a card** to see its gaps and its arguments, or to ask "What if it's false?"
 - **Add an argument,** and pick what it assumes. A name that isn't on the board becomes a new card.
-- **The Map** draws every argument, with the best route in bold.
+- **The Map** draws every argument, with the best route in bold. A box that the keyboard reaches
+  comes into view, at the same zoom.
 - Everyday TeX between dollar signs is typeset. A formula that the page can't read stays as typed,
   and so does `\$`.
 - The browser keeps one board, and **File** downloads or opens one. Press `?` for the keys.

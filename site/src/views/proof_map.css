@@ -8,6 +8,10 @@
 }
 
 .map :global(.zoomable-frame) { background: none; }
+
+/* A box is measured as it gets the focus, so the map mustn't be gliding. */
+.map:has(.node:focus-visible) :global(.zoomable-picture) { transition: none; }
+
 .key { margin: 0.5rem 0 0; font-size: 0.8125rem; text-align: center; }
 
 .knot { fill: none; stroke: var(--tone); stroke-width: 1.25; }

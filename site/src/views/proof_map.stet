@@ -1,9 +1,11 @@
 // The board as a map. Each dot is an argument, and its wires lead to what it assumes.
-import extra/zoomable { Zoomable }
+import page
+import extra/zoomable { Zoom, Zoomable }
 import ../desk
 import ../map/layout { Layout, Spot, box_height, box_width }
+import ../map/panning
 import ../map/paths
-import ../rules/lemmas { Lemma }
+import ../rules/lemmas { Id, Lemma }
 import ../rules/routes { Step }
 import ../wording
 import ./badges { StandingIcon }
@@ -30,8 +32,19 @@ pub view ProofMap() {
   // However large the map is, it can be enlarged until two boxes fill the frame.
   live most_zoom = F64(max(@width, @height)) / F64(2 * box_width)
 
+  var zoom = Zoom()
+
+  // Only the keyboard's focus counts, so a box never moves out from under the pointer.
+  fn bring_into_view(id: Id) {
+    box = page.rect("#node-{id} :focus-visible") else return
+    picture = page.rect(".zoomable-picture") else return
+    frame = page.rect(".zoomable-frame") else return
+    @zoom = panning.showing(box, picture, frame, @zoom)
+    Window.scroll_into_view("node-{id}")
+  }
+
   <div class="map">
-    <Zoomable label="Map of the arguments" most={@most_zoom} fills wheel_zooms>
+    <Zoomable label="Map of the arguments" zoom={edit @zoom} most={@most_zoom} fills wheel_zooms>
       <svg viewBox="{(@places.width - @width) / 2} {-margin} {@width} {@height}">
         for lemma in desk.survey.board.lemmas {
           for at in 0..lemma.arguments.size {
@@ -40,7 +53,7 @@ pub view ProofMap() {
         }
         for lemma in desk.survey.board.lemmas {
           box = @places.boxes.get(lemma.id) else continue
-          <Node lemma={lemma} box={box}/>
+          <Node lemma={lemma} box={box} on.focus={bring_into_view(lemma.id)}/>
         }
       </svg>
     </Zoomable>
@@ -80,7 +93,7 @@ view Knot(lemma: Lemma, at: Int, places: Layout, route: [Step]) {
   </g>
 }
 
-view Node(lemma: Lemma, box: Spot) {
+view Node(lemma: Lemma, box: Spot, on.focus) {
   live standing = desk.survey.standings.of(lemma.id)
 
   <foreignObject
@@ -94,6 +107,7 @@ view Node(lemma: Lemma, box: Spot) {
       class="plain node"
       class.selected={desk.shown?.id == lemma.id}
       data-standing={@standing.name}
+      on.focus={on.focus()}
       on.click={desk.select(lemma.id)}
     >
       <span class="label">

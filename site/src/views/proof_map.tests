@@ -130,3 +130,22 @@ test "the box that has the focus is in sight, whatever the map, the window and t
     expect drawn_width(tab) == zoomed
   }
 }
+
+test "the map stays still for a box that's well in view, and for one that's clicked" {
+  tab = open_map()
+  tab.resize(1440, 900)
+  tab.press_in(css(".zoomable-frame"), "+")
+  tab.press("tab")
+  expect is_in_frame(tab, 1)
+  first = tab.bounding_box(css("#node-1 button"))
+  tab.press("tab")
+  expect tab.is_focused(css("#node-2 button")) and tab.bounding_box(css("#node-1 button")) == first
+
+  expect not is_in_frame(tab, 10)
+  tab.point_at(css("#node-10 button"), 10.0, 10.0)
+  tab.pointer_down()
+  tab.pointer_up()
+  wait(1s)
+  expect tab.texts(css(".details h2")) == ["Lindelöf hypothesis"]
+  expect tab.bounding_box(css("#node-1 button")) == first
+}
