@@ -87,7 +87,8 @@ Where SPEC.md is silent, the page does this:
 ## What's proved
 
 These hold for every board, of any call that returns. The claims are in site/src/rules, where
-guarantees.stet is the place to start, and in site/src/tex/tex.stet. None says what the page draws.
+guarantees.stet is the place to start, in site/src/tex/tex.stet, and at the top of site/src/app.stet.
+None says what the page draws.
 
 **Standings**
 
@@ -127,6 +128,22 @@ guarantees.stet is the place to start, and in site/src/tex/tex.stet. None says w
 - No two lemmas share a number, and every assumption is on the board. For a file or a saved board,
   both are checked at run time, as it's read.
 
+**Questions**
+
+- After "New claim", the lemma is neither established, given nor refuted, and no argument that's for
+  it or assumes it is Checked. Nothing is established or given that wasn't before.
+- "New claim" saves the edited fields, puts just those arguments back to Written, and withdraws just
+  that lemma's marks. It erases no lemma, argument or assumption. "Same claim" changes only the edited
+  fields. That each button gives its own answer is only tested.
+- The stakes are exactly the lemma's acceptance, its refutation and those Checked arguments. Which
+  edits count as restating it, and that the form then asks, is only tested.
+- A draft needs an answer exactly when it and the argument that it was opened from are both Checked,
+  and it lacks one of that argument's assumptions. Those that it lacks are the ones found. That the
+  form asks, and what it does with the answer, is only tested.
+- The page reaches the code that deletes a lemma or an argument only after a yes to a question. This
+  rests on Stet's experimental model of a page. That the question names the right one is only tested,
+  and Undo, Redo and replacing the board aren't covered.
+
 **Formulas**
 
 - Reading a text keeps all of it as typed, apart from whole formulas between dollar signs that get
@@ -139,18 +156,22 @@ guarantees.stet is the place to start, and in site/src/tex/tex.stet. None says w
   survivor's argument doesn't lean on the survivor.
 - On those boards and by example: where an unproved lemma's route stops, which arguments are called
   circular, that the order of the cards changes no route, and the map's layout.
+- In Chromium, against a plain model: when a form asks, what it lists, what each answer saves, that a
+  dismissed question changes nothing, and that one Undo takes back an edit with its answer. A lemma's
+  form is tried on generated boards, and an argument's with seven kinds of edit at each stage.
 - On generated formulas: one with a mistake anywhere in it stays as typed, and one without is typeset.
 - By example: the choice between routes that are as strong, the order of the gaps, and what a formula
   is read as.
 - In Chromium: all that the page draws, and what dragging, the forms, undo, saving, files and two
   tabs do to the board. Two tabs that save within a few milliseconds can lose one of the changes,
-  since a browser has no lock for that. Dragging is tried by mouse, and by emulated touch at a tablet's and a phone's
-  size. The largest board tried has 200 lemmas.
+  since a browser has no lock for that. Dragging is tried by mouse, and by emulated touch at a
+  tablet's and a phone's size, and the map's focus in three sizes of window. The largest board tried
+  has 200 lemmas.
 
 ## The code
 
 In site/src, rules/, map/ and tex/ are plain functions. desk.stet holds the board, moves.stet says
-what a drag means, and views/ draws.
+what a drag means, deletions.stet asks before deleting, and views/ draws.
 
 It uses Stet's look, sortable, panes, zoomable, undo, uploads, icons, and the widgets for dialogs,
 toasts, tabs, menus, tooltips, shortcuts and MultiSelect. It leaves out tree_view, because lemmas share

@@ -1,7 +1,7 @@
 // Pans a zoomed map to show one of its boxes.
+import page { Rect }
 import extra/gestures { Motion }
 import extra/zoomable/zoom { Extent, Zoom }
-import page { Rect }
 
 // This much room round a box, in pixels, keeps it out from under the zoom buttons.
 const clearance = 56.0

@@ -1,6 +1,6 @@
 // The whole document: every lemma in the order of its card, and which is the main theorem.
 import json { Json }
-import ./lemmas { Id, Lane, Lemma, are_taken_back }
+import ./lemmas { Id, Lane, Lemma, are_taken_back, is_reopened }
 
 pub type Board {
   pub readonly lemmas: List<Lemma>,
@@ -90,8 +90,16 @@ pub fn Board.delete(edit self, id: Id) -> ignorable Bool {
   true
 }
 
+pub spec fn is_reopening(first: Board, second: Board, id: Id) -> Bool {
+  second.lemmas.size == first.lemmas.size
+    and every at, was in first.lemmas { is_reopened(was, second.lemmas[at], id) }
+}
+
 // Takes back all that was vouched for while a lemma made another claim.
 pub fn Board.reopen(edit self, id: Id) {
+  claim is_reopening(old self, self, id) and @main == old @main
+  claim every at, was in old @lemmas { @lemmas[at].words() == was.words() }
+
   for edit lemma in @lemmas { lemma.reopen(id) }
 }
 

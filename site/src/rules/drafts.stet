@@ -32,12 +32,23 @@ pub fn Draft.revising(lemma: Id, original: Argument, stage: Stage) -> Draft {
 
 // The assumptions that the argument had, and that the draft doesn't, once each.
 pub fn Draft.taken_off(self) -> List<Id> {
+  claim every id: Id {
+    result.has(id)
+      == (@original is some(was) and was.assumes.has(id) and not @argument.assumes.has(id))
+  }
+
   original = @original else return []
   Set.of(original.assumes).keys().filter(id => not @argument.assumes.has(id))
 }
 
 // It asks even if another tab has changed the original, since the draft is then saved beside it.
 pub fn Draft.needs_answer(self) -> Bool {
+  claim result
+    == (@original is some(was)
+      and was.stage == :checked
+      and @argument.stage == :checked
+      and any id in was.assumes { not @argument.assumes.has(id) })
+
   @original?.stage == :checked and @argument.stage == :checked and not @taken_off().is_empty()
 }
 

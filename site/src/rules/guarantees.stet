@@ -1,6 +1,6 @@
 // The rules of the brief, each proved of any standings that are right. `assess` claims that its
 // are.
-import ./boards { Board, is_refutation }
+import ./boards { Board, is_refutation, is_reopening }
 import ./drafts { Draft, is_as_drafted, is_new_conjecture }
 import ./lemmas { Argument, Id, Lemma, Stage }
 import ./routes { Plan, Step, is_on_board, is_plan_for, is_route }
@@ -85,6 +85,45 @@ pub proof fn refuting_strengthens_nothing(
     }
   } by {
     refuting_strengthens_nothing(first, was, second, now, refuted, other_at)
+  }
+}
+
+// The harm to rule out is that a new claim keeps any of the credit, or the blame, of the old one.
+pub proof fn a_new_claim_starts_afresh(first: Board, second: Board, now: Standings, id: Id) {
+  require is_reopening(first, second, id) and first.has(id) and are_right(second.lemmas, now)
+
+  claim now.of(id) is not :established | :given | :refuted
+  claim every lemma in second.lemmas {
+    every argument in lemma.arguments {
+      argument.stage != :checked or (lemma.id != id and not argument.assumes.has(id))
+    }
+  }
+}
+
+// Withdrawing a refutation lets arguments count again, and none of those may be a complete proof.
+pub proof fn a_new_claim_establishes_nothing(
+  first: Board,
+  was: Standings,
+  second: Board,
+  now: Standings,
+  id: Id,
+  at: Size,
+) {
+  require are_right(first.lemmas, was) and are_right(second.lemmas, now)
+  require is_reopening(first, second, id) and at < first.lemmas.size
+  decreases now.turn(first.lemmas[at].id)
+
+  claim if now.of(first.lemmas[at].id).is_settled() {
+    was.of(first.lemmas[at].id) == now.of(first.lemmas[at].id)
+  }
+
+  // All that it leans on got its standing sooner, and so was settled before.
+  prove every other_at, other in first.lemmas {
+    if now.turn(other.id) < now.turn(first.lemmas[at].id) and now.of(other.id).is_settled() {
+      was.of(other.id).is_settled()
+    }
+  } by {
+    a_new_claim_establishes_nothing(first, was, second, now, id, other_at)
   }
 }
 

@@ -153,8 +153,28 @@ pub fn Lemma.discard(edit self, argument: Argument) {
   if @arguments.find(argument) is some(at) { _ = @arguments.remove(at) }
 }
 
+// The lemma `id` has lost its marks, and each checked argument that's for it or assumes it is back
+// at written. The other marks and arguments are as they were.
+pub spec fn is_reopened(was: Lemma, now: Lemma, id: Id) -> Bool {
+  now.id == was.id
+    and now.is_accepted == (was.is_accepted and was.id != id)
+    and now.is_refuted == (was.is_refuted and was.id != id)
+    and now.arguments.size == was.arguments.size
+    and every at, before in was.arguments {
+      if before.stage == :checked and (was.id == id or before.assumes.has(id)) {
+        now.arguments[at] == Argument { ..before, stage: :written }
+      } else {
+        now.arguments[at] == before
+      }
+    }
+}
+
+pub spec fn Lemma.words(self) -> (Text, Text, Text) { (@title, @statement, @notes) }
+
 // Takes back whatever on this card went by what the lemma `id` used to say.
 pub fn Lemma.reopen(edit self, id: Id) {
+  claim is_reopened(old self, self, id) and @words() == (old self).words()
+
   if @id == id {
     @is_accepted = false
     @is_refuted = false

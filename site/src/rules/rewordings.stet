@@ -1,6 +1,6 @@
 // An edit to a lemma's words, which may mend a typo or make another claim altogether.
 import unicode
-import ./boards { Board }
+import ./boards { Board, is_reopening }
 import ./lemmas { Argument, Id, Lemma }
 
 // A field that wasn't edited is none, and keeps what another tab may have put in it.
@@ -41,18 +41,34 @@ pub fn Rewording.restates(self, board: Board) -> Bool {
     or (statement.is_empty() and unicode.trim(now.title) != unicode.trim(was.title))
 }
 
+spec fn is_at_stake(stake: Stake, lemma: Lemma, id: Id) -> Bool {
+  match stake {
+    :acceptance => lemma.id == id and lemma.is_accepted
+    :refutation => lemma.id == id and lemma.is_refuted
+    :check(owner, argument) => owner == lemma.id
+      and lemma.arguments.has(argument)
+      and argument.stage == :checked
+      and (owner == id or argument.assumes.has(id))
+  }
+}
+
 // The lemma's own come first.
 pub fn stakes(board: Board, id: Id) -> List<Stake> {
-  var found = List<Stake>()
-  for lemma in board.lemmas.sorted_by(lemma => lemma.id != id) {
-    if lemma.id == id and lemma.is_accepted { found.push(:acceptance) }
-    if lemma.id == id and lemma.is_refuted { found.push(:refutation) }
-    for argument in lemma.arguments {
-      if argument.was_checked_against(id, lemma.id) { found.push(:check(lemma.id, argument)) }
-    }
+  claim every stake: Stake {
+    result.has(stake) == any lemma in board.lemmas { is_at_stake(stake, lemma, id) }
   }
 
-  found
+  board.lemmas.sorted_by(lemma => lemma.id != id).flat_map(lemma => stakes_on(lemma, id))
+}
+
+fn stakes_on(lemma: Lemma, id: Id) -> List<Stake> {
+  claim every stake: Stake { result.has(stake) == is_at_stake(stake, lemma, id) }
+
+  var marks = List<Stake>()
+  if lemma.id == id and lemma.is_accepted { marks.push(:acceptance) }
+  if lemma.id == id and lemma.is_refuted { marks.push(:refutation) }
+  checked = lemma.arguments.filter(argument => argument.was_checked_against(id, lemma.id))
+  marks + checked.map(argument => Stake.check(lemma.id, argument))
 }
 
 pub fn Rewording.needs_answer(self, board: Board) -> Bool {
@@ -60,6 +76,29 @@ pub fn Rewording.needs_answer(self, board: Board) -> Bool {
 }
 
 pub fn Rewording.save_to(self, edit board: Board, is_new_claim: Bool) {
+  claim board.lemmas.size == (old board.lemmas).size and board.main == old board.main
+  claim every at, was in old board.lemmas {
+    board.lemmas[at].words()
+      == if was.id == @lemma {
+        (@title else was.title, @statement else was.statement, @notes else was.notes)
+      } else {
+        was.words()
+      }
+  }
+
+  claim if is_new_claim {
+    is_reopening(old board, board, @lemma)
+  } else {
+    every at, now in board.lemmas {
+      now == Lemma {
+        ..(old board.lemmas)[at],
+        title: now.title,
+        statement: now.statement,
+        notes: now.notes,
+      }
+    }
+  }
+
   board.change(@lemma, lemma => lemma = @applied_to(lemma))
   if is_new_claim { board.reopen(@lemma) }
 }

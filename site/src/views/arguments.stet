@@ -65,6 +65,8 @@ view Controls(id: Id, argument: Argument) {
     >
       "Edit argument"
     </menus.MenuItem>
-    <menus.MenuItem on.click={deletions.ask_about_argument(id, argument)}>"Delete argument"</menus.MenuItem>
+    <menus.MenuItem on.click={deletions.ask_about_argument(id, argument)}>
+      "Delete argument"
+    </menus.MenuItem>
   </menus.Menu>
 }
