@@ -44,7 +44,13 @@ pub view Question(change: Edit, on.answer: Bool, on.close) {
 }
 
 view Choice(heading: Str, keep: Str, take_back: Str, children: view(), on.answer: Bool, on.close) {
-  <dialog.AlertDialog class="question" aria-label={heading} on.close={on.close()}>
+  // Left to itself, the browser may send one Escape to the form underneath as well.
+  <dialog.AlertDialog
+    class="question"
+    aria-label={heading}
+    on.close={on.close()}
+    on.keydown.escape.prevent={on.close()}
+  >
     // The focus starts here, so that a second Enter gives neither answer.
     <h2 tabindex="-1" autofocus>{heading}</h2>
     children()

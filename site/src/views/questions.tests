@@ -253,3 +253,28 @@ test "it asks too when the argument is saved beside one that another tab has cha
   tab.click("Back to Written")
   expect tab.texts(css(".worth")) == ["Proof sketched", "Proof written"]
 }
+
+test "a question with 200 arguments at stake lists them all, and can be answered" {
+  set_time_limit(2m)
+  tab = open_tab("/")
+  tab.store(:unsent, "board", json.encode(board_of(["checked"] + List.filled(199, "checked 1"))))
+  reword(tab, 1, "Name", "Mine")
+  expect listed(tab).size == 200
+  expect 0.0 < tab.bounding_box(css(".question h2")).y and tab.bounding_box("New claim").y < 760.0
+  tab.click("New claim")
+  expect tab.texts(css(".lane .count")) == ["0", "0", "200", "0", "0", "0"]
+}
+
+test "Escapes too many at a question lose nothing, even over the drawer" {
+  tab = open_tab("/")
+  tab.resize(each(1280, 390), 800)
+  reword(tab, 5, "Statement", "An hour's work")
+  for _ in 0..4 { tab.press("escape") }
+  expect tab.is_visible("Discard what you've entered?")
+  tab.click("Keep editing")
+  expect tab.value("Statement") == "An hour's work" and tab.is_disabled("Undo")
+  tab.click("Save")
+  expect listed(tab) == ["“Central binomials” (L5)"]
+  tab.press("escape")
+  expect tab.texts(css("dialog:not(.drawer) h2")) == ["Edit L5"]
+}
