@@ -131,6 +131,17 @@ test "the box that has the focus is in sight, whatever the map, the window and t
   }
 }
 
+test "the focus comes into view on a map of 200 lemmas, zoomed all the way in" {
+  set_time_limit(2m)
+  tab = open_map()
+  tab.store(:unsent, "board", json.encode(board_of(List.filled(200, ""))))
+  for _ in 0..7 { tab.press_in(css(".zoomable-frame"), "+") }
+  tab.press("tab")
+  expect is_in_sight(tab, 1)
+  tab.press_in(css(".zoomable-buttons button:first-child"), "shift+tab")
+  expect tab.is_focused(css("#node-200 button")) and is_in_sight(tab, 200)
+}
+
 test "the map stays still for a box that's well in view, and for one that's clicked" {
   tab = open_map()
   tab.resize(1440, 900)
