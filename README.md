@@ -41,7 +41,7 @@ as its best argument.
 | Unproved | Every route to it runs into a circle or a refutation. |
 | Refuted | You marked it false. |
 
-A check doesn't outlive what was checked, unless you say that it does.
+Two kinds of edit ask whether what you vouched for still stands.
 
 - **Restating a lemma** asks, if anything is at stake. That's a change to its statement, or to its
   name if it has no statement, and spaces at either end aren't a change. At stake are each Checked
@@ -134,7 +134,7 @@ None says what the page draws.
   it or assumes it is Checked. Nothing is established or given that wasn't before.
 - "New claim" saves the edited fields, puts just those arguments back to Written, and withdraws just
   that lemma's marks. It erases no lemma, argument or assumption. "Same claim" changes only the edited
-  fields. That each button gives its own answer is only tested.
+  fields. Finding which fields were edited, and that each button gives its own answer, is only tested.
 - The stakes are exactly the lemma's acceptance, its refutation and those Checked arguments. Which
   edits count as restating it, and that the form then asks, is only tested.
 - A draft needs an answer exactly when it and the argument that it was opened from are both Checked,
@@ -158,7 +158,7 @@ None says what the page draws.
   circular, that the order of the cards changes no route, and the map's layout.
 - In Chromium, against a plain model: when a form asks, what it lists, what each answer saves, that a
   dismissed question changes nothing, and that one Undo takes back an edit with its answer. A lemma's
-  form is tried on generated boards, and an argument's with seven kinds of edit at each stage.
+  form is tried on generated boards, and an argument's with seven kinds of edit, saved at each stage.
 - On generated formulas: one with a mistake anywhere in it stays as typed, and one without is typeset.
 - By example: the choice between routes that are as strong, the order of the gaps, and what a formula
   is read as.
