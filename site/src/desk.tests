@@ -109,6 +109,7 @@ test "renaming a lemma keeps the statement that another tab has given it" with t
   other.click("Edit lemma")
   other.type("Statement", "Primes thin out.")
   other.click("Save")
+  other.click("Same claim")
   tab.click("Save anyway")
   expect tab.texts(css(".details h2, .details > header .statement")) == ["PNT", "Primes thin out."]
 }

@@ -25,11 +25,13 @@ test "a new lemma is a conjecture, and is still there after a reload" {
 
 test "the statement goes on the card, and the notes only in the details" {
   tab = open_tab("/")
-  tab.click(each("New lemma", "Edit lemma"))
+  opening = each("New lemma", "Edit lemma")
+  tab.click(opening)
   tab.type("Name", "Bertrand")
   tab.type("Statement", "There's always a prime.")
   tab.type("Notes", "Ask Erdős.")
   tab.click("Save")
+  if opening == "Edit lemma" { tab.click("Same claim") }
   expect tab.texts(css(".details > header .statement")) == ["There's always a prime.", "Ask Erdős."]
   expect tab.texts(css(".lemma .statement")).has("There's always a prime.")
 }
