@@ -24,7 +24,10 @@ the Riemann hypothesis falls, and the theorem survives by another route.
   comes into view, at the same zoom.
 - Everyday TeX between dollar signs is typeset. A formula that the page can't read stays as typed,
   and so does `\$`.
-- The browser keeps one board, and **File** downloads or opens one. Press `?` for the keys.
+- **The banner** has a label for each lemma on the main theorem's best route, and a legend for them.
+  The givens come first, in a shape of their own.
+- The browser keeps one board, and **File** downloads one, opens one, or merges a colleague's into
+  yours. Press `?` for the keys.
 
 ## Its rules
 
@@ -83,6 +86,43 @@ Where SPEC.md is silent, the page does this:
   the one that's stored, **File** offers that text for download.
 - A file whose lemmas are numbered past 2^53 is refused.
 - Undo goes back 100 steps. A reload, or a change in another tab, clears it.
+
+## Merging
+
+**File → Merge…** takes and refuses the same files as Open, and shows a review before anything changes.
+
+- **Pairing** goes by words, and ignores numbers and spaces at either end. Two lemmas pair if they have
+  the same name and statement. Of the rest, two are *in doubt* if they have the same nonempty statement
+  or, failing that, the same name. A lemma has one partner at most, and ties go in order of number.
+  Within a pair, arguments pair by name, in order.
+- **Each doubt** needs an answer. "Keep both" leaves the two unpaired. "My words" or "Their words" pairs
+  them under that name and statement, and if the statements differ you also choose "Same claim" or
+  "New claim". "New claim" first acts on the board whose words lost, as it does in a form.
+- **A difference** is in a pair's notes, acceptance, refutation or a paired argument, which is chosen
+  whole. The order of its assumptions is no difference. Each choice starts at yours. "Take their
+  progress" chooses theirs for each argument that's at a later stage there, and each refutation that
+  only they have.
+- **Additions** are their unpaired lemmas and arguments, which come as they are unless you leave them
+  out. Leaving out a lemma leaves out each argument of theirs that's for it or assumes it, and if that
+  has a partner, yours stays. New lemmas take your next numbers, in the order of theirs. Your numbers
+  and your main theorem stay, and an empty board takes their main theorem.
+- The review lists each of your lemmas whose standing would change, or says that there's nothing to
+  merge. If another tab changes the board, it starts again and says why.
+
+These must always hold:
+
+- A merge invents no check. An argument ends up Checked only if one of the boards had it Checked, for
+  the same claim and assuming the same claims, counting those that you called the same.
+- A merge removes none of your lemmas, and changes an argument or a mark of yours only as you chose.
+  Merging a board's own file changes nothing.
+- A merge gives the standings that its review showed, and is one step of Undo. A review that's
+  dismissed changes nothing.
+
+Its limits:
+
+- A renamed argument comes as an addition, and so does a lemma with both a new name and a new statement.
+- An "L16" in someone's text isn't renumbered.
+- A file doesn't say what was deleted, so what you've deleted is offered again.
 
 ## What's proved
 
