@@ -28,6 +28,23 @@ test "every formula in the example is typeset" {
   expect not tab.screen().contains("$")
 }
 
+test "colleagues' ordinary TeX is typeset, and half a binomial stays as typed" {
+  tab = open_tab("/")
+  tab.click("Edit lemma")
+  tab.type("Statement", `$a \not\equiv b \pmod{p}$`)
+  expect tab.texts(css(".preview mo")) == ["≢"] and tab.has_text(css(".preview"), "(mod")
+  tab.type("Statement", `$\binom{2n}{n} \leqslant 4^n$`)
+  expect tab.texts(css(".preview mo")) == ["(", ")", "⩽"]
+  expect tab.texts(css(".preview mfrac[linethickness='0'] mi")) == ["2", "n", "n"]
+  tab.type("Statement", `$\lVert \mathbf{v} \rVert \lesssim \sqrt[3]{x}$`)
+  expect tab.texts(css(".preview mi, .preview mo")) == ["‖", "𝐯", "‖", "≲", "x", "3"]
+  expect tab.texts(css(".preview mroot > :last-child")) == ["3"]
+  tab.type("Statement", `$\mathfrak{p} \ne \varnothing$`)
+  expect tab.texts(css(".preview mi, .preview mo")) == ["𝔭", "≠", "∅"]
+  tab.type("Statement", `$\binom{n}$`)
+  expect tab.texts(css(".preview")) == [`$\binom{n}$`]
+}
+
 test "the main theorem lists its gaps, widest first" {
   tab = open_tab("/")
   expect banner(tab) == "Prime number theorem, Proof sketched, 3 gaps left"

@@ -21,6 +21,7 @@ pub const upright_letters = by_name([
   "Gamma Γ  Delta Δ  Theta Θ  Lambda Λ  Xi Ξ  Pi Π  Sigma Σ  Phi Φ  Psi Ψ  Omega Ω  aleph ℵ",
   "infty ∞  nabla ∇  emptyset ∅  forall ∀  exists ∃  neg ¬  dots …  ldots …  cdots ⋯  # #  % %  $ $",
   `langle ⟨  rangle ⟩  lfloor ⌊  rfloor ⌋  lceil ⌈  rceil ⌉  { {  } }  | ‖`,
+  "lvert |  rvert |  lVert ‖  rVert ‖  varnothing ∅",
 ])
 
 pub const operators = by_name([
@@ -32,6 +33,13 @@ pub const relations = by_name([
   "le ≤  leq ≤  ge ≥  geq ≥  ne ≠  neq ≠  sim ∼  simeq ≃  approx ≈  cong ≅  equiv ≡  asymp ≍",
   "ll ≪  gg ≫  in ∈  notin ∉  subset ⊂  subseteq ⊆  supset ⊃  supseteq ⊇  mid ∣  nmid ∤  perp ⊥",
   "to →  rightarrow →  mapsto ↦  hookrightarrow ↪  Rightarrow ⇒  implies ⟹  iff ⟺",
+  "leqslant ⩽  geqslant ⩾  lesssim ≲  gtrsim ≳",
+])
+
+// The relations that have a character of their own when they're struck through.
+pub const negations = by_name([
+  "= ≠  < ≮  > ≯  ≤ ≰  ≥ ≱  ∼ ≁  ≃ ≄  ≈ ≉  ≅ ≇  ≡ ≢  ≍ ≭  ≲ ≴  ≳ ≵",
+  "∈ ∉  ⊂ ⊄  ⊆ ⊈  ⊃ ⊅  ⊇ ⊉  ∣ ∤  → ↛  ⇒ ⇏",
 ])
 
 pub const functions: List<Text> =
@@ -42,5 +50,13 @@ pub const functions: List<Text> =
 // The capitals from A to Z, for each command that has its own.
 pub const alphabets =
   by_name(["mathbb 𝔸𝔹ℂ𝔻𝔼𝔽𝔾ℍ𝕀𝕁𝕂𝕃𝕄ℕ𝕆ℙℚℝ𝕊𝕋𝕌𝕍𝕎𝕏𝕐ℤ", "mathcal 𝒜ℬ𝒞𝒟ℰℱ𝒢ℋℐ𝒥𝒦ℒℳ𝒩𝒪𝒫𝒬ℛ𝒮𝒯𝒰𝒱𝒲𝒳𝒴𝒵"])
+
+// A font has a glyph for each of the first so many of these.
+pub const plain_glyphs = "ABCDEFGHIJKLMNOPQRSTUVWXYZabcdefghijklmnopqrstuvwxyz0123456789ΓΔΘΛΞΠΣΦΨΩ"
+
+pub const fonts = by_name([
+  "mathbf 𝐀𝐁𝐂𝐃𝐄𝐅𝐆𝐇𝐈𝐉𝐊𝐋𝐌𝐍𝐎𝐏𝐐𝐑𝐒𝐓𝐔𝐕𝐖𝐗𝐘𝐙𝐚𝐛𝐜𝐝𝐞𝐟𝐠𝐡𝐢𝐣𝐤𝐥𝐦𝐧𝐨𝐩𝐪𝐫𝐬𝐭𝐮𝐯𝐰𝐱𝐲𝐳𝟎𝟏𝟐𝟑𝟒𝟓𝟔𝟕𝟖𝟗𝚪𝚫𝚯𝚲𝚵𝚷𝚺𝚽𝚿𝛀",
+  "mathfrak 𝔄𝔅ℭ𝔇𝔈𝔉𝔊ℌℑ𝔍𝔎𝔏𝔐𝔑𝔒𝔓𝔔ℜ𝔖𝔗𝔘𝔙𝔚𝔛𝔜ℨ𝔞𝔟𝔠𝔡𝔢𝔣𝔤𝔥𝔦𝔧𝔨𝔩𝔪𝔫𝔬𝔭𝔮𝔯𝔰𝔱𝔲𝔳𝔴𝔵𝔶𝔷",
+])
 
 pub const accents = by_name(["hat ^  widehat ^  bar ¯  tilde ~  widetilde ~"])

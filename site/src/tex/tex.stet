@@ -12,7 +12,9 @@ pub type Node =
   | words(Text)
   | row(List<Node>)
   | root(Node)
+  | nth_root(base: Node, index: Node)
   | fraction(Node, Node)
+  | binomial(Node, Node)
   | accented(Node, Text)
   | overlined(Node)
   | scripted(base: Node, below: Node, above: Node)
@@ -23,6 +25,9 @@ type Unreadable {}
 
 // MathML trims an ordinary space.
 const space = "\u{a0}"
+
+// It strikes through the character before it.
+const slash = "\u{338}"
 
 const letters = ascii_set_where(c => c is 'a'..='z' | 'A'..='Z')
 const markup = ascii_set(`\{^_$`)
@@ -116,10 +121,10 @@ fn read_formula(source: Str) -> Piece {
   :formula(nodes)
 }
 
-// Reads up to a closing brace, or the end.
-fn read_row(edit input: Scanner) -> List<Node> {
+// Reads up to `closer`, or the end.
+fn read_row(edit input: Scanner, closer: u8 = '}') -> List<Node> {
   var nodes = List<Node>()
-  while input.skip_to_token() is some(next) and next != '}' {
+  while input.skip_to_token() is some(next) and next != closer {
     base = read_atom(edit input)
     var below = read_script(edit input, "_")
     above = read_script(edit input, "^")
@@ -173,17 +178,42 @@ fn read_command(edit input: Scanner) -> Node {
     return restyled(read_atom(edit input), capitals)
   }
 
+  if symbols.fonts.get(name) is some(glyphs) { return in_font(read_atom(edit input), glyphs) }
+
   match name {
     "frac" | "tfrac" | "dfrac" => {
       numerator = read_atom(edit input)
       :fraction(numerator, read_atom(edit input))
     }
-    "sqrt" if input.skip_to_token() != '[' => :root(read_atom(edit input))
+    "binom" => {
+      top = read_atom(edit input)
+      :binomial(top, read_atom(edit input))
+    }
+    "sqrt" => read_root(edit input)
+    "pmod" => :row([:words("{space}(mod{space}"), read_atom(edit input), :words(")")])
+    "not" => negated(read_atom(edit input))
     "overline" => :overlined(read_atom(edit input))
     "text" | "mathrm" => :words(read_braced(edit input).replace(" ", space))
     "operatorname" => :function(read_braced(edit input))
     "left" | "right" => if input.eat_token(".") { :row([]) } else { read_atom(edit input) }
     "," | ";" | " " | "quad" => :words(space)
+    else => fail Unreadable {}
+  }
+}
+
+fn read_root(edit input: Scanner) -> Node {
+  if not input.eat_token("[") { return :root(read_atom(edit input)) }
+  index = read_row(edit input, closer: ']')
+  if not input.eat("]") { fail Unreadable {} }
+  :nth_root(read_atom(edit input), :row(index))
+}
+
+// A second stroke would fall on the first and be lost, so a relation can only be negated once.
+fn negated(node: Node) -> Node {
+  match node {
+    :row([only]) => negated(only)
+    :relation(sign) if not sign.ends_with(slash) and not symbols.negations.values().has(sign) =>
+      :relation(symbols.negations.get(sign) else "{sign}{slash}")
     else => fail Unreadable {}
   }
 }
@@ -201,6 +231,23 @@ fn restyled(node: Node, capitals: Str) -> Node {
     :row(nodes) => :row(nodes.map(inner => restyled(inner, capitals)))
     :italic(letter) if letter[0] is 'A'..='Z' =>
       :upright("{capitals.chars.list()[letter[0] - 'A']}")
+    else => fail Unreadable {}
+  }
+}
+
+// As in TeX, a symbol that the font doesn't have is left as it is.
+fn in_font(node: Node, glyphs: Str) -> Node {
+  match node {
+    :italic(symbol) | :upright(symbol) => {
+      at = symbols.plain_glyphs.chars.list().find_where(plain => "{plain}" == symbol)
+        else return node
+      :upright("{glyphs.chars.list().get(at) else return node}")
+    }
+    :operator(_) | :relation(_) | :function(_) | :words(_) => node
+    :row(nodes) => :row(nodes.map(inner => in_font(inner, glyphs)))
+    :accented(base, mark) => :accented(in_font(base, glyphs), mark)
+    :scripted(base, below, above) =>
+      :scripted(in_font(base, glyphs), in_font(below, glyphs), in_font(above, glyphs))
     else => fail Unreadable {}
   }
 }

@@ -16,7 +16,7 @@ expect read(`$\mathbb Z$`) == [:formula([:upright("ℤ")])]
 expect symbols.alphabets.all((_, capitals) => capitals.char_count() == 26)
 
 test "what can't be read is left as it was typed" {
-  text = each(`$\unknown x$`, `$x^$`, `${x$`, `$x}$`, `$\sqrt[3]{x}$`, `$\mathbb{k}$`, `costs $5`)
+  text = each(`$\unknown x$`, `$x^$`, `${x$`, `$x}$`, `$\sqrt[3{x}$`, `$\mathbb{k}$`, `costs $5`)
   expect read(text) == [:prose(text)]
 }
 
@@ -54,6 +54,40 @@ test "TeX inside a command that takes plain words isn't passed off as words" {
   expect shown(text) == text
 }
 
+test "each of these commands stands for one symbol" {
+  expect read(`$\leqslant \geqslant \lesssim \gtrsim$`)
+    == [:formula([:relation("⩽"), :relation("⩾"), :relation("≲"), :relation("≳")])]
+  expect read(`$\lvert x \rvert \lVert y \rVert \varnothing$`) == read(`$|x| \|y\| \emptyset$`)
+}
+
+test "a root can have an index, and a binomial has two parts" {
+  expect read(`$\sqrt[3]{x}$`)
+    == [:formula([:nth_root(:row([:italic("x")]), :row([:upright("3")]))])]
+  expect read(`$\sqrt [ 3 ] {x}$`) == read(`$\sqrt[3]{x}$`)
+  expect read(`$\binom n2$`) == [:formula([:binomial(:italic("n"), :upright("2"))])]
+  expect shown(`$\binom{n}$`) == `$\binom{n}$`
+}
+
+expect read(`$\pmod p$`)
+  == [:formula([:row([:words("\u{a0}(mod\u{a0}"), :italic("p"), :words(")")])])]
+
+test "a font sets its letters, and leaves what it doesn't have" {
+  expect read(`$\mathbf{Az0\Omega}$`) == read(`${𝐀𝐳𝟎𝛀}$`)
+  expect read(`$\mathbf{\hat v_1 + \mu}$`) == read(`${\hat 𝐯_𝟏 + \mu}$`)
+  expect read(`$\mathfrak{sl_2} \mathfrak C \mathfrak z$`) == read(`${𝔰𝔩_2} ℭ 𝔷$`)
+  expect symbols.fonts.values().map(glyphs => glyphs.char_count()) == [72, 52]
+}
+
+test "any relation can be negated, but only once" {
+  expect read(`$\not= \not\in \not{\mid}$`) == read(`$\ne \notin \nmid$`)
+  expect read(`$\not\equiv \not\ll$`) == [:formula([:relation("≢"), :relation("≪\u{338}")])]
+  for name, _ in symbols.relations {
+    is_negative = ["ne", "neq", "notin", "nmid"].has(name)
+    expect (shown("$\\not\\{name}$") == "▯") == not is_negative
+    expect shown("$\\not\\not\\{name}$") != "▯"
+  }
+}
+
 // Random text is seldom a formula, so these tests build one from parts.
 table Simple | tex: Str {
   letter     | `x`
@@ -65,6 +99,9 @@ table Simple | tex: Str {
   dollar     | `\$`
   blackboard | `\mathbb{R}`
   words      | `\text{ if }`
+  bold       | `\mathbf{v}`
+  fraktur    | `\mathfrak p`
+  negation   | `\not\equiv `
 }
 
 table Wrapper | before: Str | after: Str {
@@ -76,6 +113,11 @@ table Wrapper | before: Str | after: Str {
   index       | `a_{`       | `}^2`
   accent      | `\hat{`     | `}`
   fence       | `\left(`    | `\right)`
+  cube_root   | `\sqrt[3]{` | `}`
+  root_index  | `\sqrt[`    | `]{2}`
+  binomial    | `\binom{`   | `}{k}`
+  modulus     | `\pmod{`    | `}`
+  norm        | `\lVert `   | `\rVert `
 }
 
 // Each of these makes a formula unreadable, wherever it stands.
@@ -88,7 +130,12 @@ table Mistake      | tex: Str {
   bare_script      | `{x^}`
   double_script    | `x^1^2`
   half_fraction    | `{\frac1}`
-  cube_root        | `\sqrt[3]{x}`
+  half_root        | `{\sqrt[3]}`
+  unclosed_index   | `{\sqrt[3{x}}`
+  half_binomial    | `{\binom{n}}`
+  bare_modulus     | `{\pmod}`
+  negated_letter   | `\not x`
+  negated_twice    | `\not\not=`
   small_blackboard | `\mathbb{k}`
   line_break       | `\\`
 }

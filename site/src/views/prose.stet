@@ -31,7 +31,13 @@ view Term(node: Node) {
     :words(words) => <mtext>{words}</mtext>
     :row(nodes) => <Row nodes={nodes}/>
     :root(inner) => <msqrt><Term node={inner}/></msqrt>
+    :nth_root(base, index) => <mroot><Term node={base}/><Term node={index}/></mroot>
     :fraction(top, bottom) => <mfrac><Term node={top}/><Term node={bottom}/></mfrac>
+    :binomial(top, bottom) => <mrow>
+      <mo>"("</mo>
+      <mfrac linethickness="0"><Term node={top}/><Term node={bottom}/></mfrac>
+      <mo>")"</mo>
+    </mrow>
     :accented(base, mark) => <mover accent="true"><Term node={base}/><mo>{mark}</mo></mover>
     :overlined(inner) => <mrow class="overlined"><Term node={inner}/></mrow>
     :scripted(base, below, above) => <msubsup>
