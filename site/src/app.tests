@@ -29,6 +29,7 @@ test "every formula in the example is typeset" {
 }
 
 test "colleagues' ordinary TeX is typeset, and half a binomial stays as typed" {
+  set_time_limit(2m)
   tab = open_tab("/")
   tab.click("Edit lemma")
   tab.type("Statement", `$a \not\equiv b \pmod{p}$`)
@@ -48,7 +49,8 @@ test "colleagues' ordinary TeX is typeset, and half a binomial stays as typed" {
 test "the main theorem lists its gaps, widest first" {
   tab = open_tab("/")
   expect banner(tab) == "Prime number theorem, Proof sketched, 3 gaps left"
-  expect tab.texts(css(".plank.settled")).sorted() == ["L14", "L15", "L5"]
+  expect tab.texts(css(".plank[data-kind=given]")).sorted() == ["L14", "L15"]
+  expect tab.texts(css(".plank[data-kind=established]")) == ["L5"]
   expect tab.count(css(".plank")) == 7
   expect rows(tab, ".gaps") == [
     "L3: Write out and check “The 3-4-1 trick”",

@@ -1,5 +1,5 @@
 // How the page tests read the board back, and drag its cards.
-import test_tabs { BrowserTab, css, wait }
+import test_tabs { BrowserTab, css, open_tab, wait }
 
 // The labels of the cards in a lane, such as "L3 L9".
 pub fn lane(tab: BrowserTab, name: Str) -> Text {
@@ -34,4 +34,26 @@ pub fn drag_to(tab: BrowserTab, id: Int, name: Str) {
   hold_over(tab, id, name)
   tab.pointer_up()
   wait(500ms)
+}
+
+pub fn standings(tab: BrowserTab, ids: [Int]) -> List<Text> {
+  ids.flat_map(id => tab.texts(css("#card-{id} .standing")))
+}
+
+pub fn stage_of(tab: BrowserTab, id: Int, title: Str) -> Text {
+  tab.click("Open L{id}")
+  tab.value("Stage of {title}")
+}
+
+pub fn set_checked(tab: BrowserTab, id: Int, title: Str) {
+  tab.click("Open L{id}")
+  tab.type("Stage of {title}", "Checked")
+}
+
+pub fn open_finished_board() -> BrowserTab {
+  tab = open_tab("/")
+  set_checked(tab, 3, "The 3-4-1 trick")
+  set_checked(tab, 4, "Contour integral")
+  set_checked(tab, 2, "Newman's method")
+  tab
 }

@@ -1,22 +1,9 @@
 import json
 import test_tabs { BrowserTab, css, open_tab, role, wait }
-import ../reading { banner, lane, verdict }
+import ../reading { banner, lane, open_finished_board, set_checked, stage_of, standings, verdict }
 import ../rules/sketches { board_of }
 
 with test_tabs
-
-fn set_checked(tab: BrowserTab, id: Int, title: Str) {
-  tab.click("Open L{id}")
-  tab.type("Stage of {title}", "Checked")
-}
-
-fn open_finished_board() -> BrowserTab {
-  tab = open_tab("/")
-  set_checked(tab, 3, "The 3-4-1 trick")
-  set_checked(tab, 4, "Contour integral")
-  set_checked(tab, 2, "Newman's method")
-  tab
-}
 
 fn reword(tab: BrowserTab, id: Int, field: Str, text: Str) {
   tab.click("Open L{id}")
@@ -26,15 +13,6 @@ fn reword(tab: BrowserTab, id: Int, field: Str, text: Str) {
 }
 
 fn listed(tab: BrowserTab) -> List<Text> { tab.texts(css(".question li")) }
-
-fn standings(tab: BrowserTab, ids: [Int]) -> List<Text> {
-  ids.flat_map(id => tab.texts(css("#card-{id} .standing")))
-}
-
-fn stage_of(tab: BrowserTab, id: Int, title: Str) -> Text {
-  tab.click("Open L{id}")
-  tab.value("Stage of {title}")
-}
 
 const false_statement = `$\psi(x) = x + O(\sqrt{x})$`
 
