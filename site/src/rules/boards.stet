@@ -34,6 +34,8 @@ pub spec fn Board.has(self, id: Id) -> Bool { has_id(@lemmas, id) }
 
 pub fn Board.get(self, id: Id) -> read Lemma? { @lemmas.first_where(lemma => lemma.id == id) }
 
+pub fn Board.by_number(self) -> List<Lemma> { @lemmas.sorted_by(lemma => lemma.id) }
+
 // The other lemmas that have an argument which assumes this one.
 pub fn Board.users_of(self, id: Id) -> List<Lemma> {
   @lemmas.filter(lemma => lemma.id != id and lemma.assumes(id))

@@ -1,0 +1,59 @@
+// Finds which of a colleague's lemmas and arguments are mine too. Each of us numbers our own, so
+// this goes by words.
+import unicode
+import ./boards { Board }
+import ./lemmas { Argument, Lemma }
+
+pub fn is_same_text(first: Str, second: Str) -> Bool { unicode.trim(first) == unicode.trim(second) }
+
+pub data Pair { mine: Lemma, theirs: Lemma }
+
+fn Pair.shares_name(self) -> Bool { is_same_text(@mine.title, @theirs.title) }
+
+pub fn Pair.shares_statement(self) -> Bool { is_same_text(@mine.statement, @theirs.statement) }
+
+pub fn Pair.is_in_doubt(self) -> Bool { not (@shares_name() and @shares_statement()) }
+
+// The reasons to pair two lemmas, with the best first.
+type Likeness = words | statement | name
+
+fn are_alike(mine: Lemma, theirs: Lemma, likeness: Likeness) -> Bool {
+  match likeness {
+    :words =>
+      is_same_text(mine.title, theirs.title) and is_same_text(mine.statement, theirs.statement)
+    :statement =>
+      is_same_text(mine.statement, theirs.statement) and not is_same_text(mine.statement, "")
+    :name => is_same_text(mine.title, theirs.title)
+  }
+}
+
+// The pairs are in the order of my numbers, and include those that are in doubt.
+pub fn pair_lemmas(mine: Board, theirs: Board) -> List<Pair> {
+  (my_lemmas, their_lemmas) = (mine.by_number(), theirs.by_number())
+  var pairs = List<Pair>()
+  for likeness in Likeness.all {
+    for my in my_lemmas {
+      if pairs.any(pair => pair.mine.id == my.id) { continue }
+      their = their_lemmas.first_where(
+        it => are_alike(my, it, likeness) and not pairs.any(pair => pair.theirs.id == it.id)
+      ) else continue
+      pairs.push(Pair { mine: my, theirs: their })
+    }
+  }
+
+  pairs.sorted_by(pair => pair.mine.id)
+}
+
+// Where among mine is the partner of their argument at `at`. The second with a name goes with the
+// second.
+pub fn find_partner(mine: [Argument], theirs: [Argument], at: Size) -> Size? {
+  name = theirs[at].title
+  var to_skip = theirs[..at].count(it => is_same_text(it.title, name))
+  for place, argument in mine {
+    if not is_same_text(argument.title, name) { continue }
+    if to_skip == 0 { return place }
+    to_skip -= 1
+  }
+
+  none
+}
