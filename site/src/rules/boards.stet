@@ -54,6 +54,18 @@ pub fn Board.add(edit self, title: Str, statement: Str = "", notes: Str = "") ->
   id
 }
 
+// Gives a lemma from another board the next number. Its arguments are in that board's numbers, so
+// they're left behind.
+pub fn Board.adopt(edit self, lemma: Lemma) -> Id {
+  claim @lemmas == old @lemmas + [Lemma { ..lemma, id: result, arguments: [] }]
+  claim result == old @next_id and @next_id == result + 1 and @main == old @main
+
+  id = @next_id
+  @lemmas.push(Lemma { ..lemma, id, arguments: [] })
+  @next_id += 1
+  id
+}
+
 // Replaces the lemma that has this one's id. Returns false if it, or one that it assumes, has gone.
 pub fn Board.put(edit self, lemma: Lemma) -> Bool {
   claim result == (has_id(old @lemmas, lemma.id) and can_be_on(old @lemmas, lemma))
