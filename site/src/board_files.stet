@@ -1,9 +1,10 @@
-// Saves the board to a file, and replaces it with another.
+// Saves the board to a file, and replaces it or merges it with another.
 import browser
 import json
 import widgets/dialog
 import widgets/toasts
 import ./desk
+import ./prompts
 import ./rules/boards { Board }
 
 // Past this, other programs that read JSON lose a number's last digits.
@@ -18,17 +19,35 @@ pub fn download_unread(text: Str) { Files.download(File([text], "unreadable.json
 pub action open_file(file: File) {
   queue if running
 
-  text = await Files.read_text(file)
-    else return toasts.show("That file couldn't be read as text.", kind: :error)
+  replace_with(await read_board(file) else return)
+}
+
+pub action merge_file(file: File) {
+  queue if running
+
+  theirs = await read_board(file) else return
+  desk.catch_up()
+  prompts.open(:review(theirs))
+}
+
+// If the file is refused, it says why.
+fn read_board(file: File) -> Board? {
+  text = await Files.read_text(file) else return refuse("That file couldn't be read as text.")
   board = json.decode_strict<Board>(text) catch problem {
-    return toasts.show("That file isn't a board: {problem}", kind: :error, duration: 12s)
+    toasts.show("That file isn't a board: {problem}", kind: :error, duration: 12s)
+    return none
   }
 
   if board.next_id > largest_number {
-    return toasts.show("That file isn't a board: its numbers are too large.", kind: :error)
+    return refuse("That file isn't a board: its numbers are too large.")
   }
 
-  replace_with(board)
+  board
+}
+
+fn refuse(reason: Str) -> Board? {
+  toasts.show(reason, kind: :error)
+  none
 }
 
 pub action replace_with(board: Board) {

@@ -112,6 +112,14 @@ pub fn open(other: Board) {
   select(none)
 }
 
+// Saves nothing, and returns false, if the board is no longer the one that was reviewed.
+pub fn merge(reviewed: Board, merged: Board) -> Bool {
+  catch_up()
+  if @saved.value != reviewed { return false }
+  change(board => if board == reviewed { board = copy merged })
+  @saved.value == merged
+}
+
 // A tab that was frozen may not have heard what the others have saved.
 pub fn catch_up() { @saved.read_again() }
 

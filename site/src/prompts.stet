@@ -1,4 +1,5 @@
 // Which dialog is open. There's never more than one.
+import ./rules/boards { Board }
 import ./rules/drafts { Draft }
 import ./rules/lemmas { Lemma }
 
@@ -8,6 +9,8 @@ pub type Prompt =
   | argument(Draft)
   | which_argument(Draft)
   | open_file
+  | merge_file
+  | review(theirs: Board)
   | search
   | help
 

@@ -7,6 +7,7 @@ import ../prompts
 import ./argument_form { ArgumentForm }
 import ./help { Help }
 import ./lemma_form { LemmaForm }
+import ./review { Review }
 import ./which_argument { WhichArgument }
 
 pub view Dialogs() {
@@ -17,7 +18,9 @@ pub view Dialogs() {
     :edit_lemma(lemma) => <LemmaForm key={lemma.id} original={lemma}/>
     :argument(draft) => <ArgumentForm key={draft.lemma} start={draft}/>
     :which_argument(blank) => <WhichArgument blank={blank}/>
-    :open_file => <OpenFile/>
+    :open_file => <ChooseFile heading="Open a board" on.choose={board_files.open_file(value)}/>
+    :merge_file => <ChooseFile heading="Merge a board" on.choose={board_files.merge_file(value)}/>
+    :review(theirs) => <Review theirs={theirs}/>
     :search => <shortcuts.Palette
       commands={commands.searchable}
       on.run={commands.run(value)}
@@ -27,14 +30,14 @@ pub view Dialogs() {
   }
 }
 
-view OpenFile() {
+view ChooseFile(heading: Str, on.choose: File) {
   fn receive(files: [File]) {
-    board_files.open_file(files.first() else return)
+    on.choose(files.first() else return)
     prompts.close()
   }
 
-  <dialog.Dialog aria-label="Open a board" on.close={prompts.close()}>
-    <h2>"Open a board"</h2>
+  <dialog.Dialog aria-label={heading} on.close={prompts.close()}>
+    <h2>{heading}</h2>
     <uploads.DropZone class="empty" on.files={receive(value)}>
       <p>"Drop a board that was downloaded from this page."</p>
       <uploads.FileButton accept=".json" multiple={false} on.files={receive(value)}>

@@ -34,6 +34,7 @@ view FileMenu() {
     view label() { "File" }
     <menus.MenuItem on.click={board_files.replace_with(Board())}>"New board"</menus.MenuItem>
     <menus.MenuItem on.click={prompts.open(:open_file)}>"Open…"</menus.MenuItem>
+    <menus.MenuItem on.click={prompts.open(:merge_file)}>"Merge…"</menus.MenuItem>
     <menus.MenuItem on.click={board_files.download()}>"Download"</menus.MenuItem>
     if desk.unread is some(text) {
       <menus.MenuItem on.click={board_files.download_unread(text)}>

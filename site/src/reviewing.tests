@@ -1,0 +1,56 @@
+// How the page tests set up two boards, and read their review.
+import json
+import test_tabs { BrowserTab, css, open_tab }
+import ./example
+import ./rules/boards { Board }
+import ./rules/lemmas { Id }
+
+pub fn example_board() -> Board { example.prime_number_theorem() }
+
+// Each of these lemmas has its first argument checked.
+pub fn with_checked(ids: [Id]) -> Board {
+  var board = example_board()
+  for id in ids { board.change(id, it => it.arguments[0].stage = :checked) }
+  board
+}
+
+pub fn finished_board() -> Board { with_checked([2, 3, 4]) }
+
+pub fn offer(tab: BrowserTab, text: Str) {
+  tab.click("File")
+  tab.click("Merge…")
+  tab.add_file("theirs.json", "application/json", text.bytes)
+  tab.drop_files(css(".drop-zone"), ["theirs.json"])
+}
+
+pub fn review(mine: Board, theirs: Board) -> BrowserTab {
+  tab = open_tab("/")
+  tab.store(:unsent, "board", json.encode(mine))
+  offer(tab, json.encode(theirs))
+  tab
+}
+
+pub fn saved(tab: BrowserTab) -> Board {
+  json.decode<Board>(tab.stored(:unsent, "board") else panic("a board is saved"))
+}
+
+pub fn sections(tab: BrowserTab) -> List<Text> { tab.texts(css(".review .choices h3")) }
+
+// Each difference and the side that's chosen, such as "L3 “The 3-4-1 trick”: Mine".
+pub fn chosen(tab: BrowserTab) -> List<Text> {
+  labels = tab.texts(css(".difference legend .label"))
+  subjects = tab.texts(css(".difference legend strong"))
+  sides = tab.texts(css(".difference .whose:has(:checked)"))
+  List.filled_by(labels.size, at => "{labels[at]} {subjects[at]}: {sides[at]}")
+}
+
+// The first difference is 1.
+pub fn choose_theirs(tab: BrowserTab, place: Int) {
+  tab.click(css(".difference:nth-of-type({place}) .side:last-child input"))
+}
+
+// Such as "L1: Proof written to Established".
+pub fn forecast(tab: BrowserTab) -> List<Text> {
+  (labels, badges) = (tab.texts(css(".forecast .label")), tab.texts(css(".forecast .standing")))
+  List.filled_by(labels.size, at => "{labels[at]}: {badges[2 * at]} to {badges[2 * at + 1]}")
+}

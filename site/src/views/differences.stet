@@ -1,0 +1,112 @@
+// Where a pair of lemmas differs, shows both sides for the person to choose one.
+import ../rules/boards { Board }
+import ../rules/comparisons { Comparison, Difference, Part, renumbered }
+import ../rules/merges { Merge, Picks }
+import ./prose { Prose }
+import ./sides { ArgumentBody, Group, Name, Passage, Sides, TheirName }
+
+pub view Differences(found: Comparison, merge: Merge, edit picks: Picks) {
+  if found.differences.is_empty() { return }
+  <Group class="differences" heading="Differences">
+    <div class="intro">
+      <p class="muted">"A file doesn't say which side is newer, so each choice starts at yours."</p>
+      <button on.click={@picks.take_progress(found)}>"Take their progress"</button>
+    </div>
+    for at, difference in found.differences key at {
+      <Row
+        at={at}
+        difference={difference}
+        theirs={found.aligned.theirs}
+        merge={merge}
+        is_taken={@picks.taken.has(difference)}
+        on.pick={@picks.set_taken(difference, value)}
+      />
+    }
+  </Group>
+}
+
+view Row(
+  at: Size,
+  difference: Difference,
+  theirs: Board,
+  merge: Merge,
+  is_taken: Bool,
+  on.pick: Bool,
+) {
+  live is_left_out =
+    difference.part is :argument(_, _, argument) and renumbered(argument, merge.numbers) is none
+  live is_theirs = is_taken and not @is_left_out
+
+  <fieldset class="difference">
+    <legend>
+      <Name id={difference.lemma} board={merge.board}/>
+      " "
+      <strong><Prose text={subject(difference.part)}/></strong>
+    </legend>
+    <Sides>
+      <Side at={at} name="Mine" checked={not @is_theirs} on.change={on.pick(false)}>
+        match difference.part {
+          :notes(mine, _) => <Notes text={mine}/>
+          :acceptance(is_accepted) => <span>{acceptance(not is_accepted)}</span>
+          :refutation(is_refuted) => <span>{refutation(not is_refuted)}</span>
+          :argument(_, mine, _) => <ArgumentBody argument={mine}>
+            view assumption(id) { <Name id={id} board={merge.board}/> }
+          </ArgumentBody>
+        }
+      </Side>
+      <Side
+        at={at}
+        name="Theirs"
+        checked={@is_theirs}
+        disabled={@is_left_out}
+        on.change={on.pick(true)}
+      >
+        match difference.part {
+          :notes(_, text) => <Notes text={text}/>
+          :acceptance(is_accepted) => <span>{acceptance(is_accepted)}</span>
+          :refutation(is_refuted) => <span>{refutation(is_refuted)}</span>
+          :argument(_, _, argument) => <ArgumentBody argument={argument}>
+            view assumption(id) { <TheirName id={id} theirs={theirs} merge={merge}/> }
+          </ArgumentBody>
+        }
+      </Side>
+    </Sides>
+  </fieldset>
+}
+
+view Side(at: Size, name: Str, checked: Bool, disabled: Bool = false, children: view(), on.change) {
+  <label class="side">
+    <span class="whose">
+      <input
+        type="radio"
+        name="difference-{at}"
+        checked={checked}
+        disabled={disabled}
+        on.change={on.change()}
+      />
+      {name}
+    </span>
+    children()
+  </label>
+}
+
+view Notes(text: Str) {
+  if text.is_blank() { <span class="muted">"No notes"</span> } else { <Passage text={text}/> }
+}
+
+fn subject(part: Part) -> Text {
+  match part {
+    :notes(_, _) => "Notes"
+    :acceptance(_) => "Acceptance"
+    :refutation(_) => "Refutation"
+    :argument(_, mine, _) => "“{mine.title}”"
+  }
+}
+
+fn acceptance(is_accepted: Bool) -> Str {
+  if is_accepted { "Accepted as given" } else { "Not accepted" }
+}
+
+fn refutation(is_refuted: Bool) -> Str {
+  if is_refuted { "Refuted" } else { "Not refuted" }
+}

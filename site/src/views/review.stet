@@ -1,0 +1,84 @@
+// Shows what merging a colleague's board would do, and takes the person's choices.
+import widgets/dialog
+import widgets/toasts
+import ../desk
+import ../prompts
+import ../rules/boards { Board }
+import ../rules/comparisons
+import ../rules/doubts { Answers }
+import ../rules/merges { Merge, Picks }
+import ../rules/pairings
+import ./badges { StandingBadge }
+import ./differences { Differences }
+import ./sides { Name }
+
+pub view Review(theirs: Board) {
+  var mine = desk.survey.board
+
+  fn finish(merged: Board) {
+    if not desk.merge(copy @mine, merged) { return }
+    toasts.show(
+      if merged == @mine { "Your board is as it was." } else { "The boards were merged." }
+    )
+    prompts.close()
+  }
+
+  // A stray click outside an AlertDialog doesn't throw the choices away.
+  <dialog.AlertDialog class="review" aria-label="Review the merge" on.close={prompts.close()}>
+    <Choices mine={@mine} theirs={theirs} on.merge={finish(value)}/>
+  </dialog.AlertDialog>
+}
+
+view Choices(mine: Board, theirs: Board, on.merge: Board) {
+  var answers = Answers()
+  var picks = Picks {}
+  live pairs = pairings.pair_lemmas(mine, theirs)
+  live in_doubt = @pairs.filter(pair => pair.is_in_doubt())
+  live open = @in_doubt.filter(pair => doubts.is_open(pair, @answers))
+  live found = comparisons.compare(doubts.align(mine, theirs, @pairs, @answers))
+  live merge = Merge(@found, @picks)
+  live is_needless = @in_doubt.is_empty() and @found.is_empty()
+
+  <div class="choices">
+    <h2 tabindex="-1" autofocus>"Review the merge"</h2>
+    if @is_needless {
+      <p>"There's nothing to merge. Your board has all that's in this file."</p>
+    }
+    <Differences found={@found} merge={@merge} picks={edit @picks}/>
+  </div>
+  if @is_needless {
+    <footer><button on.click={prompts.close()}>"Close"</button></footer>
+    return
+  }
+  <Forecast mine={mine} merged={@merge.board}/>
+  <footer>
+    <button on.click={prompts.close()}>"Cancel"</button>
+    <button class="primary" disabled={not @open.is_empty()} on.click={on.merge(copy @merge.board)}>
+      "Merge"
+    </button>
+  </footer>
+}
+
+view Forecast(mine: Board, merged: Board) {
+  live shifts = merges.shifts(mine, merged)
+
+  <section class="forecast" id="forecast" tabindex="0" aria-label="Changes of standing">
+    <h3 class="eyebrow" aria-live="polite">
+      if @shifts.is_empty() {
+        "No standing of yours would change"
+      } else {
+        "{@shifts.size.with_noun("standing", "standings")} of yours would change"
+      }
+    </h3>
+    <ul>
+      for shift in @shifts {
+        <li>
+          <Name id={shift.id} board={merged}/>
+          <span class="shift">
+            <StandingBadge standing={shift.from}/>" to "<StandingBadge standing={shift.to}/>
+          </span>
+        </li>
+      }
+    </ul>
+  </section>
+}
