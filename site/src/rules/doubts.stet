@@ -5,9 +5,9 @@ import ./pairings { Pair }
 import ./rewordings { Rewording }
 
 pub table Kept | label: Str {
-  both         | "Keep both"
   mine         | "My words"
   theirs       | "Their words"
+  both         | "Keep both"
 }
 
 // A part that hasn't been answered is none.

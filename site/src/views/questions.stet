@@ -3,7 +3,7 @@ import widgets/dialog
 import ../desk
 import ../rules/drafts { Draft }
 import ../rules/lemmas { Id }
-import ../rules/rewordings { Rewording }
+import ../rules/rewordings { Rewording, Stake }
 import ../wording
 import ./prose { Prose }
 
@@ -70,8 +70,12 @@ view Stakes(id: Id) {
     return
   }
   <p>"If it's a new claim, these are taken back, and a checked argument goes back to Written."</p>
+  <StakeList stakes={@stakes}/>
+}
+
+pub view StakeList(stakes: [Stake]) {
   <ul>
-    for at, stake in @stakes key at {
+    for at, stake in stakes key at {
       <li>
         match stake {
           :acceptance => "Its acceptance as given"

@@ -31,3 +31,5 @@ footer {
   padding: 0.625rem 1rem;
   border-top: 1px solid var(--border);
 }
+
+footer .link { margin-inline-end: auto; }

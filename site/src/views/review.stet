@@ -10,6 +10,7 @@ import ../rules/merges { Merge, Picks }
 import ../rules/pairings
 import ./badges { StandingBadge }
 import ./differences { Differences }
+import ./doubt_list { DoubtList }
 import ./sides { Name }
 
 pub view Review(theirs: Board) {
@@ -44,6 +45,7 @@ view Choices(mine: Board, theirs: Board, on.merge: Board) {
     if @is_needless {
       <p>"There's nothing to merge. Your board has all that's in this file."</p>
     }
+    <DoubtList pairs={@in_doubt} mine={mine} theirs={theirs} answers={edit @answers}/>
     <Differences found={@found} merge={@merge} picks={edit @picks}/>
   </div>
   if @is_needless {
@@ -52,6 +54,11 @@ view Choices(mine: Board, theirs: Board, on.merge: Board) {
   }
   <Forecast mine={mine} merged={@merge.board}/>
   <footer>
+    if @open.first() is some(next) {
+      <button class="link" on.click={doubt_list.go_to(next)}>
+        "Answer {@open.size.with_noun("doubt", "doubts")} first"
+      </button>
+    }
     <button on.click={prompts.close()}>"Cancel"</button>
     <button class="primary" disabled={not @open.is_empty()} on.click={on.merge(copy @merge.board)}>
       "Merge"

@@ -6,3 +6,4 @@ h3 { margin: 0; padding-bottom: 0.25rem; border-bottom: 1px solid var(--border);
 .stage { font-size: 0.875rem; }
 .assumes { display: flex; flex-wrap: wrap; align-items: baseline; gap: 0 0.6rem; font-size: 0.8125rem; }
 .statement { display: block; font-size: 0.9375rem; }
+.title { font: 700 1rem / 1.3 var(--font-heading); }

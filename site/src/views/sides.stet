@@ -1,6 +1,6 @@
 // The parts that the review's lists have in common.
 import ../rules/boards { Board }
-import ../rules/lemmas { Argument, Id }
+import ../rules/lemmas { Argument, Id, Lemma }
 import ../rules/merges { Merge }
 import ../wording
 import ./prose { Prose }
@@ -46,4 +46,11 @@ pub view ArgumentBody(argument: Argument, assumption: view(Id)) {
 
 pub view Passage(text: Str) {
   if not text.is_blank() { <span class="statement"><Prose text={text}/></span> }
+}
+
+pub view LemmaBody(lemma: Lemma) {
+  <strong class="title"><Prose text={lemma.title}/></strong>
+  if lemma.statement.is_blank() { <span class="muted">"No statement"</span> }
+  <Passage text={lemma.statement}/>
+  if not lemma.notes.is_blank() { <span class="muted"><Passage text={lemma.notes}/></span> }
 }
