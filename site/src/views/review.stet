@@ -8,6 +8,7 @@ import ../rules/comparisons
 import ../rules/doubts { Answers }
 import ../rules/merges { Merge, Picks }
 import ../rules/pairings
+import ./additions { Additions }
 import ./badges { StandingBadge }
 import ./differences { Differences }
 import ./doubt_list { DoubtList }
@@ -47,6 +48,7 @@ view Choices(mine: Board, theirs: Board, on.merge: Board) {
     }
     <DoubtList pairs={@in_doubt} mine={mine} theirs={theirs} answers={edit @answers}/>
     <Differences found={@found} merge={@merge} picks={edit @picks}/>
+    <Additions found={@found} merge={@merge} picks={edit @picks}/>
   </div>
   if @is_needless {
     <footer><button on.click={prompts.close()}>"Close"</button></footer>
