@@ -16,6 +16,16 @@ import ./sides { Name }
 
 pub view Review(theirs: Board) {
   var mine = desk.survey.board
+  var restarts = 0
+
+  // The choices were about a board that has gone, so none of them is kept.
+  task follow_board {
+    restart on desk.survey.board
+
+    if desk.survey.board == @mine { return }
+    @mine = copy desk.survey.board
+    @restarts += 1
+  }
 
   fn finish(merged: Board) {
     if not desk.merge(copy @mine, merged) { return }
@@ -27,11 +37,17 @@ pub view Review(theirs: Board) {
 
   // A stray click outside an AlertDialog doesn't throw the choices away.
   <dialog.AlertDialog class="review" aria-label="Review the merge" on.close={prompts.close()}>
-    <Choices mine={@mine} theirs={theirs} on.merge={finish(value)}/>
+    <Choices
+      key={@restarts}
+      mine={@mine}
+      theirs={theirs}
+      is_restarted={@restarts > 0}
+      on.merge={finish(value)}
+    />
   </dialog.AlertDialog>
 }
 
-view Choices(mine: Board, theirs: Board, on.merge: Board) {
+view Choices(mine: Board, theirs: Board, is_restarted: Bool, on.merge: Board) {
   var answers = Answers()
   var picks = Picks {}
   live pairs = pairings.pair_lemmas(mine, theirs)
@@ -43,6 +59,11 @@ view Choices(mine: Board, theirs: Board, on.merge: Board) {
 
   <div class="choices">
     <h2 tabindex="-1" autofocus>"Review the merge"</h2>
+    if is_restarted {
+      <p class="alert warning" role="alert">
+        "Another tab has changed your board, so this review has started again."
+      </p>
+    }
     if @is_needless {
       <p>"There's nothing to merge. Your board has all that's in this file."</p>
     }
