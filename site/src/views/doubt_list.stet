@@ -51,6 +51,7 @@ view Doubt(pair: Pair, mine: Board, theirs: Board, answer: Answer, on.answer: An
     </div>
     if answer.restates(pair) {
       <div class="options" role="radiogroup" aria-label="Is {@name} still the same claim?">
+        <span class="muted">"The statements differ:"</span>
         for is_new_claim in [false, true] {
           <label>
             <input

@@ -66,6 +66,8 @@ view Choices(mine: Board, theirs: Board, is_restarted: Bool, on.merge: Board) {
     }
     if @is_needless {
       <p>"There's nothing to merge. Your board has all that's in this file."</p>
+    } else {
+      <button class="link skip" on.click={Window.focus("forecast")}>"Skip to the outcome"</button>
     }
     <DoubtList pairs={@in_doubt} mine={mine} theirs={theirs} answers={edit @answers}/>
     <Differences found={@found} merge={@merge} picks={edit @picks}/>

@@ -1,11 +1,11 @@
 import json
-import test_tabs { css, open_tab }
+import test_tabs { BrowserTab, css, open_tab }
 import ../reading { set_checked, standings }
 import ../reviewing {
   chosen, example_board, finished_board, forecast, offer, review, saved, with_checked,
 }
 import ../rules/boards { Board }
-import ../rules/lemmas { Argument, Id, Lemma }
+import ../rules/lemmas { Argument, Id, Lemma, Stage }
 import ../rules/sketches { board_of }
 
 with test_tabs
@@ -127,4 +127,117 @@ test "work that the browser couldn't store is merged too" {
   tab.click("Take their progress")
   tab.click("Merge")
   expect tab.count(css("dialog")) == 0 and standings(tab, [1]) == ["Established"]
+}
+
+// It has a doubt, two differences and two additions.
+fn busy_board(statement: Str) -> Board {
+  var board = with_checked([3, 4])
+  board.change(2, it => it.statement = statement)
+  id = board.add(statement, statement: "{statement}!", notes: statement)
+  board.change(id, it => it.record(Argument {
+    title: statement,
+    stage: :written,
+    assumes: [id],
+    notes: statement,
+  }))
+
+  board
+}
+
+fn press_all(tab: BrowserTab, keys: Str) {
+  for key in keys.words() { tab.press(key) }
+}
+
+test "a whole review can be done by keyboard, and the board's keys don't reach behind it" {
+  set_time_limit(2m)
+  tab = open_tab("/")
+  set_checked(tab, 6, "From Mertens")
+  mine = saved(tab)
+  offer(tab, json.encode(busy_board("Sharper")))
+  press_all(tab, "enter n control+z")
+  expect saved(tab) == mine and tab.count(css("dialog")) == 1 and tab.is_focused(css(".review h2"))
+  press_all(tab, "tab enter tab")
+  expect tab.is_focused("Answer 1 doubt first")
+  press_all(tab, "enter tab down tab space")
+  expect tab.is_checked("Their words") and tab.is_checked("Same claim")
+  press_all(tab, "tab enter tab up")
+  expect chosen(tab)
+    == ["L3 “The 3-4-1 trick”: Mine", "L4 “Contour integral”: Theirs", "L6 “From Mertens”: Mine"]
+  press_all(tab, "tab tab tab space tab tab tab")
+  expect tab.is_focused("Merge")
+  tab.press("enter")
+  var expected = copy mine
+  expected.change(2, it => it.statement = "Sharper")
+  expected.change(4, it => it.arguments[0].stage = :checked)
+  expect saved(tab) == expected and tab.is_focused("File")
+}
+
+test "on a phone the review fits, even with long words, and its outcome and buttons are in view" {
+  set_time_limit(2m)
+  (width, height) = each((320, 568), (390, 800), (800, 360))
+  tab = review(example_board(), busy_board("{"W".repeat(90)} ${"x + ".repeat(40)}y$"))
+  tab.resize(width, height)
+  tab.click("Their words")
+  tab.click("New claim")
+  tab.click("Take their progress")
+  for place in ["html", ".review", ".choices", ".forecast"] {
+    expect not tab.overflows_horizontally(css(place))
+  }
+
+  for place in [css(".choices"), css(".forecast"), "Cancel", "Merge"] {
+    box = tab.bounding_box(place)
+    expect box.x >= 0.0 and box.x + box.width <= F64(width)
+    expect box.y >= 0.0 and box.y + box.height <= F64(height)
+  }
+
+  expect tab.bounding_box(css(".choices")).height > F64(height) / 2.0
+  tab.click("Merge")
+  expect saved(tab).lemmas.size == 16
+}
+
+// Each of 200 lemmas has an argument from the next, and the last is given.
+fn chain(stage: Stage, name: Str, statement: Str) -> Board {
+  var board = Board()
+  for id in 1..=200 {
+    _ = board.add("{name} {id}", statement: "${statement}_\{{id}} \\le \\sqrt\{n}$")
+  }
+
+  for id in 1..200 {
+    board.change(id, it => it.record(Argument { title: "Step", stage, assumes: [id + 1] }))
+  }
+
+  board.change(200, it => it.is_accepted = true)
+  board
+}
+
+test "boards of 200 lemmas merge, when every argument differs" {
+  set_time_limit(3m)
+  tab = review(chain(:written, "Bound", "x"), chain(:checked, "Bound", "x"))
+  tab.click("Take their progress")
+  expect chosen(tab).size == 199
+  expect forecast(tab) == List.filled_by(199, at => "L{at + 1}: Proof written to Established")
+  tab.click("Merge")
+  expect saved(tab) == chain(:checked, "Bound", "x")
+}
+
+test "boards of 200 lemmas merge, when none of them pair" {
+  set_time_limit(3m)
+  tab = review(chain(:written, "Bound", "x"), chain(:checked, "Estimate", "y"))
+  tab.click(css(".new-lemma:first-of-type input"))
+  expect tab.count(css(".addition :checked")) == 397
+  tab.click("Merge")
+  expect saved(tab).lemmas.size == 399
+    and standings(tab, [1, 201, 399]) == ["Proof written", "Established", "Given"]
+}
+
+test "with 200 lemmas in doubt, the review leads to the next that's unanswered" {
+  set_time_limit(3m)
+  tab = review(chain(:checked, "Bound", "x"), chain(:checked, "Bound", "y"))
+  for left in [200, 199] {
+    tab.click("Answer {left} doubts first")
+    press_all(tab, "tab down tab down")
+  }
+
+  expect forecast(tab) == [1, 2].map(id => "L{id}: Established to Proof written")
+  expect tab.is_visible("Answer 198 doubts first") and tab.is_disabled("Merge")
 }
