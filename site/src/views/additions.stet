@@ -18,7 +18,7 @@ pub view Additions(found: Comparison, merge: Merge, edit picks: Picks) {
         on.pick={@picks.set_left_out(:lemma(lemma.id), not value)}
       />
     }
-    for at, extra in found.new_arguments key at {
+    for extra in found.new_arguments key (extra.owner, extra.at) {
       <ArgumentRow
         extra={extra}
         theirs={found.aligned.theirs}

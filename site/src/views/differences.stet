@@ -12,9 +12,8 @@ pub view Differences(found: Comparison, merge: Merge, edit picks: Picks) {
       <p class="muted">"A file doesn't say which side is newer, so each choice starts at yours."</p>
       <button on.click={@picks.take_progress(found)}>"Take their progress"</button>
     </div>
-    for at, difference in found.differences key at {
+    for difference in found.differences key key_of(difference) {
       <Row
-        at={at}
         difference={difference}
         theirs={found.aligned.theirs}
         merge={merge}
@@ -25,14 +24,7 @@ pub view Differences(found: Comparison, merge: Merge, edit picks: Picks) {
   </Group>
 }
 
-view Row(
-  at: Size,
-  difference: Difference,
-  theirs: Board,
-  merge: Merge,
-  is_taken: Bool,
-  on.pick: Bool,
-) {
+view Row(difference: Difference, theirs: Board, merge: Merge, is_taken: Bool, on.pick: Bool) {
   live is_left_out =
     difference.part is :argument(_, _, argument) and renumbered(argument, merge.numbers) is none
   live is_theirs = is_taken and not @is_left_out
@@ -44,7 +36,12 @@ view Row(
       <strong><Prose text={subject(difference.part)}/></strong>
     </legend>
     <Sides>
-      <Side at={at} name="Mine" checked={not @is_theirs} on.change={on.pick(false)}>
+      <Side
+        group={key_of(difference)}
+        name="Mine"
+        checked={not @is_theirs}
+        on.change={on.pick(false)}
+      >
         match difference.part {
           :notes(mine, _) => <Notes text={mine}/>
           :acceptance(is_accepted) => <span>{acceptance(not is_accepted)}</span>
@@ -55,7 +52,7 @@ view Row(
         }
       </Side>
       <Side
-        at={at}
+        group={key_of(difference)}
         name="Theirs"
         checked={@is_theirs}
         disabled={@is_left_out}
@@ -74,12 +71,19 @@ view Row(
   </fieldset>
 }
 
-view Side(at: Size, name: Str, checked: Bool, disabled: Bool = false, children: view(), on.change) {
+view Side(
+  group: Str,
+  name: Str,
+  checked: Bool,
+  disabled: Bool = false,
+  children: view(),
+  on.change,
+) {
   <label class="side">
     <span class="whose">
       <input
         type="radio"
-        name="difference-{at}"
+        name="difference-{group}"
         checked={checked}
         disabled={disabled}
         on.change={on.change()}
@@ -92,6 +96,15 @@ view Side(at: Size, name: Str, checked: Bool, disabled: Bool = false, children: 
 
 view Notes(text: Str) {
   if text.is_blank() { <span class="muted">"No notes"</span> } else { <Passage text={text}/> }
+}
+
+// It stays the same as other rows come and go, which saves drawing all those below them again.
+fn key_of(difference: Difference) -> Text {
+  if difference.part is :argument(at, _, _) {
+    "{difference.lemma}-{at}"
+  } else {
+    "{difference.lemma}-{subject(difference.part)}"
+  }
 }
 
 fn subject(part: Part) -> Text {
