@@ -36,9 +36,33 @@ pub fn Comparison.is_empty(self) -> Bool {
   @differences.is_empty() and @new_lemmas.is_empty() and @new_arguments.is_empty()
 }
 
+// Each argument that's offered is on their board, for the lemma that it's offered for.
+pub spec fn makes_nothing_up(found: Comparison) -> Bool {
+  (every difference in found.differences { is_from_partner(difference, found.aligned) })
+    and (every extra in found.new_arguments {
+      any their in found.aligned.theirs.lemmas {
+        their.id == extra.owner and their.arguments.has(extra.argument)
+      }
+    })
+    and every lemma in found.new_lemmas {
+      found.aligned.theirs.lemmas.has(lemma) and not found.aligned.partners.has(lemma.id)
+    }
+}
+
+pub spec fn is_from_partner(difference: Difference, aligned: Alignment) -> Bool {
+  :argument(_, _, argument) = difference.part else return true
+  any their in aligned.theirs.lemmas {
+    aligned.partners.get(their.id) == difference.lemma and their.arguments.has(argument)
+  }
+}
+
 pub fn compare(aligned: Alignment) -> Comparison {
+  claim identical(result.aligned, aligned) and makes_nothing_up(result)
+
   var found = Comparison { aligned }
   for their in aligned.theirs.by_number() {
+    invariant identical(found.aligned, aligned) and makes_nothing_up(found)
+
     if aligned.partners.get(their.id) is some(id) {
       my = aligned.mine.get(id) else panic("a partner is on my board")
       found.differences.append(parts(my, their, aligned.partners)
@@ -55,6 +79,10 @@ pub fn compare(aligned: Alignment) -> Comparison {
 }
 
 fn parts(my: Lemma, their: Lemma, partners: Map<Id, Id>) -> List<Part> {
+  claim every part in result {
+    if part is :argument(_, _, argument) { their.arguments.has(argument) }
+  }
+
   var found = List<Part>()
   if not is_same_text(my.notes, their.notes) { found.push(:notes(my.notes, their.notes)) }
   if my.is_accepted != their.is_accepted { found.push(:acceptance(their.is_accepted)) }
@@ -77,6 +105,10 @@ fn is_same_argument(mine: Argument, theirs: Argument, partners: Map<Id, Id>) -> 
 }
 
 fn unpaired(mine: [Argument], their: Lemma) -> List<NewArgument> {
+  claim every extra in result {
+    extra.owner == their.id and their.arguments.has(extra.argument)
+  }
+
   var found = List<NewArgument>()
   for at, argument in their.arguments {
     if find_partner(mine, their.arguments, at) is none {
@@ -87,9 +119,18 @@ fn unpaired(mine: [Argument], their: Lemma) -> List<NewArgument> {
   found
 }
 
+pub spec fn is_renumbering(was: Argument, now: Argument, numbers: Map<Id, Id>) -> Bool {
+  now == Argument { ..was, assumes: now.assumes }
+    and now.assumes.size == was.assumes.size
+    and every at, id in was.assumes { numbers.get(id) == now.assumes[at] }
+}
+
 // Their argument in my numbers. It's none if I have no number for one of its assumptions, since
 // dropping that would make it look stronger than it is.
 pub fn renumbered(argument: Argument, numbers: Map<Id, Id>) -> Argument? {
+  claim (result is none) == any id in argument.assumes { not numbers.has(id) }
+  claim if result is some(moved) { is_renumbering(argument, moved, numbers) }
+
   if not argument.assumes.all(id => numbers.has(id)) { return none }
   Argument { ..argument, assumes: argument.assumes.map(id => numbers[id]) }
 }

@@ -8,7 +8,7 @@ pub fn is_same_text(first: Str, second: Str) -> Bool { unicode.trim(first) == un
 
 pub data Pair { mine: Lemma, theirs: Lemma }
 
-fn Pair.shares_name(self) -> Bool { is_same_text(@mine.title, @theirs.title) }
+pub fn Pair.shares_name(self) -> Bool { is_same_text(@mine.title, @theirs.title) }
 
 pub fn Pair.shares_statement(self) -> Bool { is_same_text(@mine.statement, @theirs.statement) }
 
@@ -27,12 +27,48 @@ fn are_alike(mine: Lemma, theirs: Lemma, likeness: Likeness) -> Bool {
   }
 }
 
+// Each pair shares a name or a statement, and no lemma has two partners.
+pub spec fn is_pairing(pairs: [Pair], mine: Board, theirs: Board) -> Bool {
+  (every pair in pairs {
+    mine.lemmas.has(pair.mine) and theirs.lemmas.has(pair.theirs)
+  })
+    and (every pair in pairs {
+      pair.shares_name() or (pair.shares_statement() and not is_same_text(pair.mine.statement, ""))
+    })
+    and every first in pairs {
+      every second in pairs {
+        (first.mine.id == second.mine.id) == (first.theirs.id == second.theirs.id)
+      }
+    }
+}
+
+// My lemma has a partner, or else all those that are like it have.
+spec fn is_served(my: Lemma, theirs: Board, pairs: [Pair], likeness: Likeness) -> Bool {
+  (any pair in pairs { pair.mine.id == my.id }) or every their in theirs.lemmas {
+    not are_alike(my, their, likeness) or any pair in pairs { pair.theirs.id == their.id }
+  }
+}
+
 // The pairs are in the order of my numbers, and include those that are in doubt.
 pub fn pair_lemmas(mine: Board, theirs: Board) -> List<Pair> {
+  claim is_pairing(result, mine, theirs)
+  claim every likeness: Likeness {
+    every my in mine.lemmas { is_served(my, theirs, result, likeness) }
+  }
+
   (my_lemmas, their_lemmas) = (mine.by_number(), theirs.by_number())
   var pairs = List<Pair>()
-  for likeness in Likeness.all {
-    for my in my_lemmas {
+  for round, likeness in Likeness.all {
+    invariant is_pairing(pairs, mine, theirs)
+    invariant every tried in Likeness.all[..round] {
+      every my in my_lemmas { is_served(my, theirs, pairs, tried) }
+    }
+
+    spec earlier = pairs
+    for at, my in my_lemmas {
+      invariant is_pairing(pairs, mine, theirs) and earlier.is_prefix_of(pairs)
+      invariant every done in my_lemmas[..at] { is_served(done, theirs, pairs, likeness) }
+
       if pairs.any(pair => pair.mine.id == my.id) { continue }
       their = their_lemmas.first_where(
         it => are_alike(my, it, likeness) and not pairs.any(pair => pair.theirs.id == it.id)
