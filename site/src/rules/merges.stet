@@ -87,11 +87,15 @@ pub spec fn are_true_numbers(numbers: Map<Id, Id>, aligned: Alignment, board: Bo
     }
 }
 
+pub spec fn is_merge(merge: Merge, aligned: Alignment, picks: Picks) -> Bool {
+  keeps_lemmas(aligned.mine, merge.board, picks)
+    and has_only_ours(merge.board, aligned, merge.numbers)
+    and are_true_numbers(merge.numbers, aligned, merge.board)
+}
+
 pub fn Merge.new(found: Comparison, picks: Picks) -> Merge {
   proved require makes_nothing_up(found)
-  claim keeps_lemmas(found.aligned.mine, result.board, picks)
-  claim has_only_ours(result.board, found.aligned, result.numbers)
-  claim are_true_numbers(result.numbers, found.aligned, result.board)
+  claim is_merge(result, found.aligned, picks)
   claim found.aligned.mine.lemmas.is_empty() or result.board.main == found.aligned.mine.main
 
   var board = copy found.aligned.mine
