@@ -56,12 +56,19 @@ pub spec fn is_from_partner(difference: Difference, aligned: Alignment) -> Bool 
   }
 }
 
+pub spec fn is_one_board(aligned: Alignment) -> Bool {
+  aligned.mine == aligned.theirs
+    and every lemma in aligned.mine.lemmas { aligned.partners.get(lemma.id) == lemma.id }
+}
+
 pub fn compare(aligned: Alignment) -> Comparison {
   claim identical(result.aligned, aligned) and makes_nothing_up(result)
+  claim if is_one_board(aligned) { result.is_empty() }
 
   var found = Comparison { aligned }
   for their in aligned.theirs.by_number() {
     invariant identical(found.aligned, aligned) and makes_nothing_up(found)
+    invariant if is_one_board(aligned) { found.is_empty() }
 
     if aligned.partners.get(their.id) is some(id) {
       my = aligned.mine.get(id) else panic("a partner is on my board")
@@ -79,6 +86,13 @@ pub fn compare(aligned: Alignment) -> Comparison {
 }
 
 fn parts(my: Lemma, their: Lemma, partners: Map<Id, Id>) -> List<Part> {
+  claim if my == their
+      and (every argument in my.arguments {
+        every id in argument.assumes { partners.get(id) == id }
+      }) {
+    result.is_empty()
+  }
+
   claim every part in result {
     if part is :argument(_, _, argument) { their.arguments.has(argument) }
   }
@@ -105,6 +119,7 @@ fn is_same_argument(mine: Argument, theirs: Argument, partners: Map<Id, Id>) -> 
 }
 
 fn unpaired(mine: [Argument], their: Lemma) -> List<NewArgument> {
+  claim if mine == their.arguments { result.is_empty() }
   claim every extra in result {
     extra.owner == their.id and their.arguments.has(extra.argument)
   }

@@ -77,6 +77,9 @@ pub spec fn is_alignment(
 // the review can be shown.
 pub fn align(mine: Board, theirs: Board, pairs: [Pair], answers: Answers) -> Alignment {
   claim is_alignment(result, mine, theirs, pairs, answers)
+  claim if every pair in pairs { not pair.is_in_doubt() } {
+    result.mine == mine and result.theirs == theirs
+  }
 
   paired = pairs.filter(pair => answer_to(pair, answers).kept != :both)
   Alignment {
@@ -130,6 +133,7 @@ pub spec fn is_settling(first: Board, second: Board, lost: [Loss]) -> Bool {
 
 fn settled(first: Board, lost: [Loss]) -> Board {
   claim is_settling(first, result, lost)
+  claim if lost.is_empty() { result == first }
 
   var board = first
   for done, loss in lost {

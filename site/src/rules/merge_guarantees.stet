@@ -135,6 +135,15 @@ pub proof fn a_merge_loses_nothing_unasked(it: Merging, at: Size) {
   }
 }
 
+pub proof fn merging_its_own_file_changes_nothing(board: Board, answers: Answers, picks: Picks) {
+  claim if pair_lemmas(board, board) returns pairs
+      and align(board, board, pairs, answers) returns aligned
+      and compare(aligned) returns found
+      and Merge(found, picks) returns merge {
+    (every pair in pairs { not pair.is_in_doubt() }) and found.is_empty() and merge.board == board
+  }
+}
+
 proof fn my_check_stands(it: Merging, at: Size, place: Size) {
   require it.is_finished()
   require at < it.aligned.mine.lemmas.size and place < it.aligned.mine.lemmas[at].arguments.size

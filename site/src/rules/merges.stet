@@ -96,6 +96,10 @@ pub spec fn is_merge(merge: Merge, aligned: Alignment, picks: Picks) -> Bool {
 pub fn Merge.new(found: Comparison, picks: Picks) -> Merge {
   proved require makes_nothing_up(found)
   claim is_merge(result, found.aligned, picks)
+  claim if found.is_empty() and found.aligned.mine == found.aligned.theirs {
+    result.board == found.aligned.mine
+  }
+
   claim found.aligned.mine.lemmas.is_empty() or result.board.main == found.aligned.mine.main
 
   var board = copy found.aligned.mine
@@ -121,6 +125,7 @@ spec fn only_adds_lemmas(first: Board, second: Board) -> Bool {
 fn add_lemmas(edit board: Board, found: Comparison, picks: Picks) -> Map<Id, Id> {
   proved require makes_nothing_up(found)
   claim only_adds_lemmas(old board, board) and are_true_numbers(result, found.aligned, board)
+  claim if found.is_empty() { board == old board }
 
   spec first = board
   var numbers = copy found.aligned.partners
@@ -155,6 +160,7 @@ fn take_differences(edit board: Board, found: Comparison, picks: Picks, numbers:
   proved require makes_nothing_up(found)
   proved require every their_id, id in found.aligned.partners { numbers.get(their_id) == id }
   claim only_takes(old board, board, found.aligned.theirs, picks, numbers)
+  claim if found.is_empty() { board == old board }
 
   spec first = board
   for difference in found.differences {
@@ -169,6 +175,7 @@ fn take_differences(edit board: Board, found: Comparison, picks: Picks, numbers:
 fn add_arguments(edit board: Board, found: Comparison, picks: Picks, numbers: Map<Id, Id>) {
   proved require makes_nothing_up(found)
   claim only_takes(old board, board, found.aligned.theirs, picks, numbers)
+  claim if found.is_empty() { board == old board }
 
   spec first = board
   for extra in found.new_arguments {

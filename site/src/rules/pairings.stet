@@ -52,6 +52,12 @@ spec fn is_served(my: Lemma, theirs: Board, pairs: [Pair], likeness: Likeness) -
 // The pairs are in the order of my numbers, and include those that are in doubt.
 pub fn pair_lemmas(mine: Board, theirs: Board) -> List<Pair> {
   claim is_pairing(result, mine, theirs)
+  claim if mine == theirs {
+    (every pair in result { pair.mine == pair.theirs }) and every my in mine.lemmas {
+      any pair in result { pair.theirs.id == my.id }
+    }
+  }
+
   claim every likeness: Likeness {
     every my in mine.lemmas { is_served(my, theirs, result, likeness) }
   }
@@ -60,6 +66,10 @@ pub fn pair_lemmas(mine: Board, theirs: Board) -> List<Pair> {
   var pairs = List<Pair>()
   for round, likeness in Likeness.all {
     invariant is_pairing(pairs, mine, theirs)
+    invariant if mine == theirs {
+      every pair in pairs { pair.mine == pair.theirs }
+    }
+
     invariant every tried in Likeness.all[..round] {
       every my in my_lemmas { is_served(my, theirs, pairs, tried) }
     }
@@ -67,6 +77,10 @@ pub fn pair_lemmas(mine: Board, theirs: Board) -> List<Pair> {
     spec earlier = pairs
     for at, my in my_lemmas {
       invariant is_pairing(pairs, mine, theirs) and earlier.is_prefix_of(pairs)
+      invariant if mine == theirs {
+        every pair in pairs { pair.mine == pair.theirs }
+      }
+
       invariant every done in my_lemmas[..at] { is_served(done, theirs, pairs, likeness) }
 
       if pairs.any(pair => pair.mine.id == my.id) { continue }
@@ -83,9 +97,19 @@ pub fn pair_lemmas(mine: Board, theirs: Board) -> List<Pair> {
 // Where among mine is the partner of their argument at `at`. The second with a name goes with the
 // second.
 pub fn find_partner(mine: [Argument], theirs: [Argument], at: Size) -> Size? {
+  claim if result is some(place) {
+    place < mine.size and is_same_text(mine[place].title, theirs[at].title)
+  }
+
+  claim if mine == theirs { result == at }
+
   name = theirs[at].title
   var to_skip = theirs[..at].count(it => is_same_text(it.title, name))
   for place, argument in mine {
+    invariant if mine == theirs {
+      place <= at and to_skip == mine[place..at].count(it => is_same_text(it.title, name))
+    }
+
     if not is_same_text(argument.title, name) { continue }
     if to_skip == 0 { return place }
     to_skip -= 1
