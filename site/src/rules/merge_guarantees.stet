@@ -92,46 +92,46 @@ spec fn Merging.my_losses(self) -> [Loss] { losses(@pairs, @answers, :theirs) }
 spec fn Merging.their_losses(self) -> [Loss] { losses(@pairs, @answers, :mine) }
 
 // The harm to rule out is that an argument ends up checked for claims that nobody checked it for.
-pub proof fn a_merge_invents_no_check(it: Merging, lemma: Lemma, argument: Argument) {
-  require it.is_finished() and it.merge.board.lemmas.has(lemma) and lemma.arguments.has(argument)
+pub proof fn a_merge_invents_no_check(run: Merging, lemma: Lemma, argument: Argument) {
+  require run.is_finished() and run.merge.board.lemmas.has(lemma) and lemma.arguments.has(argument)
   require argument.stage == :checked
 
-  claim it.is_my_check(argument, lemma.id) or it.is_their_check(argument, lemma.id)
+  claim run.is_my_check(argument, lemma.id) or run.is_their_check(argument, lemma.id)
 
-  if is_mine(argument, lemma.id, it.aligned.mine) {
-    prove every at, my in it.aligned.mine.lemmas {
+  if is_mine(argument, lemma.id, run.aligned.mine) {
+    prove every at, my in run.aligned.mine.lemmas {
       every place, source in my.arguments {
-        if source == argument { it.is_my_check(argument, my.id) }
+        if source == argument { run.is_my_check(argument, my.id) }
       }
     } by {
-      my_check_stands(it, at, place)
+      my_check_stands(run, at, place)
     }
   } else {
-    prove every at, their in it.aligned.theirs.lemmas {
+    prove every at, their in run.aligned.theirs.lemmas {
       every place, source in their.arguments {
-        if it.merge.numbers.get(their.id) == lemma.id
-            and is_renumbering(source, argument, it.merge.numbers) {
-          it.is_their_check(argument, lemma.id)
+        if run.merge.numbers.get(their.id) == lemma.id
+            and is_renumbering(source, argument, run.merge.numbers) {
+          run.is_their_check(argument, lemma.id)
         }
       }
     } by {
-      their_check_carries_over(it, at, place, argument, lemma.id)
+      their_check_carries_over(run, at, place, argument, lemma.id)
     }
   }
 }
 
 // The harm to rule out is that work of mine is lost without my asking. Unless I choose their words
 // or their side of a difference, each of my lemmas at most gains some arguments.
-pub proof fn a_merge_loses_nothing_unasked(it: Merging, at: Size) {
-  require it.is_finished() and at < it.mine.lemmas.size
+pub proof fn a_merge_loses_nothing_unasked(run: Merging, at: Size) {
+  require run.is_finished() and at < run.mine.lemmas.size
 
-  spec was = it.mine.lemmas[at]
+  spec was = run.mine.lemmas[at]
 
-  claim at < it.merge.board.lemmas.size and it.merge.board.lemmas[at].id == was.id
-  claim if (every _, answer in it.answers { answer.kept != :theirs })
-      and (every difference in it.picks.taken { difference.lemma != was.id }) {
-    was.arguments.is_prefix_of(it.merge.board.lemmas[at].arguments)
-      and was == Lemma { ..it.merge.board.lemmas[at], arguments: was.arguments }
+  claim at < run.merge.board.lemmas.size and run.merge.board.lemmas[at].id == was.id
+  claim if (every _, answer in run.answers { answer.kept != :theirs })
+      and (every difference in run.picks.taken { difference.lemma != was.id }) {
+    was.arguments.is_prefix_of(run.merge.board.lemmas[at].arguments)
+      and was == Lemma { ..run.merge.board.lemmas[at], arguments: was.arguments }
   }
 }
 
@@ -144,136 +144,138 @@ pub proof fn merging_its_own_file_changes_nothing(board: Board, answers: Answers
   }
 }
 
-proof fn my_check_stands(it: Merging, at: Size, place: Size) {
-  require it.is_finished()
-  require at < it.aligned.mine.lemmas.size and place < it.aligned.mine.lemmas[at].arguments.size
-  require it.aligned.mine.lemmas[at].arguments[place].stage == :checked
+proof fn my_check_stands(run: Merging, at: Size, place: Size) {
+  require run.is_finished()
+  require at < run.aligned.mine.lemmas.size and place < run.aligned.mine.lemmas[at].arguments.size
+  require run.aligned.mine.lemmas[at].arguments[place].stage == :checked
 
-  claim it.is_my_check(it.aligned.mine.lemmas[at].arguments[place], it.aligned.mine.lemmas[at].id)
+  claim run.is_my_check(
+    run.aligned.mine.lemmas[at].arguments[place],
+    run.aligned.mine.lemmas[at].id,
+  )
 
-  prove every other_at, my in it.mine.lemmas {
-    is_renewed(my.id, it.my_losses()) or it.keeps_my_claim(my.id)
+  prove every other_at, my in run.mine.lemmas {
+    is_renewed(my.id, run.my_losses()) or run.keeps_my_claim(my.id)
   } by {
-    only_a_new_claim_replaces_mine(it, other_at)
+    only_a_new_claim_replaces_mine(run, other_at)
   }
 
   // It's still checked, so no new claim took it back.
-  my = it.mine.lemmas[at]
+  my = run.mine.lemmas[at]
   source = my.arguments[place]
-  prove source == it.aligned.mine.lemmas[at].arguments[place]
-  prove it.keeps_my_claim(my.id)
-  prove every id in source.assumes { it.mine.has(id) and not is_renewed(id, it.my_losses()) }
-  prove every id in source.assumes { it.keeps_my_claim(id) }
+  prove source == run.aligned.mine.lemmas[at].arguments[place]
+  prove run.keeps_my_claim(my.id)
+  prove every id in source.assumes { run.mine.has(id) and not is_renewed(id, run.my_losses()) }
+  prove every id in source.assumes { run.keeps_my_claim(id) }
 }
 
 proof fn their_check_carries_over(
-  it: Merging,
+  run: Merging,
   at: Size,
   place: Size,
   argument: Argument,
   owner: Id,
 ) {
-  require it.is_finished() and argument.stage == :checked
-  require at < it.aligned.theirs.lemmas.size and place < it.aligned.theirs.lemmas[at].arguments.size
-  require it.merge.numbers.get(it.aligned.theirs.lemmas[at].id) == owner
-  require is_renumbering(it.aligned.theirs.lemmas[at].arguments[place], argument, it.merge.numbers)
+  require run.is_finished() and argument.stage == :checked
+  require at < run.aligned.theirs.lemmas.size
+    and place < run.aligned.theirs.lemmas[at].arguments.size
+  require run.merge.numbers.get(run.aligned.theirs.lemmas[at].id) == owner
+  require is_renumbering(
+    run.aligned.theirs.lemmas[at].arguments[place],
+    argument,
+    run.merge.numbers,
+  )
 
-  claim it.is_their_check(argument, owner)
+  claim run.is_their_check(argument, owner)
 
-  prove every other_at, their in it.theirs.lemmas {
-    if it.merge.numbers.has(their.id) {
-      is_renewed(their.id, it.their_losses()) or it.keeps_their_claim(their.id)
+  prove every other_at, their in run.theirs.lemmas {
+    if run.merge.numbers.has(their.id) {
+      is_renewed(their.id, run.their_losses()) or run.keeps_their_claim(their.id)
     }
   } by {
-    only_a_new_claim_replaces_theirs(it, other_at)
+    only_a_new_claim_replaces_theirs(run, other_at)
   }
 
   // It's still checked, so no new claim took it back.
-  their = it.theirs.lemmas[at]
+  their = run.theirs.lemmas[at]
   source = their.arguments[place]
-  prove source == it.aligned.theirs.lemmas[at].arguments[place]
-  prove it.keeps_their_claim(their.id)
+  prove source == run.aligned.theirs.lemmas[at].arguments[place]
+  prove run.keeps_their_claim(their.id)
   prove every id in source.assumes {
-    it.merge.numbers.has(id) and not is_renewed(id, it.their_losses())
+    run.merge.numbers.has(id) and not is_renewed(id, run.their_losses())
   }
-
-  prove every id in source.assumes { it.keeps_their_claim(id) }
 }
 
-proof fn only_a_new_claim_replaces_mine(it: Merging, at: Size) {
-  require it.is_finished() and at < it.mine.lemmas.size
+proof fn only_a_new_claim_replaces_mine(run: Merging, at: Size) {
+  require run.is_finished() and at < run.mine.lemmas.size
 
-  claim is_renewed(it.mine.lemmas[at].id, it.my_losses())
-    or it.keeps_my_claim(it.mine.lemmas[at].id)
+  claim is_renewed(run.mine.lemmas[at].id, run.my_losses())
+    or run.keeps_my_claim(run.mine.lemmas[at].id)
 
-  (my, now) = (it.mine.lemmas[at], it.merge.board.lemmas[at])
-  if it.pairs.first_where(pair => pair.mine.id == my.id) is some(pair) {
-    the_winner_gives_the_words(it, pair, at)
+  (my, now) = (run.mine.lemmas[at], run.merge.board.lemmas[at])
+  if run.pairs.first_where(pair => pair.mine.id == my.id) is some(pair) {
+    the_winner_gives_the_words(run, pair, at)
   } else {
-    prove every loss in it.my_losses() { loss.lemma != my.id }
+    prove every loss in run.my_losses() { loss.lemma != my.id }
     prove now.id == my.id and now.title == my.title and now.statement == my.statement
   }
 }
 
-proof fn only_a_new_claim_replaces_theirs(it: Merging, at: Size) {
-  require it.is_finished()
-    and at < it.theirs.lemmas.size
-    and it.merge.numbers.has(it.theirs.lemmas[at].id)
+proof fn only_a_new_claim_replaces_theirs(run: Merging, at: Size) {
+  require run.is_finished()
+    and at < run.theirs.lemmas.size
+    and run.merge.numbers.has(run.theirs.lemmas[at].id)
 
-  claim is_renewed(it.theirs.lemmas[at].id, it.their_losses())
-    or it.keeps_their_claim(it.theirs.lemmas[at].id)
+  claim is_renewed(run.theirs.lemmas[at].id, run.their_losses())
+    or run.keeps_their_claim(run.theirs.lemmas[at].id)
 
-  their = it.theirs.lemmas[at]
-  if it.aligned.partners.has(their.id) {
-    prove every pair in it.pairs {
+  their = run.theirs.lemmas[at]
+  if run.aligned.partners.has(their.id) {
+    prove every pair in run.pairs {
       if pair.theirs.id == their.id
-          and it.merge.numbers.get(their.id) == pair.mine.id
-          and answer_to(pair, it.answers).kept != :both {
-        is_renewed(their.id, it.their_losses()) or it.keeps_their_claim(their.id)
+          and run.merge.numbers.get(their.id) == pair.mine.id
+          and answer_to(pair, run.answers).kept != :both {
+        is_renewed(their.id, run.their_losses()) or run.keeps_their_claim(their.id)
       }
     } by {
-      a_partner_makes_their_claim(it, pair)
+      a_partner_makes_their_claim(run, pair)
     }
   } else {
-    prove every loss in it.their_losses() { loss.lemma != their.id }
-    prove it.aligned.theirs.lemmas[at].words() == their.words()
+    prove every loss in run.their_losses() { loss.lemma != their.id }
   }
 }
 
-proof fn a_partner_makes_their_claim(it: Merging, pair: Pair) {
-  require it.is_finished() and it.pairs.has(pair) and answer_to(pair, it.answers).kept != :both
+proof fn a_partner_makes_their_claim(run: Merging, pair: Pair) {
+  require run.is_finished() and run.pairs.has(pair) and answer_to(pair, run.answers).kept != :both
 
-  claim is_renewed(pair.theirs.id, it.their_losses())
-    or it.calls_same(pair)
-    or any now in it.merge.board.lemmas {
+  claim is_renewed(pair.theirs.id, run.their_losses())
+    or run.calls_same(pair)
+    or any now in run.merge.board.lemmas {
       now.id == pair.mine.id and is_same_claim(pair.theirs, now)
     }
 
-  if it.mine.lemmas.find(pair.mine) is some(at) { the_winner_gives_the_words(it, pair, at) }
+  if run.mine.lemmas.find(pair.mine) is some(at) { the_winner_gives_the_words(run, pair, at) }
 }
 
-proof fn the_winner_gives_the_words(it: Merging, pair: Pair, at: Size) {
-  require it.is_finished()
-    and it.pairs.has(pair)
-    and at < it.mine.lemmas.size
-    and it.mine.lemmas[at].id == pair.mine.id
+proof fn the_winner_gives_the_words(run: Merging, pair: Pair, at: Size) {
+  require run.is_finished()
+    and run.pairs.has(pair)
+    and at < run.mine.lemmas.size
+    and run.mine.lemmas[at].id == pair.mine.id
 
-  spec winner = if answer_to(pair, it.answers).kept == :theirs { pair.theirs } else { pair.mine }
+  spec winner = if answer_to(pair, run.answers).kept == :theirs { pair.theirs } else { pair.mine }
 
-  claim it.mine.lemmas[at] == pair.mine and it.merge.board.lemmas[at].id == pair.mine.id
-  claim it.merge.board.lemmas[at].title == winner.title
-    and it.merge.board.lemmas[at].statement == winner.statement
+  claim run.mine.lemmas[at] == pair.mine and run.merge.board.lemmas[at].id == pair.mine.id
+  claim run.merge.board.lemmas[at].title == winner.title
+    and run.merge.board.lemmas[at].statement == winner.statement
 
-  prove every other in it.pairs { other.mine.id != pair.mine.id or other == pair }
-  prove every loss in it.my_losses() {
+  prove every other in run.pairs { other.mine.id != pair.mine.id or other == pair }
+  prove every loss in run.my_losses() {
     loss.lemma != pair.mine.id
-      or (loss.winner == pair.theirs and answer_to(pair, it.answers).kept == :theirs)
+      or (loss.winner == pair.theirs and answer_to(pair, run.answers).kept == :theirs)
   }
 
-  prove if answer_to(pair, it.answers).kept == :theirs {
-    any loss in it.my_losses() { loss.lemma == pair.mine.id }
+  prove if answer_to(pair, run.answers).kept == :theirs {
+    any loss in run.my_losses() { loss.lemma == pair.mine.id }
   }
-
-  prove it.aligned.mine.lemmas[at].title == winner.title
-    and it.aligned.mine.lemmas[at].statement == winner.statement
 }

@@ -127,11 +127,8 @@ fn add_lemmas(edit board: Board, found: Comparison, picks: Picks) -> Map<Id, Id>
   claim only_adds_lemmas(old board, board) and are_true_numbers(result, found.aligned, board)
   claim if found.is_empty() { board == old board }
 
-  spec first = board
   var numbers = copy found.aligned.partners
   for lemma in found.new_lemmas {
-    invariant only_adds_lemmas(first, board) and are_true_numbers(numbers, found.aligned, board)
-
     if not picks.left_out.has(:lemma(lemma.id)) { numbers[lemma.id] = board.adopt(lemma) }
   }
 
