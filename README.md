@@ -109,6 +109,16 @@ Where SPEC.md is silent, the page does this:
 - The review lists each of your lemmas whose standing would change, or says that there's nothing to
   merge. If another tab changes the board, it starts again and says why.
 
+Where the ticket was silent, the page does this:
+
+- Until a doubt is answered, the rest of the review takes its two lemmas to be one claim.
+- A doubt lists what "New claim" would take back. If that changes either side of a difference that
+  you've already chosen, the choice starts at yours again.
+- Spaces at either end of notes or an argument's text are no difference, and nor is an assumption
+  that's listed twice.
+- A lemma that's left out takes no number. If it's their main theorem, an empty board gets none.
+- Escape and Cancel dismiss the review without asking. A review that starts again keeps no choices.
+
 These must always hold:
 
 - A merge invents no check. An argument ends up Checked only if one of the boards had it Checked, for
@@ -127,8 +137,8 @@ Its limits:
 ## What's proved
 
 These hold for every board, of any call that returns. The claims are in site/src/rules, where
-guarantees.stet is the place to start, in site/src/tex/tex.stet, and at the top of site/src/app.stet.
-None says what the page draws.
+guarantees.stet and merge_guarantees.stet are the places to start, in site/src/tex/tex.stet, and at
+the top of site/src/app.stet. None says what the page draws.
 
 **Standings**
 
@@ -184,6 +194,24 @@ None says what the page draws.
   rests on Stet's experimental model of a page. That the question names the right one is only tested,
   and Undo, Redo and replacing the board aren't covered.
 
+**Merging**
+
+- Once every doubt is answered, each Checked argument on the merged board was Checked on one of the
+  two, and is whole. Its lemma and each assumption make the claim that they made there, or one that you
+  called the same. That the page won't merge before then is only tested.
+- Each of your lemmas keeps its number and its place, and your main theorem stays. Unless you choose
+  "Their words" for some lemma, or their side of one of this lemma's differences, it at most gains
+  arguments.
+- An answer changes only the words that lost, and "New claim" takes back just what it does in a form.
+  After that, your notes, marks and arguments change only where you chose theirs.
+- A board's own file has no doubts, differences or additions, and merging it changes nothing.
+- Partners share a name or a nonempty statement, no lemma has two, and no two that could pair are both
+  left over. Which partner a lemma gets, when there's a choice, is only tested.
+- The standings that are listed are exactly those of yours that differ on the merged board. That the
+  page saves that same board, as one step of Undo, is only tested.
+- None of this says that what you picked of theirs arrives. That, the numbers that it gets, and finding
+  all the differences and additions, are only tested.
+
 **Formulas**
 
 - Reading a text keeps all of it as typed, apart from whole formulas between dollar signs that get
@@ -199,6 +227,10 @@ None says what the page draws.
 - In Chromium, against a plain model: when a form asks, what it lists, what each answer saves, that a
   dismissed question changes nothing, and that one Undo takes back an edit with its answer. A lemma's
   form is tried on generated boards, and an argument's with seven kinds of edit, saved at each stage.
+- On generated boards of up to four lemmas a side, against a slow model: the pairing, and the board
+  that a merge gives for any answers and choices.
+- In Chromium: what the review shows, "Take their progress", dismissing it, and its starting again. It's
+  tried by keyboard, on three sizes of phone screen, and with 200 lemmas on each side.
 - On generated formulas: one with a mistake anywhere in it stays as typed, and one without is typeset.
 - By example: the choice between routes that are as strong, the order of the gaps, and what a formula
   is read as.
@@ -206,13 +238,16 @@ None says what the page draws.
   tabs do to the board. Two tabs that save within a few milliseconds can lose one of the changes,
   since a browser has no lock for that. Dragging is tried by mouse, and by emulated touch at a
   tablet's and a phone's size, and the map's focus in three sizes of window. The largest board tried
-  has 200 lemmas.
+  has 200 lemmas, or 399 after a merge.
 
 ## The code
 
 In site/src, rules/, map/ and tex/ are plain functions. desk.stet holds the board, moves.stet says
-what a drag means, deletions.stet asks before deleting, and views/ draws.
+what a drag means, deletions.stet asks before deleting, and views/ draws. A merge goes through
+pairings, doubts, comparisons and merges in rules/, and views/review.stet holds its choices.
 
 It uses Stet's look, sortable, panes, zoomable, undo, uploads, icons, and the widgets for dialogs,
 toasts, tabs, menus, tooltips, shortcuts and MultiSelect. It leaves out tree_view, because lemmas share
-assumptions and form circles, which a tree would repeat or hide. There's no table, code or diff to show.
+assumptions and form circles, which a tree would repeat or hide. The review leaves out diff_view,
+which can't typeset a formula, and data_table, since its rows are choices and not records to sort or
+filter. There's no code to show.
