@@ -51,8 +51,8 @@ test "a lemma needs a name, and a form that's abandoned leaves nothing behind" {
 
 test "a formula that can't be read is on the card as it was typed" {
   tab = open_tab("/")
-  add_lemma(tab, `Is $$\binom{n}{k}$$ <b>even</b>?`)
-  expect tab.texts(css("#card-16 h3")) == [`Is $$\binom{n}{k}$$ <b>even</b>?`]
+  add_lemma(tab, `Is $$\binom{n}$$ <b>even</b>?`)
+  expect tab.texts(css("#card-16 h3")) == [`Is $$\binom{n}$$ <b>even</b>?`]
 }
 
 test "renaming a lemma keeps its arguments, and can be undone and redone" {
