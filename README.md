@@ -21,7 +21,8 @@ the Riemann hypothesis falls, and the theorem survives by another route.
 - **Click a card** to see its gaps and its arguments, or to ask "What if it's false?"
 - **Add an argument,** and pick what it assumes. A name that isn't on the board becomes a new card.
 - **The Map** draws every argument, with the best route in bold. A box that the keyboard reaches
-  comes into view, at the same zoom.
+  comes into view, at the same zoom. **Route only** draws just the bold route.
+- **Duplicate of…,** in a lemma's menu, combines two cards that are one claim.
 - Everyday TeX between dollar signs is typeset. A formula that the page can't read stays as typed,
   and so does `\$`.
 - **The banner** has a label for each lemma on the main theorem's best route, and a legend for them.
@@ -85,6 +86,9 @@ Where SPEC.md is silent, the page does this:
 - If the browser can't store the board, the page says so, and asks before a reload. If it can't read
   the one that's stored, **File** offers that text for download.
 - A file whose lemmas are numbered past 2^53 is refused.
+- "Route only" keeps to the lemma that was shown when it was turned on, and follows that lemma's best
+  route as the board changes. It lasts through a visit to the lanes. It turns off if the lemma goes or
+  the board is replaced, and Undo doesn't turn it on again. Turning it on or off zooms out to fit.
 - Undo goes back 100 steps. A reload, or a change in another tab, clears it.
 
 ## Merging
@@ -107,7 +111,8 @@ Where SPEC.md is silent, the page does this:
   has a partner, yours stays. New lemmas take your next numbers, in the order of theirs. Your numbers
   and your main theorem stay, and an empty board takes their main theorem.
 - The review lists each of your lemmas whose standing would change, or says that there's nothing to
-  merge. If another tab changes the board, it starts again and says why.
+  merge. If another tab changes the board, it starts again and says why. A message that's still
+  showing, such as one about a refused file, keeps clear of its buttons.
 
 Where the ticket was silent, the page does this:
 
@@ -132,7 +137,36 @@ Its limits:
 
 - A renamed argument comes as an addition, and so does a lemma with both a new name and a new statement.
 - An "L16" in someone's text isn't renumbered.
-- A file doesn't say what was deleted, so what you've deleted is offered again.
+- A file doesn't say what was deleted or combined, so those cards are offered again.
+
+## Combining
+
+**Duplicate of…** finds the card that stays by name or number, shows both, and asks. Combining says
+that they're the same claim, so every argument keeps its stage.
+
+- The card that stays keeps its number, name, statement and place, and is then shown. The duplicate
+  goes, and its number isn't reused.
+- The duplicate's arguments follow the other's, even if names repeat. So do its notes, after a blank
+  line if both have some, unless they're the same. Spaces at either end are no difference.
+- The card that stays is accepted, refuted or the main theorem if either was.
+- An argument that assumed the duplicate assumes the card that stays, which comes last unless it was
+  listed already. A list that changes has each lemma once, and any other list is left as it is.
+- If another tab has changed or deleted either card since you saw it, or changed whether it's the main
+  theorem, the page says so and combines nothing.
+
+**One case departs from the ticket,** which asks that a list have "other lemmas only". An argument for
+one of the two cards that assumes either of them ends up assuming its own lemma, and *keeps* that
+assumption, whatever its stage. Dropping it would turn "A, because A" into a proof from nothing:
+combining the example's L11 with L10 would establish the Lindelöf hypothesis. SPEC.md says that
+circular arguments never establish anything, so the argument is shown as circular, and the question
+names it beforehand. You can take the assumption off in the argument's form.
+
+These must always hold:
+
+- Combining removes just the one card, and leaves nothing assuming it. On every other card but the one
+  that stays, it changes only that assumption.
+- The card that stays stands no higher than the better of the two did.
+- Combining is one step of Undo. Cancel, Escape and "Route only" change nothing on the board.
 
 ## What's proved
 
