@@ -104,6 +104,20 @@ pub fn Board.delete(edit self, id: Id) -> ignorable Bool {
   true
 }
 
+// Makes one card of two that are the same claim. Returns false unless they're two of this board's.
+pub fn Board.combine(edit self, duplicate: Id, kept: Id) -> ignorable Bool {
+  at = @lemmas.find_where(lemma => lemma.id == duplicate) else return false
+  if kept == duplicate or not has_id(@lemmas, kept) { return false }
+  gone = @lemmas.remove(at)
+  for edit lemma in @lemmas {
+    if lemma.id == kept { lemma.absorb(gone) }
+    lemma.redirect(duplicate, kept)
+  }
+
+  if @main == duplicate { @main = kept }
+  true
+}
+
 pub spec fn is_reopening(first: Board, second: Board, id: Id) -> Bool {
   second.lemmas.size == first.lemmas.size
     and every at, was in first.lemmas { is_reopened(was, second.lemmas[at], id) }

@@ -32,6 +32,13 @@ pub fn Argument.was_checked_against(self, id: Id, owner: Id) -> Bool {
   @stage == :checked and (owner == id or @assumes.has(id))
 }
 
+// Assumes `kept` in place of `duplicate`, even if that's the argument's own lemma. Leaving it out
+// there would make a proof of a circle.
+pub fn Argument.redirect(edit self, duplicate: Id, kept: Id) {
+  if not @assumes.has(duplicate) { return }
+  @assumes = Set.of(@assumes.filter(id => id != duplicate) + [kept]).keys()
+}
+
 // A refutation overrides the rest and erases none of it, so that it can be withdrawn.
 pub data Lemma {
   key id: Id,
@@ -183,6 +190,23 @@ pub fn Lemma.reopen(edit self, id: Id) {
   for edit argument in @arguments {
     if argument.was_checked_against(id, @id) { argument.stage = :written }
   }
+}
+
+pub fn Lemma.redirect(edit self, duplicate: Id, kept: Id) {
+  for edit argument in @arguments { argument.redirect(duplicate, kept) }
+}
+
+// Takes on the arguments, notes and marks of another card for the same claim.
+pub fn Lemma.absorb(edit self, duplicate: Lemma) {
+  @arguments.extend(duplicate.arguments)
+  @notes = joined(@notes, duplicate.notes)
+  @is_accepted = @is_accepted or duplicate.is_accepted
+  @is_refuted = @is_refuted or duplicate.is_refuted
+}
+
+fn joined(notes: Str, more: Str) -> Text {
+  if more.is_blank() or more.trim() == notes.trim() { return notes }
+  if notes.is_blank() { more } else { "{notes.trim()}\n\n{more.trim()}" }
 }
 
 pub fn Lemma.assumes(self, id: Id) -> Bool { @arguments.any(argument => argument.assumes.has(id)) }
