@@ -101,6 +101,8 @@ pub fn delete_argument(id: Id, argument: Argument) {
   change_lemma(id, lemma => lemma.discard(argument))
 }
 
+pub fn combine(duplicate: Id, kept: Id) { change(board => board.combine(duplicate, kept)) }
+
 fn warn_if_gone(id: Id) {
   if find(id) is none {
     toasts.show("That lemma was deleted in another tab.", kind: :error)

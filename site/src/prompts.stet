@@ -6,6 +6,7 @@ import ./rules/lemmas { Lemma }
 pub type Prompt =
   | new_lemma
   | edit_lemma(Lemma)
+  | duplicate(Lemma)
   | argument(Draft)
   | which_argument(Draft)
   | open_file

@@ -50,16 +50,17 @@ fn invented(title: Str) -> Option {
   Option { value: "{new_prefix}{title}", label: "New lemma: {title}" }
 }
 
+// They're in order of number, so that "L1" offers L1 before L10.
+pub fn others_matching(owner: Id, query: Str) -> List<Id> {
+  wanted = unicode.lower(query)
+  ids = desk.survey.board.lemmas.map(lemma => lemma.id).sorted()
+  ids.filter(id => id != owner and unicode.lower(existing(id).label).contains(wanted))
+}
+
 fn offers(owner: Id, query: Str) -> List<Option> {
   wanted = unicode.lower(query)
-
-  // They're in order of number, so that "L1" offers L1 before L10.
-  all = desk.survey.board.lemmas.sorted_by(lemma => lemma.id)
-  others = all.filter(lemma => lemma.id != owner).map(lemma => existing(lemma.id))
-  var found = others.filter(option => unicode.lower(option.label).contains(wanted))
-  if not query.is_empty() and not all.any(lemma => unicode.lower(lemma.title) == wanted) {
-    found.push(invented(query))
-  }
-
+  is_taken = desk.survey.board.lemmas.any(lemma => unicode.lower(lemma.title) == wanted)
+  var found = others_matching(owner, query).map(existing)
+  if not query.is_empty() and not is_taken { found.push(invented(query)) }
   found
 }

@@ -75,6 +75,7 @@ view Actions(lemma: Lemma) {
     if desk.survey.board.main != lemma.id {
       <menus.MenuItem on.click={make_main(lemma.id)}>"Make it the main theorem"</menus.MenuItem>
     }
+    <menus.MenuItem on.click={prompts.open(:duplicate(lemma))}>"Duplicate of…"</menus.MenuItem>
     <menus.MenuItem on.click={deletions.ask_about_lemma(lemma.id)}>"Delete lemma"</menus.MenuItem>
   </menus.Menu>
 }

@@ -5,6 +5,7 @@ import ../board_files
 import ../commands
 import ../prompts
 import ./argument_form { ArgumentForm }
+import ./duplicate_form { DuplicateForm }
 import ./help { Help }
 import ./lemma_form { LemmaForm }
 import ./review { Review }
@@ -16,6 +17,7 @@ pub view Dialogs() {
   match prompt {
     :new_lemma => <LemmaForm key="new" original={none}/>
     :edit_lemma(lemma) => <LemmaForm key={lemma.id} original={lemma}/>
+    :duplicate(lemma) => <DuplicateForm key={lemma.id} duplicate={lemma}/>
     :argument(draft) => <ArgumentForm key={draft.lemma} start={draft}/>
     :which_argument(blank) => <WhichArgument blank={blank}/>
     :open_file => <ChooseFile heading="Open a board" on.choose={board_files.open_file(value)}/>
