@@ -151,8 +151,8 @@ that they're the same claim, so every argument keeps its stage.
 - The card that stays is accepted, refuted or the main theorem if either was.
 - An argument that assumed the duplicate assumes the card that stays, which comes last unless it was
   listed already. A list that changes has each lemma once, and any other list is left as it is.
-- If another tab has changed or deleted either card since you saw it, or changed whether it's the main
-  theorem, the page says so and combines nothing.
+- If another tab has changed or deleted either card since you saw it, the page says so and combines
+  nothing. What it has done to other cards is kept.
 
 **One case departs from the ticket,** which asks that a list have "other lemmas only". An argument for
 one of the two cards that assumes either of them ends up assuming its own lemma, and *keeps* that

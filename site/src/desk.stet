@@ -5,6 +5,7 @@ import extra/undo { History }
 import widgets/toasts
 import ./example
 import ./rules/boards { Board }
+import ./rules/combinations { Combination, Obstacle }
 import ./rules/drafts { Draft }
 import ./rules/fallout { Fallout }
 import ./rules/lemmas { Argument, Id, Lemma }
@@ -101,7 +102,13 @@ pub fn delete_argument(id: Id, argument: Argument) {
   change_lemma(id, lemma => lemma.discard(argument))
 }
 
-pub fn combine(duplicate: Id, kept: Id) { change(board => board.combine(duplicate, kept)) }
+// If it can't be done, it changes nothing and returns why.
+pub fn combine(combination: Combination) -> Obstacle? {
+  catch_up()
+  if combination.obstacle(@saved.value) is some(obstacle) { return obstacle }
+  change(board => combination.save_to(edit board))
+  none
+}
 
 fn warn_if_gone(id: Id) {
   if find(id) is none {

@@ -5,6 +5,7 @@ import widgets/toasts
 import ../commands
 import ../desk
 import ../prompts
+import ../rules/combinations { Combination }
 import ../rules/lemmas { Id, Lemma }
 import ../wording
 import ./assumption_picker
@@ -56,9 +57,13 @@ view Question(duplicate: Lemma, kept: Lemma, on.back) {
   live stays = wording.label(kept.id)
 
   fn combine() {
-    desk.combine(duplicate.id, kept.id)
-    commands.run(:show(kept.id))
-    toasts.show("{@goes} was combined into {@stays}.")
+    if desk.combine(Combination { duplicate, kept }) is some(obstacle) {
+      toasts.show(wording.obstacle_phrase(obstacle), kind: :warning, duration: 12s)
+    } else {
+      commands.run(:show(kept.id))
+      toasts.show("{@goes} was combined into {@stays}.")
+    }
+
     prompts.close()
   }
 

@@ -208,3 +208,61 @@ test "on a phone the question fits, even with long words" {
   tab.click("Combine")
   expect saved(tab).lemmas.size == 16 and saved(tab).get(16) is none
 }
+
+test "nothing is combined with a card that a second tab refutes meanwhile" {
+  set_time_limit(2m)
+  tab = open_board(with_l16("Prime gaps"))
+  pick(tab, 16, 12)
+  other = open_tab("/")
+  other.click("Open L12")
+  other.click("What if it's false?")
+  other.click("Refute it")
+  theirs = saved(other)
+  tab.click("Combine")
+  expect tab.is_visible("Another tab has changed L12 since you saw it, so nothing was combined.")
+  expect standings(tab, [12, 16]) == ["Refuted", "Rests on hope"] and tab.is_disabled("Undo")
+  expect saved(tab) == theirs
+
+  combine(tab, 16, 12)
+  expect standings(other, [12, 16]) == ["Refuted"]
+}
+
+test "nothing is combined if either card has changed or gone, even where this tab hadn't heard" {
+  set_time_limit(2m)
+  var board = board_of(["sketched", "written"])
+  tab = open_board(board)
+  pick(tab, 2, 1)
+  (id, is_deleted) = (each(1, 2), each(true, false))
+  if is_deleted { board.delete(id) } else { board.change(id, it => it.notes = "Sharper.") }
+  tab.store(:unsent, "board", json.encode(board), is_heard: each(true, false))
+  tab.click("Combine")
+  what = if is_deleted { "removed L{id}" } else { "changed L{id} since you saw it" }
+  expect tab.is_visible("Another tab has {what}, so nothing was combined.") and saved(tab) == board
+}
+
+test "the search follows another tab, and the duplicate has to be as it was at the start" {
+  set_time_limit(2m)
+  var board = board_of(["sketched", "written", "checked"])
+  tab = open_board(board)
+  begin(tab, 3)
+  board.delete(1)
+  board.change(3, it => it.title = "Sharper")
+  tab.store(:unsent, "board", json.encode(board))
+  expect offered(tab) == "L2"
+  tab.press("enter")
+  tab.click("Combine")
+  expect tab.has_text(css(".toast"), "Another tab has changed L3") and saved(tab) == board
+}
+
+test "an argument that another tab bases on the duplicate meanwhile assumes the card that stays" {
+  set_time_limit(2m)
+  var board = board_of(["given", "", ""])
+  tab = open_board(board)
+  pick(tab, 2, 1)
+  board.change(3, it => it.record(Argument { title: "Theirs", stage: :checked, assumes: [2] }))
+  tab.store(:unsent, "board", json.encode(board), is_heard: each(true, false))
+  tab.click("Combine")
+  expect assumed(tab, 3) == "L1" and standings(tab, [2, 3]) == ["Established"]
+  tab.click("Undo")
+  expect saved(tab) == board
+}
