@@ -1,7 +1,7 @@
 // Two cards that are said to be one claim, as the person saw them. Another tab may have changed
 // either since.
 import ./boards { Board }
-import ./lemmas { Id, Lemma }
+import ./lemmas { Argument, Id, Lemma }
 
 pub data Combination { duplicate: Lemma, kept: Lemma }
 
@@ -18,4 +18,10 @@ fn obstacle_to(seen: Lemma, board: Board) -> Obstacle? {
 
 pub fn Combination.save_to(self, edit board: Board) {
   if @obstacle(board) is none { board.combine(@duplicate.id, @kept.id) }
+}
+
+// The arguments of either card that would assume the very claim that they're for.
+pub fn Combination.circles(self) -> List<Argument> {
+  arguments = @kept.arguments + @duplicate.arguments
+  arguments.filter(it => it.assumes.has(@duplicate.id) or it.assumes.has(@kept.id))
 }

@@ -7,4 +7,6 @@ h2 { outline: none; }
 .finder { display: grid; grid-template: auto auto minmax(0, 1fr) / minmax(0, 1fr); gap: 0.375rem; height: clamp(9rem, 40dvh, 20rem); }
 .finder :global([role="listbox"]) { overflow-y: auto; }
 
+.alert { display: block; }
+.alert p, ul { margin: 0; }
 footer .link { margin-inline-end: auto; }

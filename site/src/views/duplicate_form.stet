@@ -6,10 +6,11 @@ import ../commands
 import ../desk
 import ../prompts
 import ../rules/combinations { Combination }
-import ../rules/lemmas { Id, Lemma }
+import ../rules/lemmas { Argument, Id, Lemma }
 import ../wording
 import ./assumption_picker
 import ./badges { StandingBadge }
+import ./prose { Prose }
 import ./sides { LemmaBody, Name, Sides }
 
 pub view DuplicateForm(duplicate: Lemma) {
@@ -53,11 +54,12 @@ view Finder(duplicate: Lemma, on.pick: Id) {
 }
 
 view Question(duplicate: Lemma, kept: Lemma, on.back) {
+  live combination = Combination { duplicate, kept }
   live goes = wording.label(duplicate.id)
   live stays = wording.label(kept.id)
 
   fn combine() {
-    if desk.combine(Combination { duplicate, kept }) is some(obstacle) {
+    if desk.combine(@combination) is some(obstacle) {
       toasts.show(wording.obstacle_phrase(obstacle), kind: :warning, duration: 12s)
     } else {
       commands.run(:show(kept.id))
@@ -75,11 +77,25 @@ view Question(duplicate: Lemma, kept: Lemma, on.back) {
     "notes of {@goes}, and is accepted, refuted or the main theorem if either is. Whatever assumes "
     "{@goes} will assume {@stays}."
   </p>
+  <Circles arguments={@combination.circles()} owner={kept.id}/>
   <footer>
     <button class="link" on.click={on.back()}>"Pick another"</button>
     <button on.click={prompts.close()}>"Cancel"</button>
     <button class="primary" on.click={combine()}>"Combine"</button>
   </footer>
+}
+
+view Circles(arguments: [Argument], owner: Id) {
+  if arguments.is_empty() { return }
+  <div class="alert warning">
+    <p>
+      "An argument for {wording.label(owner)} that assumes {wording.label(owner)} is circular, and "
+      "proves nothing until you take that assumption off. That will be so of:"
+    </p>
+    <ul>
+      for at, argument in arguments key at { <li>"“" <Prose text={argument.title}/> "”"</li> }
+    </ul>
+  </div>
 }
 
 view Side(lemma: Lemma, fate: Str) {

@@ -266,3 +266,24 @@ test "an argument that another tab bases on the duplicate meanwhile assumes the 
   tab.click("Undo")
   expect saved(tab) == board
 }
+
+test "the question names each argument that will be circular, and none of them proves anything" {
+  set_time_limit(2m)
+  tab = open_tab("/")
+  pick(tab, 9, 8)
+  expect tab.texts(css(".duplicate li")) == ["“From the error term”", "“Explicit formula”"]
+  tab.click("Pick another")
+  tab.click(role(:option, "L12 Cramér's conjecture"))
+  expect tab.count(css(".duplicate .alert")) == 0
+  tab.click("Cancel")
+
+  combine(tab, 11, 10)
+  expect standings(tab, [10]) == ["Unproved"]
+  expect tab.texts(css(".worth")) == ["Circular through L10", "Circular through L10"]
+  tab.click("More for Hardy and Littlewood")
+  tab.click("Edit argument")
+  tab.click(css(".chip-remove"))
+  tab.click("Save")
+  tab.click("Back to Written")
+  expect verdict(tab, 10) == "Proof written: By “Hardy and Littlewood”"
+}
