@@ -3,6 +3,7 @@
 import ../rules/lemmas { Id }
 import ../rules/surveys { Survey }
 import ./rows { Link }
+import ./scopes { Scope }
 
 pub const box_width = 156
 pub const box_height = 62
@@ -15,19 +16,21 @@ pub data Spot { x: Int, y: Int }
 
 // `passes` has the wire's slots, in order from the assumption.
 pub data Wire { link: Link, passes: List<Spot> }
-pub data Layout { boxes: Map<Id, Spot>, wires: List<Wire>, width: Int, height: Int }
+pub data Layout { scope: Scope, boxes: Map<Id, Spot>, wires: List<Wire>, width: Int, height: Int }
 
 type Slot { row: Int, width: Int, x: Int = 0, neighbors: List<Size> = [] }
 
-pub fn Layout.new(survey: Survey) -> Layout {
-  row_of = rows.assign(survey)
+// Given a goal, it has just that lemma's best route.
+pub fn Layout.new(survey: Survey, goal: Id? = none) -> Layout {
+  scope = if goal is some(id) { scopes.route(survey, id) } else { scopes.whole(survey) }
+  row_of = rows.assign(survey, scope)
   var slots = List<Slot>(), slot_of = Map<Id, Size>(), chains = List<(Link, List<Size>)>()
   for id in row_of.keys().sorted() {
     slot_of[id] = slots.size
     slots.push(Slot { row: row_of[id], width: box_width })
   }
 
-  for link in rows.links(survey) {
+  for link in rows.links(survey, scope) {
     chains.push((link, thread(edit slots, slot_of[link.assumed], slot_of[link.user])))
   }
 
@@ -35,6 +38,7 @@ pub fn Layout.new(survey: Survey) -> Layout {
   left = slots.map(slot => slot.x - slot.width / 2).min() else 0
   spots = slots.map(slot => Spot { x: slot.x - left, y: slot.row * row_pitch })
   Layout {
+    scope,
     boxes: Map.of(slot_of.keys(), id => (id, spots[slot_of[id]])),
     wires: chains.map(((link, chain)) => Wire { link, passes: chain.map(at => spots[at]) }),
     width: slots.map(slot => slot.x + slot.width / 2 - left).max() else 0,

@@ -2,14 +2,15 @@
 import graph
 import ../rules/lemmas { Argument, Id }
 import ../rules/surveys { Survey }
+import ./scopes { Scope }
 
 // One assumption of one argument, which is given by its position among the user's arguments.
 pub data Link { user: Id, argument: Size, assumed: Id }
 
 // The top row is 0.
-pub fn assign(survey: Survey) -> Map<Id, Int> {
-  below = without_circles(survey)
-  var rows = Map.of(survey.board.lemmas, lemma => (lemma.id, 0))
+pub fn assign(survey: Survey, scope: Scope) -> Map<Id, Int> {
+  below = without_circles(survey, scope)
+  var rows = Map.of(scope.keys(), id => (id, 0))
   var has_moved = true
   while has_moved {
     has_moved = false
@@ -32,10 +33,12 @@ pub fn assign(survey: Survey) -> Map<Id, Int> {
 }
 
 // The links of the best routes come first, and those of flawed arguments last.
-pub fn links(survey: Survey) -> List<Link> {
+pub fn links(survey: Survey, scope: Scope) -> List<Link> {
   var found = List<(Int, Link)>()
   for lemma in survey.board.lemmas.sorted_by(it => it.id) {
-    for at, argument in lemma.arguments {
+    drawn = scope.get(lemma.id) else continue
+    for at in drawn {
+      argument = lemma.arguments[at]
       rank = weakness(survey, lemma.id, argument)
       for assumed in argument.assumes {
         found.push((rank, Link { user: lemma.id, argument: at, assumed }))
@@ -52,9 +55,9 @@ fn weakness(survey: Survey, id: Id, argument: Argument) -> Int {
 }
 
 // What goes below each lemma. A link that would close a circle is turned upside down.
-fn without_circles(survey: Survey) -> Map<Id, List<Id>> {
-  var below = Map.of(survey.board.lemmas, lemma => (lemma.id, List<Id>()))
-  for link in links(survey) {
+fn without_circles(survey: Survey, scope: Scope) -> Map<Id, List<Id>> {
+  var below = Map.of(scope.keys(), id => (id, List<Id>()))
+  for link in links(survey, scope) {
     if link.user == link.assumed { continue }
     if graph.reachable([link.assumed], id => below[id]).has(link.user) {
       below[link.assumed].push(link.user)
