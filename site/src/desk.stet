@@ -54,6 +54,20 @@ var selected_id: Id? = none
 pub live selected = find(@selected_id)
 pub live shown = if @selected is none { @main_theorem } else { @selected }
 
+var routed_id: Id? = none
+
+// The lemma whose best route is all that the map draws, while "Route only" is on.
+pub live routed = find(@routed_id)
+
+// Once it has gone, its number may come back for another lemma.
+task forget_routed {
+  run while @routed is none
+
+  @routed_id = none
+}
+
+pub fn set_route_only(is_on: Bool) { @routed_id = if is_on { @shown?.id } else { none } }
+
 // Whether the person is asking what would happen if the selected lemma were false.
 pub var is_supposing = false
 
@@ -119,6 +133,7 @@ fn warn_if_gone(id: Id) {
 pub fn open(other: Board) {
   change(board => board = copy other)
   select(none)
+  set_route_only(false)
 }
 
 // Saves nothing, and returns false, if the board is no longer the one that was reviewed.

@@ -1,18 +1,23 @@
+/* The switch shares the key's line, so it takes no room from the map. Tab reaches it before the boxes. */
+.proof-map { display: grid; flex: 1 0 auto; grid-template: "map map" minmax(20rem, 1fr) "switch key" auto / auto minmax(0, 1fr); gap: 0.5rem 1rem; }
+.route-only { display: flex; grid-area: switch; align-items: center; align-self: start; gap: 0.5rem; font-size: 0.8125rem; }
+
 .map {
-  flex: 1 1 0;
-  min-height: 20rem;
+  grid-area: map;
+  contain: size;
   border: 1px solid var(--border);
   border-radius: 0.75rem;
   background: radial-gradient(var(--border) 1px, transparent 0) 0 0 / 20px 20px, var(--card);
   overflow: hidden;
 }
 
+.route-only:has(:checked) + .map svg { margin-inline: auto; }
 .map :global(.zoomable-frame) { background: none; }
 
 /* A box is measured as it gets the focus, so the map mustn't be gliding. */
 .map:has(.node:focus-visible) :global(.zoomable-picture) { transition: none; }
 
-.key { margin: 0.5rem 0 0; font-size: 0.8125rem; text-align: center; }
+.key { grid-area: key; margin: 0; font-size: 0.8125rem; text-align: end; }
 
 .knot { fill: none; stroke: var(--tone); stroke-width: 1.25; }
 .knot circle { fill: var(--card); stroke-width: 2; }

@@ -19,20 +19,25 @@ const least_width = 820
 const least_height = 520
 
 pub view ProofMap() {
-  live places = Layout(desk.survey)
-  live route: List<Step> = if desk.shown is some(lemma) {
-    desk.survey.plan.route(lemma.id)
-  } else {
-    []
-  }
+  live only = desk.routed?.id
+  live places = Layout(desk.survey, goal: @only)
+  live goal = if @only is none { desk.shown?.id } else { @only }
+  live route: List<Step> = if @goal is some(id) { desk.survey.plan.route(id) } else { [] }
 
-  live width = max(@places.width + 2 * margin, least_width)
+  // A route may take all of a phone's width.
+  live width = max(@places.width + 2 * margin, if @only is none { least_width } else { 0 })
   live height = max(@places.height + 4 * margin, least_height)
 
   // However large the map is, it can be enlarged until two boxes fill the frame.
   live most_zoom = F64(max(@width, @height)) / F64(2 * box_width)
 
   var zoom = Zoom()
+
+  task fit_afresh {
+    restart on @only
+
+    @zoom = Zoom()
+  }
 
   // Only the keyboard's focus counts, so a box never moves out from under the pointer.
   fn bring_into_view(id: Id) {
@@ -43,33 +48,48 @@ pub view ProofMap() {
     Window.scroll_into_view("node-{id}")
   }
 
-  <div class="map">
-    <Zoomable label="Map of the arguments" zoom={edit @zoom} most={@most_zoom} fills wheel_zooms>
-      <svg viewBox="{(@places.width - @width) / 2} {-margin} {@width} {@height}">
-        for lemma in desk.survey.board.lemmas {
-          for at in 0..lemma.arguments.size {
-            <Knot lemma={lemma} at={at} places={@places} route={@route}/>
+  <div class="proof-map">
+    <label class="route-only">
+      <input
+        type="checkbox"
+        role="switch"
+        checked={@only is not none}
+        disabled={@goal is none}
+        on.change={desk.set_route_only(checked)}
+      />
+      "Route only"
+    </label>
+    <div class="map">
+      <Zoomable label="Map of the arguments" zoom={edit @zoom} most={@most_zoom} fills wheel_zooms>
+        <svg viewBox="{(@places.width - @width) / 2} {-margin} {@width} {@height}">
+          for lemma in desk.survey.board.lemmas {
+            for at in 0..lemma.arguments.size {
+              <Knot lemma={lemma} at={at} places={@places} route={@route}/>
+            }
           }
-        }
-        for lemma in desk.survey.board.lemmas {
-          box = @places.boxes.get(lemma.id) else continue
-          <Node lemma={lemma} box={box} on.focus={bring_into_view(lemma.id)}/>
-        }
-      </svg>
-    </Zoomable>
+          for lemma in desk.survey.board.lemmas {
+            box = @places.boxes.get(lemma.id) else continue
+            <Node lemma={lemma} box={box} on.focus={bring_into_view(lemma.id)}/>
+          }
+        </svg>
+      </Zoomable>
+    </div>
+    <p class="key muted">
+      "A dot is an argument, and its wires lead to what it assumes. Dashed ones hold nothing up."
+      if @only is some(id) {
+        " Only the best route to {wording.label(id)} is drawn."
+      } else if @goal is some(id) and @route.size > 1 {
+        " The best route to {wording.label(id)} is bold."
+      }
+    </p>
   </div>
-  <p class="key muted">
-    "A dot is an argument, and its wires lead to what it assumes. Dashed ones hold nothing up."
-    if desk.shown is some(lemma) and @route.size > 1 {
-      " The best route to {wording.label(lemma.id)} is bold."
-    }
-  </p>
 }
 
 view Knot(lemma: Lemma, at: Int, places: Layout, route: [Step]) {
   argument = lemma.arguments.get(at) else return
   box = places.boxes.get(lemma.id) else return
-  knot = paths.knot(box, at, lemma.arguments.size)
+  drawn = places.scope.get(lemma.id) else return
+  knot = paths.knot(box, drawn.find(at) else return, drawn.size)
   worth = desk.survey.worth(lemma.id, argument)
 
   <g

@@ -1,5 +1,6 @@
 import json
 import test_tabs { BrowserTab, css, open_tab, wait }
+import ../reviewing { example_board, saved }
 import ../rules/sketches { board_of }
 
 with test_tabs
@@ -159,4 +160,112 @@ test "the map stays still for a box that's well in view, and for one that's clic
   wait(1s)
   expect tab.texts(css(".details h2")) == ["Lindelöf hypothesis"]
   expect tab.bounding_box(css("#node-1 button")) == first
+}
+
+fn boxes(tab: BrowserTab) -> Text {
+  List
+    .filled_by(15, at => at + 1)
+    .filter(id => tab.count(css("#node-{id}")) == 1)
+    .map(wording.label)
+    .join(" ")
+}
+
+test "Route only draws the bold route, and keeps to it while other boxes are opened" {
+  set_time_limit(2m)
+  tab = open_map()
+  tab.click("Route only")
+  for opened in [1, 3] {
+    tab.click(css("#node-{opened} button"))
+    expect tab.texts(css(".details .top .label")) == ["L{opened}"]
+    expect boxes(tab) == "L1 L2 L3 L4 L5 L14 L15" and tab.count(css(".knot")) == 5
+    expect [1, 2, 3, 4, 5].all(id => tab.count(css("#knot-{id}-0.bold")) == 1)
+  }
+
+  expect tab.count(css(".wire")) == 8
+    and [3, 4, 5, 14, 15].all(id => is_wired(tab, "#knot-2-0", id))
+  tab.click("Board")
+  tab.click("Map")
+  expect tab.is_checked("Route only") and tab.has_text(css(".key"), "Only the best route to L1")
+  tab.press_in("Route only", "space")
+  expect tab.count(css(".node")) == 15 and tab.count(css(".knot")) == 15
+  expect tab.count(css(".bold")) == 1 and tab.is_focused("Route only")
+  expect tab.is_disabled("Undo") and tab.stored(:unsent, "board") is none
+}
+
+test "Route only follows its lemma's best route when that changes" {
+  set_time_limit(2m)
+  tab = open_map()
+  tab.click("Route only")
+  tab.click(css("#node-5 button"))
+  tab.click("What if it's false?")
+  tab.click("Refute it")
+  expect boxes(tab) == "L1 L2 L6 L7" and tab.count(css(".knot")) == 3
+  expect is_wired(tab, "#knot-2-1", 6) and is_wired(tab, "#knot-6-1", 7)
+  tab.click("Undo")
+  expect boxes(tab) == "L1 L2 L3 L4 L5 L14 L15"
+}
+
+test "Route only turns off when its lemma goes, and stays off if that number comes back" {
+  set_time_limit(2m)
+  tab = open_map()
+  tab.click(css("#node-12 button"))
+  tab.click("Route only")
+  expect boxes(tab) == "L12"
+  tab.click(each("Map", "Board"))
+  var board = example_board()
+  board.delete(12)
+  tab.store(:unsent, "board", json.encode(board))
+  tab.store(:unsent, "board", json.encode(example_board()))
+  tab.click("Map")
+  expect not tab.is_checked("Route only") and tab.count(css(".node")) == 15
+}
+
+test "Route only turns off when its lemma is combined away, and needs a lemma to be shown" {
+  set_time_limit(2m)
+  tab = open_map()
+  tab.store(:unsent, "board", json.encode(board_of(["checked 2", "", ""])))
+  tab.click("Route only")
+  tab.click("More for this lemma")
+  tab.click("Duplicate of…")
+  tab.press("enter")
+  tab.click("Combine")
+  expect boxes(tab) == "L2 L3" and not tab.is_checked("Route only")
+  tab.click("Undo")
+  expect boxes(tab) == "L1 L2 L3" and not tab.is_checked("Route only")
+
+  var board = saved(tab)
+  board.delete(1)
+  tab.store(:unsent, "board", json.encode(board))
+  tab.click("Close")
+  expect tab.is_disabled("Route only")
+}
+
+test "Route only turns off when another board is opened" {
+  set_time_limit(2m)
+  tab = open_map()
+  tab.store(:unsent, "board", json.encode(board_of(["", ""])))
+  tab.click("Route only")
+  tab.click("File")
+  tab.click("Load the example")
+  tab.click("Replace")
+  expect not tab.is_checked("Route only") and tab.count(css(".node")) == 15
+}
+
+test "among 60 lemmas the route fits and can be read, however the map was zoomed" {
+  set_time_limit(2m)
+  var board = example_board()
+  for id in 16..=60 { _ = board.add("Side result {id}") }
+  tab = open_map()
+  tab.resize(1440, 900)
+  tab.store(:unsent, "board", json.encode(board))
+  expect tab.bounding_box(css("#node-1 button")).width < F64(box_width) / 4.0
+  for _ in 0..2 { tab.click("Zoom in") }
+  tab.click("Route only")
+  wait(1s)
+  expect [1, 2, 3, 4, 5, 14, 15].all(id => is_in_sight(tab, id))
+  expect tab.bounding_box(css("#node-1 button")).width >= F64(box_width)
+  tab.click("Zoom in")
+  tab.click("Route only")
+  wait(1s)
+  expect tab.count(css(".node")) == 60 and [1, 16, 60].all(id => is_in_frame(tab, id))
 }
