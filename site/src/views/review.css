@@ -28,6 +28,7 @@ li { display: flex; flex-wrap: wrap; align-items: center; justify-content: space
 .shift { display: flex; align-items: center; gap: 0.4rem; font-size: 0.75rem; }
 
 footer {
+  anchor-name: --review-buttons;
   display: flex;
   grid-column: 1 / -1;
   flex-wrap: wrap;

@@ -28,6 +28,21 @@ test "a review that's dismissed changes nothing, and nor does one that keeps all
   expect tab.count(css("dialog")) == 0 and saved(tab) == example_board() and tab.is_disabled("Undo")
 }
 
+test "messages about refused files keep clear of the review's buttons" {
+  set_time_limit(2m)
+  (width, height, refusals) = each((1440, 900, 1), (1440, 1080, 2), (320, 568, 1), (800, 360, 1))
+  tab = open_tab("/")
+  tab.resize(width, height)
+  for _ in 0..refusals { offer(tab, "hello") }
+  offer(tab, json.encode(each(finished_board(), busy_board("Sharper"), example_board())))
+  messages = tab.bounding_boxes(css(".toast"))
+  expect messages.size == refusals and messages.all(box => box.y >= 0.0)
+  buttons = tab.bounding_boxes(css(".review footer button"))
+  expect buttons.all(button => not messages.any(box => box.overlaps(button)))
+  tab.click(css(".review footer button:not(.link, .primary)"))
+  expect tab.count(css("dialog")) == 0
+}
+
 // The example with 100 added to every number, all in reverse order, and a space after one name.
 fn shuffled_example() -> Text {
   all = example_board().lemmas.reversed().map(lemma => Lemma {
