@@ -7,6 +7,7 @@ import widgets/tooltips
 import ./commands
 import ./desk
 import ./rules/boards { Board }
+import ./rules/combinations { Combination }
 import ./rules/lemmas { Lemma }
 import ./views/banner { Banner }
 import ./views/details { Details }
@@ -21,6 +22,9 @@ claim before desk.delete_lemma(_) { dialog.confirm returned true }
 claim before desk.delete_argument(_, _) { dialog.confirm returned true }
 claim never uses Board.delete except [desk.delete_lemma]
 claim never uses Lemma.discard except [desk.delete_argument]
+
+// Combining takes a card away too, so it only goes by cards that the person has seen.
+claim never uses Board.combine except [Combination.save_to]
 
 table Display | label: Str {
   lanes       | "Board"

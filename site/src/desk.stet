@@ -66,7 +66,9 @@ task forget_routed {
   @routed_id = none
 }
 
-pub fn set_route_only(is_on: Bool) { @routed_id = if is_on { @shown?.id } else { none } }
+pub fn set_route_only(is_on: Bool) {
+  @routed_id = if is_on { @shown?.id } else { none }
+}
 
 // Whether the person is asking what would happen if the selected lemma were false.
 pub var is_supposing = false

@@ -1,6 +1,6 @@
 // The whole document: every lemma in the order of its card, and which is the main theorem.
 import json { Json }
-import ./lemmas { Id, Lane, Lemma, are_taken_back, is_reopened }
+import ./lemmas { Id, Lane, Lemma, are_taken_back, is_combined, is_reopened }
 
 pub type Board {
   pub readonly lemmas: List<Lemma>,
@@ -104,14 +104,44 @@ pub fn Board.delete(edit self, id: Id) -> ignorable Bool {
   true
 }
 
+// The second board has the first's cards in their order, but for the one at `place`.
+pub spec fn is_combination(first: Board, second: Board, place: Int, kept: Id) -> Bool {
+  0 <= place < first.lemmas.size
+    and first.lemmas[place].id != kept
+    and second.lemmas.size == first.lemmas.size - 1
+    and every at, was in first.lemmas.without(place) {
+      is_combined(was, second.lemmas[at], first.lemmas[place], kept)
+    }
+}
+
 // Makes one card of two that are the same claim. Returns false unless they're two of this board's.
 pub fn Board.combine(edit self, duplicate: Id, kept: Id) -> ignorable Bool {
+  claim result == (duplicate != kept and (old self).has(duplicate) and (old self).has(kept))
+  claim if not result { identical(self, old self) }
+  claim every place, was in old @lemmas {
+    if result and was.id == duplicate { is_combination(old self, self, place, kept) }
+  }
+
+  claim if result {
+    every lemma in @lemmas { lemma.id != duplicate and not lemma.assumes(duplicate) }
+  }
+
+  claim @main == if result and old @main == duplicate { some(kept) } else { old @main }
+  claim @next_id == old @next_id
+
   at = @lemmas.find_where(lemma => lemma.id == duplicate) else return false
   if kept == duplicate or not has_id(@lemmas, kept) { return false }
   gone = @lemmas.remove(at)
-  for edit lemma in @lemmas {
-    if lemma.id == kept { lemma.absorb(gone) }
-    lemma.redirect(duplicate, kept)
+  spec rest = @lemmas
+  prove every lemma in old @lemmas { lemma.id == duplicate or has_id(rest, lemma.id) }
+  prove can_be_on(old @lemmas, gone) and every lemma in rest { can_be_on(old @lemmas, lemma) }
+  for edit lemma in @lemmas { lemma.combine(gone, kept) }
+  prove every place, lemma in rest { @lemmas[place].id == lemma.id }
+  prove every lemma in old @lemmas { lemma.id == duplicate or has_id(@lemmas, lemma.id) }
+  prove every lemma in @lemmas {
+    every argument in lemma.arguments {
+      every id in argument.assumes { id != duplicate and has_id(old @lemmas, id) }
+    }
   }
 
   if @main == duplicate { @main = kept }

@@ -1,6 +1,6 @@
 // Two cards that are said to be one claim, as the person saw them. Another tab may have changed
 // either since.
-import ./boards { Board }
+import ./boards { Board, is_combination }
 import ./lemmas { Argument, Id, Lemma }
 
 pub data Combination { duplicate: Lemma, kept: Lemma }
@@ -8,6 +8,8 @@ pub data Combination { duplicate: Lemma, kept: Lemma }
 pub type Obstacle = deleted(Id) | changed(Id)
 
 pub fn Combination.obstacle(self, board: Board) -> Obstacle? {
+  claim (result is none) == (board.lemmas.has(@duplicate) and board.lemmas.has(@kept))
+
   obstacle_to(@duplicate, board) else try obstacle_to(@kept, board)
 }
 
@@ -17,6 +19,14 @@ fn obstacle_to(seen: Lemma, board: Board) -> Obstacle? {
 }
 
 pub fn Combination.save_to(self, edit board: Board) {
+  spec is_as_seen = (old board).lemmas.has(@duplicate) and (old board).lemmas.has(@kept)
+  claim if not is_as_seen { identical(board, old board) }
+  claim every place, was in old board.lemmas {
+    if is_as_seen and was == @duplicate and was.id != @kept.id {
+      is_combination(old board, board, place, @kept.id)
+    }
+  }
+
   if @obstacle(board) is none { board.combine(@duplicate.id, @kept.id) }
 }
 

@@ -1,10 +1,10 @@
 // The rules of the brief, each proved of any standings that are right. `assess` claims that its
 // are.
-import ./boards { Board, is_refutation, is_reopening }
+import ./boards { Board, is_combination, is_refutation, is_reopening }
 import ./drafts { Draft, is_as_drafted, is_new_conjecture }
-import ./lemmas { Argument, Id, Lemma, Stage }
+import ./lemmas { Argument, Id, Lemma, Stage, is_combined }
 import ./routes { Plan, Step, is_on_board, is_plan_for, is_route }
-import ./standings { Standings, are_right }
+import ./standings { Standings, are_right, is_hoped, is_right }
 
 spec fn is_complete_proof(argument: Argument, found: Standings) -> Bool {
   argument.stage == :checked
@@ -125,6 +125,74 @@ pub proof fn a_new_claim_establishes_nothing(
   } by {
     a_new_claim_establishes_nothing(first, was, second, now, id, other_at)
   }
+}
+
+// The harm to rule out is that combining two cards proves their claim, where neither card did. It
+// would, if an argument from one for the other lost that assumption.
+pub proof fn combining_invents_no_proof(
+  first: Board,
+  was: Standings,
+  second: Board,
+  now: Standings,
+  place: Size,
+  kept: Id,
+  at: Size,
+) {
+  require are_right(first.lemmas, was) and are_right(second.lemmas, now)
+  require is_combination(first, second, place, kept) and at < second.lemmas.size
+  require now.turn(second.lemmas[at].id) <= now.turn(kept)
+  decreases now.turn(second.lemmas[at].id)
+
+  spec id = second.lemmas[at].id
+  claim now.of(id).rank <= was.of(id).rank
+    or (id == kept and now.of(id).rank <= was.of(first.lemmas[place].id).rank)
+
+  // All that it leans on got its standing before the card that stays, and so owes that nothing.
+  prove every other_at, other in second.lemmas {
+    if now.turn(other.id) < now.turn(id) { now.of(other.id).rank <= was.of(other.id).rank }
+  } by {
+    combining_invents_no_proof(first, was, second, now, place, kept, other_at)
+  }
+
+  spec before = first.lemmas.without(place)[at]
+  prove first.lemmas.has(before) and first.lemmas.has(first.lemmas[place])
+  prove every argument in second.lemmas[at].arguments {
+    every assumed in argument.assumes {
+      now.turn(assumed) >= now.turn(id) or now.of(assumed).rank <= was.of(assumed).rank
+    }
+  }
+
+  a_combined_card_earns_no_more(before, second.lemmas[at], first.lemmas[place], kept, was, now)
+}
+
+proof fn a_combined_card_earns_no_more(
+  before: Lemma,
+  after: Lemma,
+  gone: Lemma,
+  kept: Id,
+  was: Standings,
+  now: Standings,
+) {
+  require is_combined(before, after, gone, kept) and now.turn(after.id) <= now.turn(kept)
+  require is_right(before, was) and is_right(gone, was) and is_right(after, now)
+  require every argument in after.arguments {
+    every id in argument.assumes {
+      now.turn(id) >= now.turn(after.id) or now.of(id).rank <= was.of(id).rank
+    }
+  }
+
+  claim now.of(after.id).rank <= was.of(after.id).rank
+    or (after.id == kept and now.of(kept).rank <= was.of(gone.id).rank)
+
+  // An argument that leans only on earlier lemmas doesn't assume the card that stays, so it's as
+  // it was.
+  prove every argument in after.arguments {
+    argument.assumes.has(kept)
+      or before.arguments.has(argument)
+      or (after.id == kept and gone.arguments.has(argument))
+  }
+
+  prove if is_hoped(after, :conjectured) { is_hoped(before, :conjectured) }
 }
 
 // The harm to rule out is that saving a form makes a complete proof of an argument that wasn't one.

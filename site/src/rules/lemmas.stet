@@ -32,9 +32,29 @@ pub fn Argument.was_checked_against(self, id: Id, owner: Id) -> Bool {
   @stage == :checked and (owner == id or @assumes.has(id))
 }
 
+// It assumes `kept` where it assumed `duplicate`, and then lists nothing twice. All else stays.
+pub spec fn is_redirected(was: Argument, now: Argument, duplicate: Id, kept: Id) -> Bool {
+  if was.assumes.has(duplicate) {
+    now == Argument { ..was, assumes: now.assumes }
+      and now.assumes.has(kept)
+      and now.assumes.all_distinct(id => id)
+      and (every id in was.assumes { id == duplicate or now.assumes.has(id) })
+      and (every id in now.assumes { id == kept or (id != duplicate and was.assumes.has(id)) })
+  } else {
+    now == was
+  }
+}
+
+pub spec fn are_redirected(first: [Argument], second: [Argument], duplicate: Id, kept: Id) -> Bool {
+  first.size == second.size
+    and every at, was in first { is_redirected(was, second[at], duplicate, kept) }
+}
+
 // Assumes `kept` in place of `duplicate`, even if that's the argument's own lemma. Leaving it out
 // there would make a proof of a circle.
-pub fn Argument.redirect(edit self, duplicate: Id, kept: Id) {
+fn Argument.redirect(edit self, duplicate: Id, kept: Id) {
+  claim is_redirected(old self, self, duplicate, kept)
+
   if not @assumes.has(duplicate) { return }
   @assumes = Set.of(@assumes.filter(id => id != duplicate) + [kept]).keys()
 }
@@ -192,12 +212,36 @@ pub fn Lemma.reopen(edit self, id: Id) {
   }
 }
 
-pub fn Lemma.redirect(edit self, duplicate: Id, kept: Id) {
-  for edit argument in @arguments { argument.redirect(duplicate, kept) }
+// What becomes of a card when another, `gone`, is combined into the card `kept`.
+pub spec fn is_combined(was: Lemma, now: Lemma, gone: Lemma, kept: Id) -> Bool {
+  if was.id == kept {
+    now == Lemma {
+      ..was,
+      notes: now.notes,
+      arguments: now.arguments,
+      is_accepted: was.is_accepted or gone.is_accepted,
+      is_refuted: was.is_refuted or gone.is_refuted,
+    } and are_redirected(was.arguments + gone.arguments, now.arguments, gone.id, kept)
+  } else {
+    now == Lemma { ..was, arguments: now.arguments }
+      and are_redirected(was.arguments, now.arguments, gone.id, kept)
+  }
+}
+
+pub fn Lemma.combine(edit self, gone: Lemma, kept: Id) {
+  claim is_combined(old self, self, gone, kept)
+  claim every argument in @arguments {
+    every id in argument.assumes {
+      id == kept or (id != gone.id and ((old self).assumes(id) or gone.assumes(id)))
+    }
+  }
+
+  if @id == kept { @absorb(gone) }
+  for edit argument in @arguments { argument.redirect(gone.id, kept) }
 }
 
 // Takes on the arguments, notes and marks of another card for the same claim.
-pub fn Lemma.absorb(edit self, duplicate: Lemma) {
+fn Lemma.absorb(edit self, duplicate: Lemma) {
   @arguments.extend(duplicate.arguments)
   @notes = joined(@notes, duplicate.notes)
   @is_accepted = @is_accepted or duplicate.is_accepted
