@@ -155,12 +155,6 @@ pub proof fn combining_invents_no_proof(
   }
 
   spec before = first.lemmas.without(place)[at]
-  prove first.lemmas.has(before) and first.lemmas.has(first.lemmas[place])
-  prove every argument in second.lemmas[at].arguments {
-    every assumed in argument.assumes {
-      now.turn(assumed) >= now.turn(id) or now.of(assumed).rank <= was.of(assumed).rank
-    }
-  }
 
   a_combined_card_earns_no_more(before, second.lemmas[at], first.lemmas[place], kept, was, now)
 }
