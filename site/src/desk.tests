@@ -28,6 +28,26 @@ test "a board of 200 lemmas can be worked on" with test_tabs {
   expect tab.count(css(".node[data-standing=established]")) == 99
 }
 
+test "on a board of 200 lemmas, two can be combined, and a route drawn by itself" with test_tabs {
+  set_time_limit(2m)
+  tab = open_tab("/")
+  tab.store(:unsent, "board", json.encode(long_chain(200)))
+  tab.click("Open L100")
+  tab.click("More for this lemma")
+  tab.click("Duplicate of…")
+  expect tab.count(css(".duplicate [role=option]")) == 199
+  tab.type("The card that stays", "L200")
+  tab.press("enter")
+  tab.click("Combine")
+
+  // L101 was checked from L100, so it and all after it are established. L1 to L99 are still gaps.
+  expect banner(tab).ends_with("Proof written, 99 gaps left")
+  tab.click("Open L150")
+  tab.click("Map")
+  tab.click("Route only")
+  expect tab.count(css(".node")) == 51 and tab.count(css(".knot")) == 50
+}
+
 test "Undo goes back 100 steps, and a reload clears it" with test_tabs {
   set_time_limit(2m)
   tab = open_tab("/")
