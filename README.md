@@ -88,7 +88,8 @@ Where SPEC.md is silent, the page does this:
 - A file whose lemmas are numbered past 2^53 is refused.
 - "Route only" keeps to the lemma that was shown when it was turned on, and follows that lemma's best
   route as the board changes. It lasts through a visit to the lanes. It turns off if the lemma goes or
-  the board is replaced, and Undo doesn't turn it on again. Turning it on or off zooms out to fit.
+  the board is replaced, and Undo doesn't turn it on again. Turning it on or off zooms out to fit. In
+  a window under 1200 pixels wide an open lemma covers the switch, so there it's for the main theorem.
 - Undo goes back 100 steps. A reload, or a change in another tab, clears it.
 
 ## Merging
@@ -112,7 +113,7 @@ Where SPEC.md is silent, the page does this:
   and your main theorem stay, and an empty board takes their main theorem.
 - The review lists each of your lemmas whose standing would change, or says that there's nothing to
   merge. If another tab changes the board, it starts again and says why. A message that's still
-  showing, such as one about a refused file, keeps clear of its buttons.
+  showing, such as one about a refused file, keeps clear of the buttons at its foot.
 
 Where the ticket was silent, the page does this:
 
@@ -226,7 +227,7 @@ the top of site/src/app.stet. None says what the page draws.
   form asks, and what it does with the answer, is only tested.
 - The page reaches the code that deletes a lemma or an argument only after a yes to a question. This
   rests on Stet's experimental model of a page. That the question names the right one is only tested,
-  and Undo, Redo and replacing the board aren't covered.
+  and Undo, Redo, combining and replacing the board aren't covered.
 
 **Merging**
 
@@ -246,6 +247,21 @@ the top of site/src/app.stet. None says what the page draws.
 - None of this says that what you picked of theirs arrives. That, the numbers that it gets, and finding
   all the differences and additions, are only tested.
 
+**Combining**
+
+- Two different cards of a board can always be combined. That removes just the duplicate, leaves nothing
+  assuming it, and keeps the other cards' order and the next number.
+- The card that stays keeps its number, name and statement. It has its own arguments and then the
+  duplicate's, and is accepted, refuted or the main theorem exactly when either was. Its notes are only
+  tested.
+- An argument that assumed the duplicate assumes the card that stays, and all else that it did, once
+  each. Nothing else about any argument changes, or about any other card. The order within a list that
+  changes is only tested.
+- The card that stays stands no higher than the better of the two did, so a circle between them doesn't
+  become a proof.
+- Nothing is combined unless both cards are as they were seen. That the page remembers what it showed,
+  waits for "Combine", says why it refuses and makes one step of Undo is only tested.
+
 **Formulas**
 
 - Reading a text keeps all of it as typed, apart from whole formulas between dollar signs that get
@@ -257,7 +273,8 @@ the top of site/src/app.stet. None says what the page draws.
   Established, what each argument is worth, the lists of what falls and what survives, and that a
   survivor's argument doesn't lean on the survivor.
 - On those boards and by example: where an unproved lemma's route stops, which arguments are called
-  circular, that the order of the cards changes no route, and the map's layout.
+  circular, that the order of the cards changes no route, the map's layout, and that "Route only" has
+  just the route. Combining is tried on them against a slow model.
 - In Chromium, against a plain model: when a form asks, what it lists, what each answer saves, that a
   dismissed question changes nothing, and that one Undo takes back an edit with its answer. A lemma's
   form is tried on generated boards, and an argument's with seven kinds of edit, saved at each stage.
@@ -265,6 +282,9 @@ the top of site/src/app.stet. None says what the page draws.
   that a merge gives for any answers and choices.
 - In Chromium: what the review shows, "Take their progress", dismissing it, and its starting again. It's
   tried by keyboard, on three sizes of phone screen, and with 200 lemmas on each side.
+- In Chromium: "Duplicate of…" by keyboard, on a phone, beside a second tab and among 200 lemmas; when
+  "Route only" stays on and turns off; and that messages keep clear of the review's closing buttons, in
+  four sizes of window.
 - On generated formulas: one with a mistake anywhere in it stays as typed, and one without is typeset.
 - By example: the choice between routes that are as strong, the order of the gaps, and what a formula
   is read as.
@@ -278,10 +298,11 @@ the top of site/src/app.stet. None says what the page draws.
 
 In site/src, rules/, map/ and tex/ are plain functions. desk.stet holds the board, moves.stet says
 what a drag means, deletions.stet asks before deleting, and views/ draws. A merge goes through
-pairings, doubts, comparisons and merges in rules/, and views/review.stet holds its choices.
+pairings, doubts, comparisons and merges in rules/, and views/review.stet holds its choices. Two cards
+are combined by `Board.combine`, once rules/combinations.stet has found them unchanged.
 
 It uses Stet's look, sortable, panes, zoomable, undo, uploads, icons, and the widgets for dialogs,
-toasts, tabs, menus, tooltips, shortcuts and MultiSelect. It leaves out tree_view, because lemmas share
-assumptions and form circles, which a tree would repeat or hide. The review leaves out diff_view,
-which can't typeset a formula, and data_table, since its rows are choices and not records to sort or
-filter. There's no code to show.
+toasts, tabs, menus, tooltips, shortcuts, Combobox and MultiSelect. It leaves out tree_view, because
+lemmas share assumptions and form circles, which a tree would repeat or hide. The review leaves out
+diff_view, which can't typeset a formula, and data_table, since its rows are choices and not records
+to sort or filter. There's no code to show.
