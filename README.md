@@ -171,9 +171,13 @@ These must always hold:
 
 ## What's proved
 
-These hold for every board, of any call that returns. The claims are in site/src/rules, where
-guarantees.stet and merge_guarantees.stet are the places to start, in site/src/tex/tex.stet, and at
-the top of site/src/app.stet. None says what the page draws.
+These rules are proved for every board, of the functions that work on it. The proofs don't rule out a
+panic or a hang, and they stop short of the page. **What it draws, which function a button or a drag
+calls, Undo, storage, files, and keeping two tabs in step are only tested.** REVIEWS.md lists the bugs
+that have been found there.
+
+The claims are in site/src/rules, where guarantees.stet and merge_guarantees.stet are the places to
+start, in site/src/tex/tex.stet, and at the top of site/src/app.stet.
 
 **Standings**
 
@@ -183,69 +187,75 @@ the top of site/src/app.stet. None says what the page draws.
   assumes one of the group, then none of them is established.
 - A lemma is refuted exactly when it's marked so. Refuting one makes no other refuted, and raises no
   standing.
-- Each lemma gets the strongest standing that its arguments earn, and no more. Below Established,
-  the claim shares its meaning of "earn" with the code, so that meaning is only tested.
+- Each lemma gets the strongest standing that its arguments earn, and no more. What it takes to earn a
+  standing below Established is only tested, since the claim and the code share one definition.
 
 **Gaps**
 
+A lemma's *route* is one argument for it, one for each lemma that this assumes, and so on down.
+
 - A lemma has no gaps exactly when it's established or given.
-- Every lemma has a route, which has no circle. Each argument on it earns its lemma's whole standing.
-  For an unproved or refuted lemma, that it has one is checked on every call.
-- The gaps are the unchecked steps of that route, once each. The route has only what its goal rests
-  on, and no gap is established or given already. A shorter route may exist.
-- Closing a route's gaps leaves every step of that route established or given.
-- An argument that's named for a survivor of a refutation is its own, and still earns the standing
-  that's shown. Which lemmas are listed as falling or surviving is only tested.
+- Every lemma has a route with no circle, and each argument on it earns its lemma's whole standing.
+  For an unproved or refuted lemma, that it has a route is checked on every call.
+- The gaps are the lemmas on the route whose argument is unchecked or missing, once each. None is
+  established or given already, and the route has only what its goal rests on. A shorter one may exist.
+- Closing those gaps leaves every lemma on the route established or given.
+- At a lemma that rests on hope or is unproved, the proofs would let a route stop early and ask for a
+  new argument. That it goes on down to the conjecture or the break is only tested.
+- A lemma that's listed as surviving a refutation has the standing that's shown, and the argument
+  that's named earns it. Which lemmas are listed as falling or surviving is only tested.
 
 **Changing the board**
 
-- A draft for a lemma that's on the board is saved with its stage and all of its assumptions. Each
-  one that's new, or has gone, becomes a conjecture of its own. So what's saved is a complete proof
-  only if the draft was. That the form or the drag makes the right draft is only tested.
-- Saving replaces the argument that was being edited, or adds one if that isn't there. It changes no
-  other argument or lemma, and withdraws a refutation or an acceptance only when the card was moved.
-- A form's check finds no clash exactly when its lemma is as it was seen, and each assumption that's
-  still there has the same name and statement. That the forms ask, and remember what was seen, is only
-  tested.
-- Moving a card, where no argument has to advance, changes no other lemma. Of its own arguments it
-  changes only the stages that were further on.
-- Discarding an argument removes that one, and leaves the rest of its lemma alone.
+- An argument is saved with its stage and all of its assumptions. Each assumption that's new, or has
+  been deleted, becomes a conjecture. So what's saved is a complete proof only if what you entered was.
+- Saving replaces the argument that was being edited, or adds one if that has changed or gone. It
+  changes no other argument or lemma.
+- Deleting an argument removes just one, and leaves the rest of its lemma alone.
+- Neither of those two rules tells identical arguments apart, so the change may fall on a twin.
+- Saving withdraws a refutation or an acceptance only as part of moving the card. It then withdraws
+  even one that another tab made after the move began.
+- The check for another tab's changes passes exactly when a form's lemma is as it was seen, and each
+  assumption that's still there has the same name and statement. That the forms run it is only tested,
+  and "Which argument…?" and an argument's list of stages don't run it.
+- Moving a card back, or to Refuted or Given, changes no other lemma. Of its own arguments, it changes
+  only the stages that were further on.
 - No two lemmas share a number, and every assumption is on the board. For a file or a saved board,
-  both are checked at run time, as it's read.
+  both are checked as it's read.
 
 **Questions**
+
+That a form asks when it should, and that each button gives its own answer, is only tested.
 
 - After "New claim", the lemma is neither established, given nor refuted, and no argument that's for
   it or assumes it is Checked. Nothing is established or given that wasn't before.
 - "New claim" saves the edited fields, puts just those arguments back to Written, and withdraws just
-  that lemma's marks. It erases no lemma, argument or assumption. "Same claim" changes only the edited
-  fields. Finding which fields were edited, and that each button gives its own answer, is only tested.
-- The stakes are exactly the lemma's acceptance, its refutation and those Checked arguments. Which
-  edits count as restating it, and that the form then asks, is only tested.
-- A draft needs an answer exactly when it and the argument that it was opened from are both Checked,
-  and it lacks one of that argument's assumptions. Those that it lacks are the ones found. That the
-  form asks, and what it does with the answer, is only tested.
-- The page reaches the code that deletes a lemma or an argument only after a yes to a question. This
-  rests on Stet's experimental model of a page. That the question names the right one is only tested,
-  and Undo, Redo, combining and replacing the board aren't covered.
+  that lemma's acceptance and refutation. It erases no lemma, argument or assumption. "Same claim"
+  changes only the edited fields.
+- The question's list has exactly what "New claim" would take back. Finding which fields were edited,
+  and whether that restates the lemma, is only tested.
+- An edit to an argument needs an answer exactly when it was Checked, would stay so, and has lost an
+  assumption. The question's list has exactly the assumptions that it lost.
+- The page runs its code for deleting a lemma or an argument only after a yes to a question. This one
+  proof is about the page, and rests on Stet's experimental model of one. That the question names the
+  right thing is only tested. Undo, Redo, combining, merging and replacing the board aren't covered.
 
 **Merging**
 
 - Once every doubt is answered, each Checked argument on the merged board was Checked on one of the
-  two, and is whole. Its lemma and each assumption make the claim that they made there, or one that you
-  called the same. That the page won't merge before then is only tested.
-- Each of your lemmas keeps its number and its place, and your main theorem stays. Unless you choose
-  "Their words" for some lemma, or their side of one of this lemma's differences, it at most gains
-  arguments.
-- An answer changes only the words that lost, and "New claim" takes back just what it does in a form.
-  After that, your notes, marks and arguments change only where you chose theirs.
-- A board's own file has no doubts, differences or additions, and merging it changes nothing.
-- Partners share a name or a nonempty statement, no lemma has two, and no two that could pair are both
-  left over. Which partner a lemma gets, when there's a choice, is only tested.
-- The standings that are listed are exactly those of yours that differ on the merged board. That the
-  page saves that same board, as one step of Undo, is only tested.
-- None of this says that what you picked of theirs arrives. That, the numbers that it gets, and finding
-  all the differences and additions, are only tested.
+  two, with all the same assumptions. Its lemma and each assumption make the claim that they made
+  there, or one that you called the same. That the page won't merge before then is only tested.
+- Each of your lemmas keeps its number and its place, and your main theorem stays.
+- Answering a doubt changes only the words that lost, and "New claim" takes back just what it does in
+  a form. Apart from that, your notes, acceptances, refutations and arguments change only where you
+  chose theirs, though a lemma may gain arguments.
+- Merging a board with itself finds no doubts, differences or additions, and changes nothing.
+- Two lemmas pair only if they share a name or a nonempty statement. None has two partners, and no two
+  that could pair are both left over. Which partner a lemma gets, when there's a choice, is only tested.
+- The review's list has exactly those of your standings that differ on the merged board.
+- The rest of what comes from their board is only tested: that every difference and addition is found,
+  that what you picked arrives and what you left out doesn't, the numbers that new lemmas get, and that
+  a new lemma is given or refuted only if theirs was.
 
 **Combining**
 
@@ -258,14 +268,14 @@ the top of site/src/app.stet. None says what the page draws.
   each. Nothing else about any argument changes, or about any other card. The order within a list that
   changes is only tested.
 - The card that stays stands no higher than the better of the two did, so a circle between them doesn't
-  become a proof.
-- Nothing is combined unless both cards are as they were seen. That the page remembers what it showed,
-  waits for "Combine", says why it refuses and makes one step of Undo is only tested.
+  become a proof. It may stand lower, and other cards may rise or fall with it.
+- Nothing is combined unless both cards are as they were seen. That the page remembers what it showed
+  is only tested.
 
 **Formulas**
 
 - Reading a text keeps all of it as typed, apart from whole formulas between dollar signs that get
-  typeset. Which formulas can be read, and what they're read as, is only tested.
+  typeset. Which formulas can be read, and that a typeset one says what was typed, is only tested.
 
 ## What's only tested
 
