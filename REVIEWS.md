@@ -81,3 +81,69 @@ Everything here was seen in Chromium, at 1440 by 900 unless it says otherwise.
   merged twice. Two messages at once kept clear of the review's buttons, in four sizes of window.
 - Adding, combining and Undo in one tab while storage is full; Ctrl+Z straight after "Combine"; taking
   a circular assumption off afterwards; and some fifty other formulas.
+
+## 2027-01-08, a second review, of 372a9bd
+
+The code is as it was for the review above, so its five bugs are still open. This one used the
+released site, in Chromium, at 1440 by 900 unless it says otherwise.
+
+### Bugs, worst first
+
+6. **Narrowing the window covers an open form, and the next key can erase what's in it.**
+   - Input: on the example, open L4, choose "Add an argument", and type a name and a proof. Make the
+     window 960 pixels wide, as when it's put beside a paper. Go on typing, with a space.
+   - Right: the form stays in front and takes the space. Nothing drops its text unasked but Cancel.
+     README.md says that even Escape and a reload ask first.
+   - Seen: L4's details open over the form, and take the focus. The space replaces the form with "Edit
+     L4". The name and the proof are gone, with no question, and Undo has nothing to bring back.
+   - Typing `n` or `a` can do the same. A lemma's form is lost too, and so is a merge's review. Going
+     from 1366 by 1024 to 1024 by 1366, as a large tablet does when it's turned, also sets it off.
+     It only happens if a card has been opened. Closing the details at once brings the form back whole.
+
+7. **A formula that has two formulas inside its `\text` is garbled.**
+   - Input: the statement `$\{p : \text{$p$ and $p+2$ are prime}\}$`, which is ordinary TeX.
+   - Right: it's typeset, or else it stays as typed, as README.md says of one that the page can't read.
+     It does stay as typed between `$$`, and so does `$\sum_{\text{$p$ prime}} 1/p$`.
+   - Seen: `$\{p : \text{$pandp+2$ are prime}\}$`, with "and" set as a formula. Two dollar signs and
+     two spaces are missing, on the card and in the preview.
+
+### For the owner to decide
+
+- **On a long board, a card is dropped into a lane that has no name.** The headings scroll away, and
+  Refuted is only at the top of the last column. With 60 conjectures, I dragged L55 straight across to
+  that column, and it became Given, with no message. That's the opposite of refuting it, and it closes
+  a gap. Should the headings, and Refuted, stay in view?
+- **"Assumes" offers the wrong thing for a lemma that's already picked.** Type "L1" and Enter twice,
+  and the argument assumes L1 and L10. With "L5", it assumes L5 and a new lemma named "L5". The form
+  does show both before it's saved.
+- **"Assumes" minds accents and apostrophes.** "Cramer", and "Chebyshev’s bound" with a curly
+  apostrophe, offer only a new lemma, which would be a duplicate. "Find a lemma" does find Möbius by
+  "mobius".
+- **A tab whose save has failed stays unable to save, if another tab then saves.** I filled the storage,
+  added a lemma in one tab, refuted L7 in another, and freed the storage. The first tab's next change
+  still wasn't saved, and it went on showing L7 as a conjecture. That protects the other's work, and
+  the tab does say that it isn't saved. Should it also say that it's out of date, and that the way out
+  is to download, reload and merge?
+- **Prices read as a formula.** "Erdős offered $500 for a proof and $1000 for a disproof" shows as
+  "500foraproofand1000", as it would in TeX. But `\$500` keeps its backslash, as README.md says.
+  Should `\$` show as a dollar sign?
+- **The details can jump to a lemma that wasn't opened.** Add a lemma, and Undo. Then give L1 an
+  argument that assumes a new lemma. That takes the number L16, and is shown in place of L1.
+- **"Find a lemma" doesn't move a zoomed map** to the lemma that it finds.
+
+### Tried, and found right
+
+- 40 random merges through the review, with clashing names and statements, repeated argument names,
+  each answer to a doubt, "Take their progress" and lemmas left out. The forecast and the saved board
+  matched a separate model, and Undo was exact.
+- Each lemma of 30 random boards of nine. What falls, and each survivor's standing, matched that model,
+  and accepting the listed gaps always settled the lemma.
+- A double click or a double tap on the card that stays doesn't answer "Combine". In four sizes of
+  window, no question that was tried put an answer under the Save or the menu item that raised it.
+- Escape eight times in a form; cancelling a drag by keyboard, or a drag's form; and Undo in mid-drag.
+- Another tab emptying the board under "Duplicate of…", "Which argument…?" and a review. A tab that was
+  frozen, or that came back by the Back button, caught up by itself, so I couldn't bring about the
+  missed change that the first review staged.
+- Markup, Hebrew and `𝔽` in a lemma, through a download, Windows line endings and a reload; a stored
+  board that's cut short; and typing in a proof of 32,000 characters, at under 0.6 seconds a key.
+- Negated relations, overlines under bars and roots, primes, and towers of powers and fractions.
