@@ -63,6 +63,14 @@ Two kinds of edit ask whether what you vouched for still stands.
   form's lemma, or what one of its assumptions says, while it's asking, the answer saves nothing, and
   the form comes back with its warning.
 
+**A card lands only in a lane whose name is in view.**
+
+- Each lane's cards scroll under its name. Refuted and Given have half of the last column each, and are
+  in view together. In a small window the banner scrolls away to give the lanes more room.
+- A window that's too narrow for five columns shows whole ones, and scrolls sideways to the rest.
+- A card that's held says which lane it would go to. If that lane's name is out of view when it's let
+  go, the card stays where it was, and the page says why.
+
 Where SPEC.md is silent, the page does this:
 
 - Only an argument takes a card forward. If the card has none the page asks for one, and if it has
@@ -295,6 +303,8 @@ That a form asks when it should, and that each button gives its own answer, is o
 - In Chromium: "Duplicate of…" by keyboard, on a phone, beside a second tab and among 200 lemmas; when
   "Route only" stays on and turns off; and that messages keep clear of the review's closing buttons, in
   four sizes of window.
+- In Chromium, in eight sizes of window: that each lane in view shows its name however the board is
+  scrolled, and where a card lands when it's let go.
 - On generated formulas: one with a mistake anywhere in it stays as typed, and one without is typeset.
 - By example: the choice between routes that are as strong, the order of the gaps, and what a formula
   is read as.

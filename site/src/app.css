@@ -20,6 +20,7 @@ h1 { display: flex; align-items: center; gap: 0.5rem; margin: 0; font-size: 1.2r
   height: 100%;
   padding: 0.75rem 1rem 1rem;
   overflow-y: auto;
+  container-type: size;
 }
 
 .sidebar { height: 100%; background: var(--card); outline: none; }

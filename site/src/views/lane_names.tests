@@ -233,3 +233,49 @@ test "wherever a card is let go, it lands only in a lane whose name shows" {
     tab.store(:unsent, "board", json.encode(board))
   }
 }
+
+test "a card that's let go where a lane is out of view stays put, and the page says why" {
+  tab = open_board(twenty_lemmas(), 390, 800)
+  hold_at(tab, 2, 388.0, 400.0)
+  let_go(tab)
+  expect tab.is_visible("L2 wasn't moved, since the name of that lane was out of view.")
+  expect tab.is_disabled("Undo")
+}
+
+test "a card that's held over a lane's name says that name itself" {
+  tab = open_board(twenty_lemmas(), 1440, 900)
+  name = each("Refuted", "Given")
+  box = heading(tab, name)
+  hold_at(tab, 2, box.x + 20.0, box.y)
+  expect tab.texts(css(".destination")) == ["To {name}"]
+}
+
+test "on a phone, the keys take a card to a lane that was out of view, and show its name" {
+  set_time_limit(2m)
+  tab = open_board(twenty_lemmas(), 390, 800)
+  tab.press_in("Move Lemma 15", "space")
+  for name in names[1..] {
+    tab.press("right")
+    wait(300ms)
+    expect readable_names(tab).has(name)
+  }
+
+  tab.press("space")
+  expect lane(tab, "Given") == "L15"
+}
+
+test "a card that's held at a lane's foot goes on down it, and a search finds it there" {
+  set_time_limit(2m)
+  tab = open_board(twenty_lemmas(), 1440, 900)
+  box = lane_box(tab, "Conjectured")
+  hold_at(tab, 2, box.x + 50.0, box.y + box.height - 5.0)
+  wait(4s)
+  let_go(tab)
+  expect lane(tab, "Conjectured").ends_with("L20 L2")
+  for id in [3, 2] {
+    tab.press("/")
+    tab.type(css(".palette input"), "L{id} Lemma {id}")
+    tab.press("enter")
+    expect is_clear(tab, id, "Conjectured")
+  }
+}

@@ -1,22 +1,24 @@
 // The lanes, and the cards in them.
+import browser
+import page
 import extra/sortable
+import widgets/toasts
 import ../desk
 import ../moves
 import ../rules/fallout { Fallout }
-import ../rules/lemmas { Id, Lemma }
+import ../rules/lemmas { Id, Lane, Lemma }
 import ../wording
 import ./badges { StandingBadge }
 import ./prose { Prose }
 import ./refutation { Fate }
 
+// The shares of the frame at which the browser says how much of it is in the window.
+const shares = List.filled_by(101, percent => F64(percent) / 100.0)
+
 pub view Lanes() {
   live lists = lemmas.lanes.map(lane => desk.survey.board.lemmas.filter(it => it.lane() == lane))
-  live board = sortable.board(
-    @lists,
-    lemma => lemma.id,
-    lemma => lemma.title,
-    on.move: moves.move(value.id, lemmas.lanes[value.to.list], before: value.before),
-  )
+  live board =
+    sortable.board(@lists, lemma => lemma.id, lemma => lemma.title, on.move: put_down(value))
 
   // While a card is held over Refuted, the others show what dropping it would do.
   live threatened: Id? = if @board.planned is some(move)
@@ -32,23 +34,67 @@ pub view Lanes() {
     desk.damage
   }
 
-  <div class="lanes">
-    for at, lane in lemmas.lanes key at {
-      name = wording.lane_name(lane)
-      <section class="lane" data-lane={name}>
-        <header>
-          <h2>{name} <span class="count">{@lists[at].size}</span></h2>
-          <p>{wording.lane_hint(lane)}</p>
-        </header>
-        <sortable.Column class="cards" board={@board} index={at} label={name}>
-          view row(lemma) { <Card lemma={lemma} damage={@damage}/> }
-        </sortable.Column>
-      </section>
-    }
+  // The banner may push the frame's foot out of the window, and Given would go with it. So the
+  // lanes fill just the part that shows.
+  var share_shown = 1.0
+
+  fn follow(frame: HTMLElement) {
+    IntersectionObserver(
+      changes => @share_shown = changes.last()?.intersection_ratio else return,
+      threshold: shares,
+    ).observe(frame)
+  }
+
+  <div class="frame" on.mount={follow(element)} on.focusin={reveal_focused()}>
+    <div
+      class="lanes"
+      class.holding={@board.planned is not none}
+      style.height="{100.0 * @share_shown}%"
+    >
+      for at, lane in lemmas.lanes key at {
+        name = wording.lane_name(lane)
+        <section class="lane" data-lane={name}>
+          <header>
+            <h2><span class="name">{name}</span><span class="count">{@lists[at].size}</span></h2>
+            <p>{wording.lane_hint(lane)}</p>
+          </header>
+          <sortable.Column class="cards" board={@board} index={at} label={name}>
+            view row(lemma) {
+              <Card lemma={lemma} damage={@damage} planned={@board.planned}/>
+            }
+          </sortable.Column>
+        </section>
+      }
+    </div>
   </div>
 }
 
-view Card(lemma: Lemma, damage: Fallout?) {
+// The browser would show only the button that the keyboard has reached, and not its card.
+fn reveal_focused() {
+  (id, _) = Window.find(".sortable-row:has(:focus-visible) .lemma", "id").first() else return
+  Window.scroll_into_view(id)
+}
+
+// A card that's let go beside the lanes goes to the nearest, which may be scrolled out of view.
+fn put_down(move: sortable.Move<Id>) {
+  lane = lemmas.lanes[move.to.list]
+  if shows_name(lane) { return moves.move(move.id, lane, before: move.before) }
+  toasts.show(
+    "{wording.label(move.id)} wasn't moved, since the name of that lane was out of view.",
+    kind: :warning,
+  )
+}
+
+fn shows_name(lane: Lane) -> Bool {
+  name = page.rect("[data-lane={wording.lane_name(lane)}] .name") else return false
+  frame = page.rect(".lanes") else return false
+  (_, window_height) = Window.size()
+  frame.x <= name.x
+    and name.x + name.width <= frame.x + frame.width
+    and name.y + name.height <= F64(window_height)
+}
+
+view Card(lemma: Lemma, damage: Fallout?, planned: sortable.Move<Id>?) {
   live standing = desk.survey.standings.of(lemma.id)
 
   <article
@@ -63,7 +109,10 @@ view Card(lemma: Lemma, damage: Fallout?) {
       <button class="plain label" aria-label="Open {wording.label(lemma.id)}">
         {wording.label(lemma.id)}
       </button>
-      if desk.survey.board.main == lemma.id {
+      // A card that's held may cover the name of the lane that it's over.
+      if planned is some(move) and move.id == lemma.id {
+        <strong class="destination">"To {wording.lane_name(lemmas.lanes[move.to.list])}"</strong>
+      } else if desk.survey.board.main == lemma.id {
         <span>"Main theorem"</span>
       } else if lemma.arguments.size > 1 {
         <span>"{lemma.arguments.size} arguments"</span>
