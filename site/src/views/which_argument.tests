@@ -1,0 +1,65 @@
+// "Which argument…?" beside a second tab. With one tab, it's tested in moves.tests.
+import test_tabs { BrowserTab, css, open_tab }
+import ../reading { banner, drag_to, standings }
+import ../reviewing { saved }
+
+with test_tabs
+
+// The first tab is asking which argument for L3 is now checked.
+fn ask_beside_another() -> (BrowserTab, BrowserTab) {
+  (tab, other) = (open_tab("/"), open_tab("/"))
+  tab.resize(1440, 900)
+  drag_to(tab, 3, "Checked")
+  (tab, other)
+}
+
+fn pick_the_trick(tab: BrowserTab) { tab.click(css(".choice", showing: "The 3-4-1 trick")) }
+
+fn refute(tab: BrowserTab, id: Int) {
+  tab.click("Open L{id}")
+  tab.click("What if it's false?")
+  tab.click("Refute it")
+}
+
+test "an answer leaves a refutation that another tab made meanwhile, until the card is dragged again" {
+  set_time_limit(2m)
+  (tab, other) = ask_beside_another()
+  refute(other, 3)
+  theirs = saved(other)
+  pick_the_trick(tab)
+  expect saved(tab) == theirs
+  expect tab.is_visible("Another tab has changed L3 since you saw it, so nothing was saved.")
+  for either in [tab, other] {
+    expect standings(either, [3, 1]) == ["Refuted", "Rests on hope"]
+  }
+
+  expect theirs.get(3)?.arguments.map(it => it.stage.label) == ["Sketched", "Sketched"]
+
+  drag_to(tab, 3, "Checked")
+  pick_the_trick(tab)
+  expect standings(tab, [3]) == ["Established"]
+  expect banner(tab) == "Prime number theorem, Proof written, 2 gaps left"
+}
+
+test "an answer checks nothing if another tab has restated the lemma, or what the argument assumes" {
+  set_time_limit(2m)
+  (tab, other) = ask_beside_another()
+  id = each(3, 14)
+  other.click("Open L{id}")
+  other.click("Edit lemma")
+  other.type("Statement", "1 = 2")
+  other.click("Save")
+  if id == 14 { other.click("Same claim") }
+  theirs = saved(other)
+  pick_the_trick(tab)
+  expect saved(tab) == theirs and standings(tab, [3]) == ["Proof sketched"]
+  expect tab.is_visible("Another tab has changed L{id} since you saw it, so nothing was saved.")
+}
+
+test "a change to another card doesn't stop the answer" {
+  set_time_limit(2m)
+  (tab, other) = ask_beside_another()
+  refute(other, 7)
+  pick_the_trick(tab)
+  expect standings(tab, [3, 7]) == ["Established", "Refuted"]
+}
