@@ -1,5 +1,6 @@
 import json
 import test_tabs { BrowserTab, css, open_tab, role }
+import ../meddling { Meddling }
 import ../rules/boards { Board }
 import ../rules/sketches { board_of }
 
@@ -36,50 +37,18 @@ fn begin(tab: BrowserTab, opening: Opening) {
 
 fn first_board() -> Board { board_of(["sketched 2, conjectured", "written", ""]) }
 
-// What another tab may do meanwhile.
-table Meddling       | is_to_lemma: Bool | is_to_assumption: Bool {
-  delete             | true              | false
-  rename             | true              | false
-  restate            | true              | false
-  annotate           | true              | false
-  refute             | true              | false
-  change_argument    | true              | false
-  rename_assumption  | false             | true
-  restate_assumption | false             | true
-  accept_assumption  | false             | false
-  rename_another     | false             | false
-}
-
-fn Meddling.board(self) -> Board {
-  var board = first_board()
-  match self {
-    :delete => board.delete(1)
-    :rename => board.change(1, it => it.title = "Theirs")
-    :restate => board.change(1, it => it.statement = "Theirs")
-    :annotate => board.change(1, it => it.notes = "Theirs")
-    :refute => board.change(1, it => it.is_refuted = true)
-    :change_argument => board.change(1, it => it.arguments[0].notes = "Theirs")
-    :rename_assumption => board.change(2, it => it.title = "Theirs")
-    :restate_assumption => board.change(2, it => it.statement = "Theirs")
-    :accept_assumption => board.change(2, it => it.is_accepted = true)
-    :rename_another => board.change(3, it => it.title = "Theirs")
-  }
-
-  board
-}
-
 fn stored(tab: BrowserTab) -> Text { tab.stored(:unsent, "board") else panic("a board is saved") }
 
 test "a form saves unasked only if its lemma, and what its assumptions say, are as they were" {
   set_time_limit(3m)
   tab = open_tab("/")
   opening = each(Opening.all)
-  for at, meddling in Meddling.all {
+  for at, change in Meddling.all {
     begin(tab, opening)
-    theirs = json.encode(meddling.board())
+    theirs = json.encode(change.done_to(first_board()))
     tab.store(:unsent, "board", theirs, is_heard: at % 2 == 0)
     tab.press_in("Name", "enter")
-    if meddling.is_to_lemma or (meddling.is_to_assumption and opening != :lemma) {
+    if change.is_to_lemma or (change.is_to_assumption and opening != :lemma) {
       expect stored(tab) == theirs
       expect tab.value("Name") == "Typed here" and tab.count(css("dialog .alert")) == 1
       tab.click("Cancel")

@@ -1,0 +1,101 @@
+// Each question that changes the board, answered after each thing that another tab may have done.
+// A merge's review starts again instead, which is tested in review.tests.
+import json
+import test_tabs { BrowserTab, css, open_tab, role }
+import ./meddling { Meddling }
+import ./reviewing { saved }
+import ./rules/boards { Board }
+import ./rules/sketches { board_of }
+
+with test_tabs
+
+type Question =
+  | which_argument
+  | which_assumes_nothing
+  | which_is_new
+  | same_claim
+  | still_checked
+  | delete_lemma
+  | delete_argument
+  | combine
+  | replace
+
+fn Question.board(self) -> Board {
+  first: Str = if self is :same_claim | :still_checked { "checked 2" } else { "sketched 2" }
+  board_of(["{first}, conjectured", "written", ""])
+}
+
+// Whether the answer was about something that this has changed.
+table is_stopped(question: Question, change: Meddling) -> Bool {
+  :replace         | _                                         => true
+  :combine         | :rename_another                           => true
+  :which_argument  | :rename_assumption or :restate_assumption => true
+  :delete_argument | :delete or :change_argument               => true
+  :delete_argument | _                                         => false
+  _                | _                                         => change.is_to_lemma
+}
+
+fn choose_from_menu(tab: BrowserTab, menu: Str, item: Str) {
+  tab.click(menu)
+  tab.click(item)
+}
+
+fn ask(tab: BrowserTab, question: Question) {
+  match question {
+    :which_argument | :which_assumes_nothing | :which_is_new =>
+      choose_from_menu(tab, "More for this lemma", role(:menuitemradio, "Checked"))
+    :same_claim => {
+      tab.click("Edit lemma")
+      tab.type("Statement", "Mine")
+      tab.click("Save")
+    }
+    :still_checked => {
+      choose_from_menu(tab, "More for checked 2", "Edit argument")
+      tab.click(css(".chip-remove"))
+      tab.click("Save")
+    }
+    :delete_lemma => choose_from_menu(tab, "More for this lemma", "Delete lemma")
+    :delete_argument => choose_from_menu(tab, "More for sketched 2", "Delete argument")
+    :combine => {
+      choose_from_menu(tab, "More for this lemma", "Duplicate of…")
+      tab.type("The card that stays", "L3")
+      tab.press("enter")
+    }
+    :replace => choose_from_menu(tab, "File", "New board")
+  }
+}
+
+fn answer(tab: BrowserTab, question: Question) {
+  match question {
+    :which_argument => tab.click(css(".choice", showing: "sketched 2"))
+    :which_assumes_nothing => tab.click(css(".choice", showing: "conjectured"))
+    :which_is_new => {
+      tab.click("A new argument")
+      if tab.count(css("dialog form")) == 0 { return }
+      tab.type("Name", "Mine")
+      tab.press("enter")
+    }
+    :same_claim => tab.click("Same claim")
+    :still_checked => tab.click("Still checked")
+    :delete_lemma | :delete_argument => tab.click("Delete")
+    :combine => tab.click("Combine")
+    :replace => tab.click("Replace")
+  }
+}
+
+test "an answer keeps another tab's change, and is refused aloud just if it was about what changed" {
+  set_time_limit(3m)
+  question = each(Question.all)
+  tab = open_tab("/")
+  for at, change in Meddling.all {
+    tab.store(:unsent, "board", json.encode(question.board()))
+    tab.reload()
+    ask(tab, question)
+    theirs = change.done_to(question.board())
+    tab.store(:unsent, "board", json.encode(theirs), is_heard: at % 3 != 2)
+    answer(tab, question)
+    (now, is_told) = (saved(tab), tab.screen().contains("Another tab has"))
+    expect (change, now == theirs, is_told) == (change, is_stopped(question, change), now == theirs)
+    expect change.done_to(now) == now
+  }
+}
