@@ -75,6 +75,10 @@ Where SPEC.md is silent, the page does this:
 
 - Only an argument takes a card forward. If the card has none the page asks for one, and if it has
   several it asks which. Dragging a card back takes back each argument that was further on.
+- If another tab changes the lemma while the page asks which argument, or the name or statement of
+  something that the picked one assumes, the answer saves nothing, and the page says why. "A new
+  argument" is an answer too. Changes to other cards don't stop it.
+- If another tab changes the board while the page asks whether to replace it, it isn't replaced.
 - An argument at Conjectured is kept as an idea, and counts for nothing.
 - A refutation overrides a proof or an acceptance, and erases neither, so it can be withdrawn. A
   refuted lemma that has a complete proof is flagged as a conflict.
@@ -224,8 +228,8 @@ A lemma's *route* is one argument for it, one for each lemma that this assumes, 
 - Saving withdraws a refutation or an acceptance only as part of moving the card. It then withdraws
   even one that another tab made after the move began.
 - The check for another tab's changes passes exactly when a form's lemma is as it was seen, and each
-  assumption that's still there has the same name and statement. That the forms run it is only tested,
-  and "Which argument…?" and an argument's list of stages don't run it.
+  assumption that's still there has the same name and statement. That the forms and "Which
+  argument…?" run it is only tested. An argument's list of stages saves at once, and doesn't run it.
 - Moving a card back, or to Refuted or Given, changes no other lemma. Of its own arguments, it changes
   only the stages that were further on.
 - No two lemmas share a number, and every assumption is on the board. For a file or a saved board,
@@ -305,6 +309,7 @@ That a form asks when it should, and that each button gives its own answer, is o
   four sizes of window.
 - In Chromium, in eight sizes of window: that each lane in view shows its name however the board is
   scrolled, and where a card lands when it's let go.
+- In Chromium: nine answers to questions, each after ten kinds of change in another tab.
 - On generated formulas: one with a mistake anywhere in it stays as typed, and one without is typeset.
 - By example: the choice between routes that are as strong, the order of the gaps, and what a formula
   is read as.

@@ -54,7 +54,8 @@ pub action replace_with(board: Board) {
   skip if running
 
   desk.catch_up()
-  has_work = not desk.is_example and not desk.survey.board.lemmas.is_empty()
+  seen = copy desk.survey.board
+  has_work = not desk.is_example and not seen.lemmas.is_empty()
   detail = "Undo can bring it back, but not after a reload or a change in another tab. To keep it, download it first."
   if has_work
       and not await dialog.confirm(
@@ -64,6 +65,11 @@ pub action replace_with(board: Board) {
         is_destructive: true,
       ) {
     return
+  }
+
+  desk.catch_up()
+  if desk.survey.board != seen {
+    return toasts.show("Another tab has changed the board, so it wasn't replaced.", kind: :warning)
   }
 
   desk.open(board)

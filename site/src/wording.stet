@@ -51,6 +51,14 @@ pub fn clash_phrase(clash: Clash) -> Text {
   }
 }
 
+pub fn refusal_phrase(clash: Clash) -> Text {
+  match clash {
+    :deleted(id) => "Another tab has removed {label(id)}, so nothing was saved."
+    :renamed(id, _) | :changed(id) =>
+      "Another tab has changed {label(id)} since you saw it, so nothing was saved."
+  }
+}
+
 pub fn obstacle_phrase(obstacle: Obstacle) -> Text {
   match obstacle {
     :deleted(id) => "Another tab has removed {label(id)}, so nothing was combined."

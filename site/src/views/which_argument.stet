@@ -1,21 +1,37 @@
 // Asks which of a lemma's arguments has taken its card forward.
 import widgets/dialog
+import widgets/toasts
 import ../desk
 import ../moves
 import ../prompts
+import ../rules/clashes
 import ../rules/drafts { Draft }
-import ../rules/lemmas { Argument }
+import ../rules/lemmas { Argument, Id }
 import ../wording
 import ./prose { Prose }
 
 pub view WhichArgument(blank: Draft) {
   live question =
     "Which argument for {wording.label(blank.lemma)} is now {blank.argument.stage.name}?"
-  live choices = desk.survey.board.get(blank.lemma)?.arguments else []
+  var seen = clashes.seen_on(desk.survey.board)
+  live choices = @seen.get(blank.lemma)?.arguments else []
 
   fn choose(argument: Argument) {
-    moves.advance(argument, blank)
+    if not refuses(argument.assumes) { moves.advance(argument, blank) }
     prompts.close()
+  }
+
+  fn write_another() {
+    if refuses([]) { prompts.close() } else { prompts.open(:argument(blank)) }
+  }
+
+  // If another tab has changed what the answer is about, it says so.
+  fn refuses(assumes: [Id]) -> Bool {
+    desk.catch_up()
+    found = clashes.find(@seen, desk.survey.board, blank.lemma, assumes: assumes)
+    clash = found.first() else return false
+    toasts.show(wording.refusal_phrase(clash), kind: :warning, duration: 12s)
+    true
   }
 
   <dialog.Dialog aria-label={@question} on.close={prompts.close()}>
@@ -37,7 +53,7 @@ pub view WhichArgument(blank: Draft) {
     </div>
     <footer>
       <button on.click={prompts.close()}>"Cancel"</button>
-      <button on.click={prompts.open(:argument(blank))}>"A new argument"</button>
+      <button on.click={write_another()}>"A new argument"</button>
     </footer>
   </dialog.Dialog>
 }
