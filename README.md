@@ -95,6 +95,8 @@ Where SPEC.md is silent, the page does this:
   form says so, and only "Save anyway" saves it. If its lemma is deleted it stays open, and can't be
   saved. An assumption that's deleted comes back as a conjecture.
 - Escape and a reload ask before they drop what's in a form. Cancel doesn't.
+- An open form, question or review stays in front at every change of the window's size, with its focus,
+  text and choices. Under 1200 pixels the details are a drawer, which waits until that has closed.
 - If the browser can't store the board, the page says so, and asks before a reload. If it can't read
   the one that's stored, **File** offers that text for download.
 - A file whose lemmas are numbered past 2^53 is refused.
@@ -310,6 +312,7 @@ That a form asks when it should, and that each button gives its own answer, is o
 - In Chromium, in eight sizes of window: that each lane in view shows its name however the board is
   scrolled, and where a card lands when it's let go.
 - In Chromium: nine answers to questions, each after ten kinds of change in another tab.
+- In Chromium: that each form, question and review stays in front through five sizes of window.
 - On generated formulas: one with a mistake anywhere in it stays as typed, and one without is typeset.
 - By example: the choice between routes that are as strong, the order of the gaps, and what a formula
   is read as.

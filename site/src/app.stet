@@ -1,3 +1,4 @@
+import page
 import extra/panes { Pane, Panes }
 import widgets/dialog
 import widgets/shortcuts
@@ -93,18 +94,32 @@ view WideBody() {
 
 view NarrowBody() {
   <Workspace/>
-  if desk.selected is some(lemma) {
-    // A key never leaves a dialog, so this one listens for itself.
-    <dialog.Sheet
-      class="drawer"
-      side={:right}
-      aria-label="Details"
-      on.keydown={run_shortcut(event)}
-      on.close={desk.select(none)}
-    >
-      <Details key={lemma.id} lemma={lemma}/>
-    </dialog.Sheet>
+  if desk.selected is some(lemma) { <Drawer lemma={lemma}/> }
+}
+
+const open_dialog = "dialog[open]"
+
+view Drawer(lemma: Lemma) {
+  var has_turn = false
+
+  // The dialog that opens last is in front, so the drawer waits for any other to close.
+  task wait_turn {
+    while page.rect(open_dialog) is not none { await Window.wait_for_match(open_dialog) }
+    @has_turn = true
   }
+
+  if not @has_turn { return }
+
+  // A key never leaves a dialog, so this one listens for itself.
+  <dialog.Sheet
+    class="drawer"
+    side={:right}
+    aria-label="Details"
+    on.keydown={run_shortcut(event)}
+    on.close={desk.select(none)}
+  >
+    <Details key={lemma.id} lemma={lemma}/>
+  </dialog.Sheet>
 }
 
 view Workspace() {
