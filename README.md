@@ -99,12 +99,16 @@ Where SPEC.md is silent, the page does this:
   text and choices. Under 1200 pixels the details are a drawer, which waits until that has closed.
 - If the browser can't store the board, the page says so, and asks before a reload. If it can't read
   the one that's stored, **File** offers that text for download.
+- A tab whose save has failed stores its whole board at its next change, unless another tab has saved
+  since. Then it keeps showing its own board, stores nothing over the other's, and says that the way
+  out is to download, reload and merge. If you reverse all that's unsaved by hand, it catches up.
 - A file whose lemmas are numbered past 2^53 is refused.
 - "Route only" keeps to the lemma that was shown when it was turned on, and follows that lemma's best
   route as the board changes. It lasts through a visit to the lanes. It turns off if the lemma goes or
   the board is replaced, and Undo doesn't turn it on again. Turning it on or off zooms out to fit. In
   a window under 1200 pixels wide an open lemma covers the switch, so there it's for the main theorem.
-- Undo goes back 100 steps. A reload, or a change in another tab, clears it.
+- Undo goes back 100 steps. A reload, or a change in another tab, clears Undo and Redo, even after a
+  failed save.
 
 ## Merging
 
@@ -313,6 +317,8 @@ That a form asks when it should, and that each button gives its own answer, is o
   scrolled, and where a card lands when it's let go.
 - In Chromium: nine answers to questions, each after ten kinds of change in another tab.
 - In Chromium: that each form, question and review stays in front through five sizes of window.
+- In Chromium, against a plain model: random runs of changes, Undo, Redo, failed saves, reloads and
+  another tab's saves.
 - On generated formulas: one with a mistake anywhere in it stays as typed, and one without is typeset.
 - By example: the choice between routes that are as strong, the order of the gaps, and what a formula
   is read as.

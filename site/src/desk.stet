@@ -48,6 +48,15 @@ task guard_unsaved {
   await router.ask_before_leaving("Leave without saving?")
 }
 
+// The slot ignores other tabs while it has unsaved changes, so this listens for them then.
+live other_tabs = storage.watch(key, on.outside_change: catch_up())
+
+// What was stored when this tab last tried to save, or last looked after failing to.
+var last_stored: Text? = none
+
+// While this tab has unsaved changes, whether another has saved since.
+pub var is_overtaken = false
+
 var selected_id: Id? = none
 
 // It's none once the lemma has gone, as it may by an undo or in another tab.
@@ -88,13 +97,21 @@ pub fn select(id: Id?, supposes_false: Bool = false) {
 
 // Makes a change and saves it, as one step to undo.
 pub fn change(make_change: pure fn(edit Board)) {
+  catch_up()
+  before = save(make_change)
+  if before != @saved.value { @history.record(before) }
+}
+
+// Returns the board as it was. Unlike the slot's `set`, this never stores over another tab's work.
+fn save(make_change: pure fn(edit Board)) -> ignorable Board {
   before = @saved.change(board => {
     untouched = copy board
     make_change(edit board)
     untouched
   })
 
-  if before != @saved.value { @history.record(before) }
+  @last_stored = Storage.get(:unsent, key)
+  before
 }
 
 pub fn change_lemma(id: Id, make_change: pure fn(edit Lemma)) {
@@ -147,16 +164,33 @@ pub fn merge(reviewed: Board, merged: Board) -> Bool {
 }
 
 // A tab that was frozen may not have heard what the others have saved.
-pub fn catch_up() { @saved.read_again() }
+pub fn catch_up() {
+  @saved.read_again()
+  if not @is_unsaved {
+    @is_overtaken = false
+    return
+  }
+
+  stored = Storage.get(:unsent, key)
+  if stored == @last_stored { return }
+  @last_stored = stored
+  @is_overtaken = true
+  @history.clear()
+}
 
 pub fn step_back() {
   catch_up()
   var board = copy @saved.value
-  if @history.undo(edit board) { @saved.set(board) }
+  if @history.undo(edit board) { restore(board) }
 }
 
 pub fn step_forward() {
   catch_up()
   var board = copy @saved.value
-  if @history.redo(edit board) { @saved.set(board) }
+  if @history.redo(edit board) { restore(board) }
+}
+
+fn restore(other: Board) {
+  current = copy @saved.value
+  save(board => if board == current { board = copy other })
 }

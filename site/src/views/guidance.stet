@@ -8,6 +8,10 @@ pub view StorageWarning() {
   if desk.is_unsaved {
     <p class="alert warning" role="alert">
       "Your latest changes aren't saved in this browser."
+      if desk.is_overtaken {
+        " Another tab has saved since, so they can't be saved here. Download the board, reload this "
+        "page, and merge the download from File."
+      }
       <button class="link" on.click={board_files.download()}>"Download the board"</button>
     </p>
   }
