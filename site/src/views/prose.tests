@@ -1,0 +1,41 @@
+// How wide an accent is drawn.
+import test_tabs { BoundingBox, BrowserTab, css, open_tab }
+
+with test_tabs
+
+// For each accent in this place, its box and the box of what it was given.
+fn accents(tab: BrowserTab, place: Str) -> List<(BoundingBox, BoundingBox)> {
+  marks = tab.bounding_boxes(css("{place} mover > :last-child"))
+  bases = tab.bounding_boxes(css("{place} mover > :first-child"))
+  expect marks.size == bases.size
+  List.filled_by(marks.size, at => (marks[at], bases[at]))
+}
+
+fn spans(mark: BoundingBox, base: BoundingBox) -> Bool {
+  mark.x < base.x + 1.0 and mark.x + mark.width > base.x + base.width - 1.0
+}
+
+fn expect_wide_accents(tab: BrowserTab, place: Str) {
+  found = accents(tab, place)
+  expect found.size == 6
+  for at in [0, 2, 3] { expect spans(found[at].0, found[at].1) }
+
+  // Over one symbol, the accent is the font's own.
+  expect tab.texts(css("{place} mover:has(> mo:last-child) mi")) == ["b", "f", "M"]
+  expect tab.texts(css("{place} mover > mo:last-child")) == ["^", "^", "~"]
+}
+
+test "a wide accent reaches from its first symbol to its last, wherever it's shown" {
+  set_time_limit(2m)
+  tab = open_tab("/")
+  tab.resize(1440, 900)
+  tab.click("Open L12")
+  tab.click("Edit lemma")
+  tab.type(
+    "Statement",
+    `$\widehat{abc}$, $a\hat{b}c$, $\widehat{f * g}$, $\widetilde{abc}$, $\widehat{f}$, $\widetilde{M}$`,
+  )
+  expect_wide_accents(tab, ".preview")
+  tab.click("Save")
+  for place in ["#card-12", ".details"] { expect_wide_accents(tab, place) }
+}
