@@ -1,5 +1,6 @@
 // How wide an accent is drawn.
 import test_tabs { BoundingBox, BrowserTab, css, open_tab }
+import ../tex/symbols
 
 with test_tabs
 
@@ -38,4 +39,57 @@ test "a wide accent reaches from its first symbol to its last, wherever it's sho
   expect_wide_accents(tab, ".preview")
   tab.click("Save")
   for place in ["#card-12", ".details"] { expect_wide_accents(tab, place) }
+}
+
+// These are one symbol, however they're dressed.
+const single = [
+  `x`,
+  `{x}`,
+  `{{M}}`,
+  `\alpha`,
+  `2`,
+  `{+}`,
+  `{\not\ll}`,
+  `{\mathbb Z}`,
+  `{\mathbf v}`,
+  `{\mathrm{d}}`,
+]
+
+const several = [
+  `{ab}`,
+  `{12}`,
+  `{{abc}}`,
+  `{{a}{b}}`,
+  `{f * g}`,
+  `{f'}`,
+  `{x_1}`,
+  `{x^2}`,
+  `{\sqrt x}`,
+  `{\sqrt[3]x}`,
+  `{\frac ab}`,
+  `{\binom nk}`,
+  `\log`,
+  `\bmod`,
+  `{\text{if}}`,
+  `{\operatorname{Spec}}`,
+  `{\mathbf{uv}}`,
+  `{\mathbb{RP}}`,
+  `{\overline{ab}}`,
+  `{\hat{ab}}`,
+  `{\pmod p}`,
+  `{\left(x\right)}`,
+  `{a + b + c + d + e + f}`,
+]
+
+test "every accent spans all that it's given, and over one symbol is the font's own" {
+  set_time_limit(2m)
+  name = each(symbols.accents.keys())
+  (before, after) = each(("", ""), (`e^{`, `}`), (`\frac1{`, `}`))
+  tab = open_tab("/")
+  tab.click("Edit lemma")
+  tab.type("Statement", single.map(base => "${before}\\{name} {base}{after}$").join(" "))
+  expect tab.count(css(".preview mover > mo:last-child")) == single.size
+  tab.type("Statement", several.map(base => "${before}\\{name} {base}{after}$").join(" "))
+  expect tab.count(css(".preview .formula")) == several.size
+  for (mark, base) in accents(tab, ".preview") { expect spans(mark, base) }
 }
