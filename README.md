@@ -24,7 +24,7 @@ the Riemann hypothesis falls, and the theorem survives by another route.
   comes into view, at the same zoom. **Route only** draws just the bold route.
 - **Duplicate of…,** in a lemma's menu, combines two cards that are one claim.
 - Everyday TeX between dollar signs is typeset. A formula that the page can't read stays as typed,
-  and so does `\$`.
+  and so does `\$`. A hat, a tilde or a bar spans all that it's given, wide or not.
 - **The banner** has a label for each lemma on the main theorem's best route, and a legend for them.
   The givens come first, in a shape of their own.
 - The browser keeps one board, and **File** downloads one, opens one, or merges a colleague's into
@@ -319,6 +319,7 @@ That a form asks when it should, and that each button gives its own answer, is o
 - In Chromium: that each form, question and review stays in front through five sizes of window.
 - In Chromium, against a plain model: random runs of changes, Undo, Redo, failed saves, reloads and
   another tab's saves.
+- In Chromium, by measuring: that each accent spans what it's given, for 23 kinds of formula.
 - On generated formulas: one with a mistake anywhere in it stays as typed, and one without is typeset.
 - By example: the choice between routes that are as strong, the order of the gaps, and what a formula
   is read as.

@@ -49,6 +49,12 @@ body { background: var(--paper); }
 /* Few fonts can stretch a bar, so an overline is a border. */
 .overlined { padding-top: 0.12em; border-top: 1px solid; }
 
+/* A wide accent lies in the padding above what it was given, and is as wide as that. */
+.wide-accent { position: relative; padding-top: 0.36em; }
+.wide-accent > mtext:last-child { position: absolute; inset: 0.04em 0 auto; width: 100%; height: 0.22em; font-size: inherit; }
+.wide-accent svg { display: block; width: 100%; height: 100%; overflow: visible; }
+.wide-accent path { fill: none; stroke: currentColor; stroke-width: 0.06em; vector-effect: non-scaling-stroke; }
+
 math {
   margin-block: 0.1em;
   font-family: "STIX Two Math", "Latin Modern Math", "Cambria Math", "DejaVu Math TeX Gyre", math;

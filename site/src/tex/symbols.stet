@@ -59,4 +59,13 @@ pub const fonts = by_name([
   "mathfrak 𝔄𝔅ℭ𝔇𝔈𝔉𝔊ℌℑ𝔍𝔎𝔏𝔐𝔑𝔒𝔓𝔔ℜ𝔖𝔗𝔘𝔙𝔚𝔛𝔜ℨ𝔞𝔟𝔠𝔡𝔢𝔣𝔤𝔥𝔦𝔧𝔨𝔩𝔪𝔫𝔬𝔭𝔮𝔯𝔰𝔱𝔲𝔳𝔴𝔵𝔶𝔷",
 ])
 
-pub const accents = by_name(["hat ^  widehat ^  bar ¯  tilde ~  widetilde ~"])
+pub table Accent | mark: Str {
+  hat | "^"
+  bar | "¯"
+  tilde | "~"
+}
+
+pub const accents = Map.of(
+  [("hat", Accent.hat), ("widehat", :hat), ("bar", :bar), ("tilde", :tilde), ("widetilde", :tilde)],
+  ((name, accent)) => (Text(name), accent),
+)

@@ -1,7 +1,7 @@
 // Reads the everyday part of TeX, between dollar signs. A formula that it can't read is left as it
 // was typed, since a guess could change what a statement says.
 import scan { Scanner }
-import ./symbols
+import ./symbols { Accent }
 
 pub type Node =
   | italic(Text)
@@ -15,7 +15,7 @@ pub type Node =
   | nth_root(base: Node, index: Node)
   | fraction(Node, Node)
   | binomial(Node, Node)
-  | accented(Node, Text)
+  | accented(Node, Accent)
   | overlined(Node)
   | scripted(base: Node, below: Node, above: Node)
 
@@ -112,6 +112,16 @@ pub fn clauses(nodes: [Node]) -> List<List<Node>> {
   found
 }
 
+// Whether an accent that's one letter wide covers all of it.
+pub fn is_one_symbol(node: Node) -> Bool {
+  match node {
+    :italic(_) | :upright(_) | :relation(_) | :row([]) => true
+    :operator(text) | :function(text) | :words(text) => text.char_count() <= 1
+    :row([only]) | :accented(only, _) | :overlined(only) => is_one_symbol(only)
+    else => false
+  }
+}
+
 fn read_formula(source: Str) -> Piece {
   claim if succeeds { result is :formula(_) }
 
@@ -173,7 +183,7 @@ fn read_command(edit input: Scanner) -> Node {
   if symbols.operators.get(name) is some(symbol) { return :operator(symbol) }
   if symbols.relations.get(name) is some(symbol) { return :relation(symbol) }
   if symbols.functions.has(name) { return :function(name) }
-  if symbols.accents.get(name) is some(mark) { return :accented(read_atom(edit input), mark) }
+  if symbols.accents.get(name) is some(accent) { return :accented(read_atom(edit input), accent) }
   if symbols.alphabets.get(name) is some(capitals) {
     return restyled(read_atom(edit input), capitals)
   }
@@ -245,7 +255,7 @@ fn in_font(node: Node, glyphs: Str) -> Node {
     }
     :operator(_) | :relation(_) | :function(_) | :words(_) => node
     :row(nodes) => :row(nodes.map(inner => in_font(inner, glyphs)))
-    :accented(base, mark) => :accented(in_font(base, glyphs), mark)
+    :accented(base, accent) => :accented(in_font(base, glyphs), accent)
     :scripted(base, below, above) =>
       :scripted(in_font(base, glyphs), in_font(below, glyphs), in_font(above, glyphs))
     else => fail Unreadable {}

@@ -1,12 +1,14 @@
 // How wide an accent is drawn.
+import json
 import test_tabs { BoundingBox, BrowserTab, css, open_tab }
+import ../rules/boards { Board }
 import ../tex/symbols
 
 with test_tabs
 
 // For each accent in this place, its box and the box of what it was given.
 fn accents(tab: BrowserTab, place: Str) -> List<(BoundingBox, BoundingBox)> {
-  marks = tab.bounding_boxes(css("{place} mover > :last-child"))
+  marks = tab.bounding_boxes(css("{place} mover > mo:last-child, {place} mover > mtext > svg"))
   bases = tab.bounding_boxes(css("{place} mover > :first-child"))
   expect marks.size == bases.size
   List.filled_by(marks.size, at => (marks[at], bases[at]))
@@ -81,15 +83,37 @@ const several = [
   `{a + b + c + d + e + f}`,
 ]
 
+fn open_board(board: Board) -> BrowserTab {
+  tab = open_tab("/")
+  tab.store(:unsent, "board", json.encode(board))
+  tab
+}
+
 test "every accent spans all that it's given, and over one symbol is the font's own" {
   set_time_limit(2m)
   name = each(symbols.accents.keys())
   (before, after) = each(("", ""), (`e^{`, `}`), (`\frac1{`, `}`))
-  tab = open_tab("/")
-  tab.click("Edit lemma")
-  tab.type("Statement", single.map(base => "${before}\\{name} {base}{after}$").join(" "))
-  expect tab.count(css(".preview mover > mo:last-child")) == single.size
-  tab.type("Statement", several.map(base => "${before}\\{name} {base}{after}$").join(" "))
-  expect tab.count(css(".preview .formula")) == several.size
-  for (mark, base) in accents(tab, ".preview") { expect spans(mark, base) }
+  var board = Board()
+  _ = board.add(
+    "Several",
+    statement: several.map(base => "${before}\\{name} {base}{after}$").join(" "),
+  )
+  _ = board.add(
+    "Single",
+    statement: single.map(base => "${before}\\{name} {base}{after}$").join(" "),
+  )
+  tab = open_board(board)
+  expect tab.count(css("#card-2 mover > mo:last-child")) == single.size
+  expect tab.count(css("#card-1 .formula")) == several.size
+  for (mark, base) in accents(tab, "#card-1") { expect spans(mark, base) }
+}
+
+test "so does one in a lemma's name, in the banner and on the map" {
+  var board = Board()
+  _ = board.add(`Bounding $\widehat{f * g}$ by $\bar{z_1}$`)
+  tab = open_board(board)
+  tab.click("Map")
+  for place in [".banner", ".node"] {
+    expect accents(tab, place).map(((mark, base)) => spans(mark, base)) == [true, true]
+  }
 }
