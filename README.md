@@ -24,7 +24,8 @@ the Riemann hypothesis falls, and the theorem survives by another route.
   comes into view, at the same zoom. **Route only** draws just the bold route.
 - **Duplicate of…,** in a lemma's menu, combines two cards that are one claim.
 - Everyday TeX between dollar signs is typeset. A formula that the page can't read stays as typed,
-  and so does `\$`. A hat, a tilde or a bar spans all that it's given, wide or not.
+  but for one case under [Limits](#limits), and so does `\$`. A hat, a tilde or a bar spans all that
+  it's given.
 - **The banner** has a label for each lemma on the main theorem's best route, and a legend for them.
   The givens come first, in a shape of their own.
 - The browser keeps one board, and **File** downloads one, opens one, or merges a colleague's into
@@ -104,9 +105,10 @@ Where SPEC.md is silent, the page does this:
   out is to download, reload and merge. If you reverse all that's unsaved by hand, it catches up.
 - A file whose lemmas are numbered past 2^53 is refused.
 - "Route only" keeps to the lemma that was shown when it was turned on, and follows that lemma's best
-  route as the board changes. It lasts through a visit to the lanes. It turns off if the lemma goes or
-  the board is replaced, and Undo doesn't turn it on again. Turning it on or off zooms out to fit. In
-  a window under 1200 pixels wide an open lemma covers the switch, so there it's for the main theorem.
+  route as the board changes. It lasts through a visit to the lanes. It turns off if no lemma has that
+  number any more, or you replace the board from **File** in this tab, and Undo doesn't turn it on
+  again. Turning it on or off zooms out to fit. In a window under 1200 pixels wide an open lemma covers
+  the switch, so there it's for the main theorem.
 - Undo goes back 100 steps. A reload, or a change in another tab, clears Undo and Redo, even after a
   failed save.
 
@@ -170,15 +172,11 @@ that they're the same claim, so every argument keeps its stage.
 - The card that stays is accepted, refuted or the main theorem if either was.
 - An argument that assumed the duplicate assumes the card that stays, which comes last unless it was
   listed already. A list that changes has each lemma once, and any other list is left as it is.
+- An argument that comes to assume its own lemma keeps that assumption, whatever its stage, since
+  dropping it would turn "A, because A" into a proof from nothing. It's shown as circular, and the
+  question names it beforehand. You can take the assumption off in the argument's form.
 - If another tab has changed or deleted either card since you saw it, the page says so and combines
   nothing. What it has done to other cards is kept.
-
-**One case departs from the ticket,** which asks that a list have "other lemmas only". An argument for
-one of the two cards that assumes either of them ends up assuming its own lemma, and *keeps* that
-assumption, whatever its stage. Dropping it would turn "A, because A" into a proof from nothing:
-combining the example's L11 with L10 would establish the Lindelöf hypothesis. SPEC.md says that
-circular arguments never establish anything, so the argument is shown as circular, and the question
-names it beforehand. You can take the assumption off in the argument's form.
 
 These must always hold:
 
@@ -187,12 +185,35 @@ These must always hold:
 - The card that stays stands no higher than the better of the two did.
 - Combining is one step of Undo. Cancel, Escape and "Route only" change nothing on the board.
 
+## Limits
+
+These are known, and stay as they are. REVIEWS.md has the steps for most, and a merge's are above.
+
+- A formula with formulas inside its `\text`, such as `$\{p : \text{$p$ and $p+2$ are prime}\}$`, can
+  be garbled. Between `$$` it stays as typed.
+- Two prices, as in "$500 for a proof and $1000", read as a formula, and `\$500` keeps its backslash.
+- A change to the second of two identical arguments is made to the first, and both may be tagged "Best
+  route".
+- If Undo or another tab replaces the board, "Route only" goes to whichever lemma has the same number.
+  Likewise, after you undo a new lemma, the details may jump to the next one that takes its number.
+- "Find a lemma" doesn't move a zoomed map.
+- "Assumes" minds accents and the kind of apostrophe, and doesn't offer a lemma that's already picked.
+  So Enter may pick another, such as L10 for "L1", or make a new one. The form shows that before saving.
+- Combining drops the duplicate's statement, even if the card that stays has none. A refuted card that's
+  combined with a given one shows as plain Refuted, with no sign of the acceptance.
+- A form doesn't follow a combination in another tab, so an assumption that went comes back as a
+  conjecture.
+- A tab that has missed another's change to an argument, as a frozen one might, can set the stage of
+  the old version. That's then added beside the new one, with no warning.
+- Taking the window across 1200 pixels wide resets the lanes' scrolling, the map's zoom and the
+  divider.
+
 ## What's proved
 
 These rules are proved for every board, of the functions that work on it. The proofs don't rule out a
 panic or a hang, and they stop short of the page. **What it draws, which function a button or a drag
 calls, Undo, storage, files, and keeping two tabs in step are only tested.** REVIEWS.md lists the bugs
-that have been found there.
+that have been found there, and says which are fixed.
 
 The claims are in site/src/rules, where guarantees.stet and merge_guarantees.stet are the places to
 start, in site/src/tex/tex.stet, and at the top of site/src/app.stet.

@@ -1,5 +1,9 @@
 # Reviews
 
+Bugs 1, 2, 3 and 6 have since been fixed. So have the lane with no name, and the warning in a tab whose
+save has failed. The owner has settled that a combined argument keeps assuming its own lemma, and that
+the rest stay as they are. README.md gives those as limits.
+
 ## 2027-01-08, of d2accf0
 
 Everything here was seen in Chromium, at 1440 by 900 unless it says otherwise.
