@@ -26,7 +26,7 @@
 .lanes.holding { scroll-snap-type: none; }
 
 .lane {
-  --name-height: 3.375rem;
+  --name-height: 3.25rem;
   display: grid;
   grid-template: minmax(0, 1fr) / minmax(0, 1fr);
   grid-row: span 2;
@@ -39,9 +39,9 @@
 .lane:nth-child(n + 5) { grid-row: auto; }
 .lane[data-lane="Refuted"] { background: color-mix(in srgb, var(--refuted) 7%, var(--well)); }
 
-/* A card goes to the nearest list, so each list reaches up behind its own name. */
+/* A card goes to the nearest list, so each list has its own name within its top border. */
 .lane > header, .cards { grid-area: 1 / 1; }
-.lane > header { z-index: 1; height: calc(var(--name-height) - 0.125rem); padding: 0.625rem 0.75rem 0; }
+.lane > header { height: var(--name-height); padding: 0.625rem 0.75rem 0; }
 .lane > header, h2, .name { background: inherit; white-space: nowrap; }
 .name { position: sticky; left: 0.25rem; }
 .lane > header p, .count { color: var(--muted-foreground); font-size: 0.75rem; font-weight: 400; }
@@ -53,15 +53,16 @@ p, h2, h3 { margin: 0; }
   flex-direction: column;
   gap: 0.375rem;
   margin: 0;
-  padding: var(--name-height) 0.375rem 0.375rem;
+  padding: 0.125rem 0.375rem 0.375rem;
+  border-top: var(--name-height) solid transparent;
   list-style: none;
   overflow: hidden auto;
-  scroll-padding-block: var(--name-height) 0.375rem;
+  scroll-padding-block: 0.125rem 0.375rem;
   scrollbar-width: thin;
 }
 
 @container (height < 24rem) {
-  .lane { --name-height: 2.125rem; }
+  .lane { --name-height: 2rem; }
   .lane > header p { display: none; }
 }
 
