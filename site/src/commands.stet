@@ -34,7 +34,19 @@ pub fn run(chosen: Action) {
     :help => prompts.open(:help)
     :show(id) => {
       desk.select(id)
-      Window.scroll_into_view("card-{id}")
+      scroll_to_card("card-{id}")
     }
+  }
+}
+
+// Under a tall banner the lanes may be too short for the card. They grow within two frames of
+// coming into view, so it's followed for that long.
+pub action scroll_to_card(element_id: Str) {
+  restart if running
+
+  Window.scroll_into_view("lanes")
+  for _ in 0..3 {
+    Window.scroll_into_view(element_id)
+    _ = await Window.next_frame()
   }
 }

@@ -279,3 +279,21 @@ test "a card that's held at a lane's foot goes on down it, and a search finds it
     expect is_clear(tab, id, "Conjectured")
   }
 }
+
+test "where the banner leaves the lanes little room, the keyboard or a search makes more" {
+  set_time_limit(2m)
+  (width, height) = each((320, 568), (800, 360))
+  tab = open_board(sixty_lemmas(has_route: true), width, height)
+  tab.press("tab")
+  if each(true, false) {
+    tab.focus("Open L30")
+  } else {
+    tab.press("/")
+    tab.type(css(".palette input"), "L30 Lemma 30")
+    tab.press("enter")
+    tab.click("Close")
+  }
+
+  wait(100ms)
+  expect is_clear(tab, 30, "Refuted")
+}

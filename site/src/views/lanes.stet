@@ -3,6 +3,7 @@ import browser
 import page
 import extra/sortable
 import widgets/toasts
+import ../commands
 import ../desk
 import ../moves
 import ../rules/fallout { Fallout }
@@ -45,7 +46,7 @@ pub view Lanes() {
     ).observe(frame)
   }
 
-  <div class="frame" on.mount={follow(element)} on.focusin={reveal_focused()}>
+  <div id="lanes" class="frame" on.mount={follow(element)} on.focusin={reveal_focused()}>
     <div
       class="lanes"
       class.holding={@board.planned is not none}
@@ -72,7 +73,7 @@ pub view Lanes() {
 // The browser would show only the button that the keyboard has reached, and not its card.
 fn reveal_focused() {
   (id, _) = Window.find(".sortable-row:has(:focus-visible) .lemma", "id").first() else return
-  Window.scroll_into_view(id)
+  commands.scroll_to_card(id)
 }
 
 // A card that's let go beside the lanes goes to the nearest, which may be scrolled out of view.
