@@ -253,7 +253,7 @@ A lemma's *route* is one argument for it, one for each lemma that this assumes, 
 - Deleting an argument removes just one, and leaves the rest of its lemma alone.
 - Neither of those two rules tells identical arguments apart, so the change may fall on a twin.
 - Saving withdraws a refutation or an acceptance only as part of moving the card. It then withdraws
-  even one that another tab made after the move began.
+  even one that another tab made after the move began, so the page has to check for that first.
 - The check for another tab's changes passes exactly when a form's lemma is as it was seen, and each
   assumption that's still there has the same name and statement. That the forms and "Which
   argument…?" run it is only tested. An argument's list of stages saves at once, and doesn't run it.

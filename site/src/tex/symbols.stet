@@ -60,9 +60,9 @@ pub const fonts = by_name([
 ])
 
 pub table Accent | mark: Str {
-  hat | "^"
-  bar | "¯"
-  tilde | "~"
+  hat            | "^"
+  bar            | "¯"
+  tilde          | "~"
 }
 
 pub const accents = Map.of(
