@@ -2,10 +2,10 @@
 // A merge's review starts again instead, which is tested in review.tests.
 import json
 import test_tabs { BrowserTab, css, open_tab, role }
-import ./meddling { Meddling }
-import ./reviewing { saved }
+import ./helpers/meddling { Meddling }
+import ./helpers/sketches { board_of }
+import ./helpers/storing { saved }
 import ./rules/boards { Board }
-import ./rules/sketches { board_of }
 
 with test_tabs
 

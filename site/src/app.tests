@@ -1,5 +1,5 @@
 import test_tabs { css, open_tab }
-import ./reading { banner, lane, rows, verdict }
+import ./helpers/reading { banner, lane, rows, verdict }
 
 with test_tabs
 

@@ -1,6 +1,7 @@
 import test_tabs { BrowserTab, css, open_tab }
-import ./reading { banner, drag_to, lane }
-import ./rules/sketches { board_of }
+import ./helpers/doing { drag_to }
+import ./helpers/reading { banner, lane }
+import ./helpers/sketches { board_of }
 
 with test_tabs
 

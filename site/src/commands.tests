@@ -1,5 +1,5 @@
 import test_tabs { css, open_tab }
-import ./reading { lane, verdict }
+import ./helpers/reading { lane, verdict }
 
 with test_tabs
 

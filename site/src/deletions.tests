@@ -1,7 +1,7 @@
 import json
 import test_tabs { BrowserTab, css, open_tab, wait }
-import ./reading { lane, verdict }
-import ./rules/sketches { board_of }
+import ./helpers/reading { lane, verdict }
+import ./helpers/sketches { board_of }
 
 with test_tabs
 

@@ -1,7 +1,7 @@
 import json
 import test_tabs { BrowserTab, css, open_tab, role }
-import ./reading { banner, lane }
-import ./rules/sketches { board_of }
+import ./helpers/reading { banner, lane }
+import ./helpers/sketches { board_of }
 
 // Each lemma has a written argument from the next two, and a checked one from the one before it, so
 // the whole board is one knot of circles. The last two are given.

@@ -1,5 +1,6 @@
-import test_tabs { css, open_tab, role }
-import ./reading { drag_to, hold_over, lane, verdict }
+import test_tabs { css, open_tab }
+import ./helpers/doing { drag_to, hold_over }
+import ./helpers/reading { lane, verdict }
 
 with test_tabs
 

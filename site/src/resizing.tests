@@ -1,8 +1,10 @@
 // Below 1200 pixels the details are a drawer, which mustn't open over what the person is doing.
 import json
 import test_tabs { BrowserTab, css, open_tab, role }
-import ./reading { standings }
-import ./reviewing { chosen, example_board, finished_board, offer, saved }
+import ./helpers/examples { example_board, finished_board }
+import ./helpers/reading { standings }
+import ./helpers/reviewing { chosen, offer }
+import ./helpers/storing { saved }
 
 with test_tabs
 

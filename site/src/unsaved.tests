@@ -2,11 +2,12 @@
 import json
 import random
 import test_tabs { BrowserTab, css, open_tab }
-import ./reading { lane }
-import ./reviewing { offer, saved }
+import ./helpers/reading { lane }
+import ./helpers/reviewing { offer }
+import ./helpers/sketches { board_of }
+import ./helpers/storing { saved }
 import ./rules/boards { Board }
 import ./rules/lemmas { Stage }
-import ./rules/sketches { board_of }
 
 with test_tabs
 

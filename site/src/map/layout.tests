@@ -1,4 +1,4 @@
-import ../rules/sketches { Entries, SmallId, board_of, generated_board }
+import ../helpers/sketches { Entries, SmallId, board_of, generated_board }
 
 expect Layout(Survey(board_of([]))).boxes.size == 0
 

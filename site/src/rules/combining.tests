@@ -1,8 +1,8 @@
 // Combining two cards, by example and against a slow model.
 import ../example
+import ../helpers/sketches { Entries, SmallId, board_of, generated_board }
 import ./boards { Board }
 import ./lemmas { Argument, Id, Lemma }
-import ./sketches { Entries, SmallId, board_of, generated_board }
 import ./standings { assess }
 
 fn card(board: Board, id: Id) -> Lemma { board.get(id) else panic("the card is on the board") }

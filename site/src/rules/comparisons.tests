@@ -1,7 +1,7 @@
+import ../helpers/sketches { Entries, board_of, generated_board }
 import ./boards { Board }
 import ./doubts { align }
 import ./pairings { pair_lemmas }
-import ./sketches { Entries, board_of, generated_board }
 
 fn compared(mine: Board, theirs: Board) -> Comparison {
   compare(align(mine, theirs, pair_lemmas(mine, theirs), Map()))

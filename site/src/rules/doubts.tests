@@ -1,5 +1,5 @@
+import ../helpers/sketches { board_of }
 import ./pairings { pair_lemmas }
-import ./sketches { board_of }
 
 // L2 is given, and both lemmas have a checked argument that goes by what it says.
 fn stating(title: Str, statement: Str) -> Board {

@@ -1,4 +1,4 @@
-import ./sketches { board_of }
+import ../helpers/sketches { board_of }
 import ./standings { assess }
 
 test "an assumption that's deleted while the draft is open doesn't close a gap" {

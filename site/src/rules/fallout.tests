@@ -1,5 +1,5 @@
+import ../helpers/sketches { Entries, SmallId, board_of, generated_board }
 import ./searches { leads_to, searched_rank, searched_worth }
-import ./sketches { Entries, SmallId, board_of, generated_board }
 
 test "a dependent falls to its next best route, and survives if that's as good" {
   board = board_of([

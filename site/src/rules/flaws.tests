@@ -1,4 +1,4 @@
-import ./sketches { Entries, board_of, generated_board }
+import ../helpers/sketches { Entries, board_of, generated_board }
 import ./standings { assess }
 
 // The flaw of each argument on the board, in order.

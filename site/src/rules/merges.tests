@@ -1,8 +1,8 @@
+import ../helpers/sketches { board_of }
 import ./comparisons { compare }
 import ./doubts { align }
 import ./lemmas { Argument }
 import ./pairings { pair_lemmas }
-import ./sketches { board_of }
 
 fn compared(mine: Board, theirs: Board) -> Comparison {
   compare(align(mine, theirs, pair_lemmas(mine, theirs), Map()))

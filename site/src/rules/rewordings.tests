@@ -1,4 +1,4 @@
-import ./sketches { board_of }
+import ../helpers/sketches { board_of }
 
 test "spaces at either end aren't a change, whether they were typed or came in a file" {
   padded = each("  Claim", "Claim\n", "\u{a0}Claim\u{2003}")

@@ -1,4 +1,4 @@
-import ./sketches { Entries, SmallId, board_of, generated_board }
+import ../helpers/sketches { Entries, SmallId, board_of, generated_board }
 import ./standings { assess }
 import ./surveys { Survey }
 

@@ -1,5 +1,5 @@
+import ../helpers/sketches { Entries, board_of, generated_board }
 import ./searches { searched_rank }
-import ./sketches { Entries, board_of, generated_board }
 
 fn standings_of(rows: [Str]) -> Text {
   board = board_of(rows)

@@ -1,6 +1,6 @@
 import json
+import ../helpers/sketches { Entries, generated_board }
 import ./searches { searched_worth }
-import ./sketches { Entries, generated_board }
 
 test "an argument is worth what its best proof tree earns without its own lemma" (
   entries: Entries,

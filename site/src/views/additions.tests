@@ -1,9 +1,9 @@
 import json
 import test_tabs { BrowserTab, css }
-import ../reading { standings }
-import ../reviewing {
-  choose_theirs, chosen, example_board, forecast, offer, review, saved, sections,
-}
+import ../helpers/examples { example_board }
+import ../helpers/reading { standings }
+import ../helpers/reviewing { choose_theirs, chosen, forecast, offer, review, sections }
+import ../helpers/storing { saved }
 import ../rules/boards { Board }
 import ../rules/lemmas { Argument }
 

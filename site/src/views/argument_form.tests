@@ -1,7 +1,7 @@
 import json
 import test_tabs { BrowserTab, css, open_tab, role }
-import ../reading { banner, lane, rows, verdict }
-import ../rules/sketches { board_of }
+import ../helpers/reading { banner, lane, rows, verdict }
+import ../helpers/sketches { board_of }
 
 with test_tabs
 

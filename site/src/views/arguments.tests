@@ -1,6 +1,6 @@
 import json
 import test_tabs { BrowserTab, css, open_tab }
-import ../rules/sketches { board_of }
+import ../helpers/sketches { board_of }
 
 with test_tabs
 

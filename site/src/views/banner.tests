@@ -1,7 +1,7 @@
 import json
 import test_tabs { BrowserTab, css, open_tab }
-import ../reading { open_finished_board }
-import ../rules/sketches { board_of }
+import ../helpers/doing { open_finished_board }
+import ../helpers/sketches { board_of }
 
 with test_tabs
 

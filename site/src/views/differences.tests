@@ -1,9 +1,8 @@
 import test_tabs { css }
-import ../reading { banner, lane, standings }
-import ../reviewing {
-  choose_theirs, chosen, example_board, finished_board, forecast, review, saved, sections,
-  with_checked,
-}
+import ../helpers/examples { example_board, finished_board, with_checked }
+import ../helpers/reading { banner, lane, standings }
+import ../helpers/reviewing { choose_theirs, chosen, forecast, review, sections }
+import ../helpers/storing { saved }
 
 with test_tabs
 

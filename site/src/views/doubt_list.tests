@@ -1,6 +1,8 @@
 import test_tabs { BrowserTab, css }
-import ../reading { stage_of, standings }
-import ../reviewing { chosen, example_board, finished_board, forecast, review, saved, sections }
+import ../helpers/examples { example_board, finished_board }
+import ../helpers/reading { stage_of, standings }
+import ../helpers/reviewing { chosen, forecast, review, sections }
+import ../helpers/storing { saved }
 import ../rules/boards { Board }
 import ../rules/rewordings { Rewording }
 

@@ -1,10 +1,11 @@
 import json
 import test_tabs { BrowserTab, css, open_tab, role }
-import ../reading { banner, lane, standings, verdict }
-import ../reviewing { example_board, finished_board, saved }
+import ../helpers/examples { example_board, finished_board }
+import ../helpers/reading { banner, lane, standings, verdict }
+import ../helpers/sketches { board_of }
+import ../helpers/storing { saved }
 import ../rules/boards { Board }
 import ../rules/lemmas { Argument }
-import ../rules/sketches { board_of }
 
 with test_tabs
 

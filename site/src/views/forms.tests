@@ -1,8 +1,8 @@
 import json
 import test_tabs { BrowserTab, css, open_tab, role }
-import ../meddling { Meddling }
+import ../helpers/meddling { Meddling }
+import ../helpers/sketches { board_of }
 import ../rules/boards { Board }
-import ../rules/sketches { board_of }
 
 with test_tabs
 

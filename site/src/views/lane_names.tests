@@ -2,11 +2,11 @@
 import json
 import random
 import test_tabs { BoundingBox, BrowserTab, css, open_tab, wait }
-import ../reading { lane, standings }
-import ../reviewing { saved }
+import ../helpers/reading { lane, standings }
+import ../helpers/sketches { board_of }
+import ../helpers/storing { saved }
 import ../rules/boards { Board }
 import ../rules/lemmas { Argument }
-import ../rules/sketches { board_of }
 import ../wording
 
 with test_tabs

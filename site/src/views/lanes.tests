@@ -1,6 +1,6 @@
 // Dragging by touch. What a drop means is tested with a mouse, in moves.tests.
 import test_tabs { BrowserTab, becomes_true, css, open_blank_tab, wait }
-import ../reading { lane, rows, verdict }
+import ../helpers/reading { lane, rows, verdict }
 
 with test_tabs
 

@@ -1,5 +1,5 @@
 import test_tabs { BrowserTab, css, open_tab }
-import ../reading { banner, lane, verdict }
+import ../helpers/reading { banner, lane, verdict }
 
 with test_tabs
 

@@ -1,7 +1,8 @@
 import json
 import test_tabs { BrowserTab, css, open_tab, wait }
-import ../reviewing { example_board, saved }
-import ../rules/sketches { board_of }
+import ../helpers/examples { example_board }
+import ../helpers/sketches { board_of }
+import ../helpers/storing { saved }
 
 with test_tabs
 

@@ -1,7 +1,8 @@
 import json
 import test_tabs { BrowserTab, css, open_tab, role, wait }
-import ../reading { banner, lane, open_finished_board, set_checked, stage_of, standings, verdict }
-import ../rules/sketches { board_of }
+import ../helpers/doing { open_finished_board, set_checked }
+import ../helpers/reading { banner, lane, stage_of, standings, verdict }
+import ../helpers/sketches { board_of }
 
 with test_tabs
 

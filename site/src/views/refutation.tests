@@ -1,5 +1,6 @@
 import test_tabs { BrowserTab, css, open_tab }
-import ../reading { banner, drag_to, hold_over, lane, rows, verdict }
+import ../helpers/doing { drag_to, hold_over }
+import ../helpers/reading { banner, lane, rows, verdict }
 
 with test_tabs
 

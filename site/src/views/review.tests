@@ -1,12 +1,13 @@
 import json
 import test_tabs { BrowserTab, css, open_tab }
-import ../reading { set_checked, standings }
-import ../reviewing {
-  chosen, example_board, finished_board, forecast, offer, review, saved, with_checked,
-}
+import ../helpers/doing { set_checked }
+import ../helpers/examples { example_board, finished_board, with_checked }
+import ../helpers/reading { standings }
+import ../helpers/reviewing { chosen, forecast, offer, review }
+import ../helpers/sketches { board_of }
+import ../helpers/storing { saved }
 import ../rules/boards { Board }
 import ../rules/lemmas { Argument, Id, Lemma, Stage }
-import ../rules/sketches { board_of }
 
 with test_tabs
 

@@ -1,15 +1,12 @@
 // Tries each kind of edit in the forms, and compares what's saved with a plain model.
 import json
-import test_tabs { BrowserTab, css, open_tab, role }
+import test_tabs { css, open_tab, role }
+import ../helpers/sketches { Entries, SmallId, board_of, generated_board }
+import ../helpers/storing { saved }
 import ../rules/boards { Board }
 import ../rules/lemmas { Argument, Id, Lemma, Stage }
-import ../rules/sketches { Entries, SmallId, board_of, generated_board }
 
 with test_tabs
-
-fn saved(tab: BrowserTab) -> Board {
-  json.decode<Board>(tab.stored(:unsent, "board") else panic("a board is saved"))
-}
 
 table Typing | field: Str  | text: Str {
   rename     | "Name"      | "Another"

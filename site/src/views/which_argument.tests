@@ -1,7 +1,8 @@
 // "Which argument…?" beside a second tab. With one tab, it's tested in moves.tests.
 import test_tabs { BrowserTab, css, open_tab }
-import ../reading { banner, drag_to, standings }
-import ../reviewing { saved }
+import ../helpers/doing { drag_to }
+import ../helpers/reading { banner, standings }
+import ../helpers/storing { saved }
 
 with test_tabs
 

@@ -1,20 +1,7 @@
-// How the page tests set up two boards, and read their review.
+// How the page tests offer a board to merge, and read its review.
 import json
 import test_tabs { BrowserTab, css, open_tab }
-import ./example
-import ./rules/boards { Board }
-import ./rules/lemmas { Id }
-
-pub fn example_board() -> Board { example.prime_number_theorem() }
-
-// Each of these lemmas has its first argument checked.
-pub fn with_checked(ids: [Id]) -> Board {
-  var board = example_board()
-  for id in ids { board.change(id, it => it.arguments[0].stage = :checked) }
-  board
-}
-
-pub fn finished_board() -> Board { with_checked([2, 3, 4]) }
+import ../rules/boards { Board }
 
 pub fn offer(tab: BrowserTab, text: Str) {
   tab.click("File")
@@ -28,10 +15,6 @@ pub fn review(mine: Board, theirs: Board) -> BrowserTab {
   tab.store(:unsent, "board", json.encode(mine))
   offer(tab, json.encode(theirs))
   tab
-}
-
-pub fn saved(tab: BrowserTab) -> Board {
-  json.decode<Board>(tab.stored(:unsent, "board") else panic("a board is saved"))
 }
 
 pub fn sections(tab: BrowserTab) -> List<Text> { tab.texts(css(".review .choices h3")) }

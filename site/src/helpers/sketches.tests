@@ -1,6 +1,6 @@
 // Short ways for the tests to write a board.
-import ./boards { Board }
-import ./lemmas { Argument, Id, Stage }
+import ../rules/boards { Board }
+import ../rules/lemmas { Argument, Id, Stage }
 
 // Each row is a lemma, numbered from 1. "checked 2 3, sketched" has a checked argument that assumes
 // lemmas 2 and 3, and a sketch that assumes nothing. "given" and "refuted" mark the lemma.

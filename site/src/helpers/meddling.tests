@@ -1,5 +1,5 @@
 // What another tab may do while this one has a form or a question open for L1, which assumes L2.
-import ./rules/boards { Board }
+import ../rules/boards { Board }
 
 pub table Meddling   | is_to_lemma: Bool | is_to_assumption: Bool {
   delete             | true              | false
