@@ -1,10 +1,9 @@
 // Each question that changes the board, answered after each thing that another tab may have done.
 // A merge's review starts again instead, which is tested in review.tests.
-import json
 import test_tabs { BrowserTab, css, open_tab, role }
 import ./helpers/meddling { Meddling }
 import ./helpers/sketches { board_of }
-import ./helpers/storing { saved }
+import ./helpers/storing { saved, store_board }
 import ./rules/boards { Board }
 
 with test_tabs
@@ -88,11 +87,11 @@ test "an answer keeps another tab's change, and is refused aloud just if it was 
   question = each(Question.all)
   tab = open_tab("/")
   for at, change in Meddling.all {
-    tab.store(:unsent, "board", json.encode(question.board()))
+    store_board(tab, question.board())
     tab.reload()
     ask(tab, question)
     theirs = change.done_to(question.board())
-    tab.store(:unsent, "board", json.encode(theirs), is_heard: at % 3 != 2)
+    store_board(tab, theirs, is_heard: at % 3 != 2)
     answer(tab, question)
     (now, is_told) = (saved(tab), tab.screen().contains("Another tab has"))
     expect (change, now == theirs, is_told) == (change, is_stopped(question, change), now == theirs)

@@ -2,6 +2,7 @@ import test_tabs { BrowserTab, css, open_tab }
 import ./helpers/doing { drag_to }
 import ./helpers/reading { banner, lane }
 import ./helpers/sketches { board_of }
+import ./helpers/storing { store_board, store_text }
 
 with test_tabs
 
@@ -65,7 +66,7 @@ test "an argument from a file can be edited even if it assumes itself, or one le
 
 test "the page says when what was saved can't be read" {
   tab = open_tab("/")
-  tab.store(:unsent, "board", "garbage")
+  store_text(tab, "garbage")
   expect tab.is_visible(
     "The board that was saved in this browser couldn't be read. You can download it from File."
   )
@@ -73,7 +74,7 @@ test "the page says when what was saved can't be read" {
 
 test "a saved board that can't be read can be downloaded, even after it has been replaced" {
   tab = open_tab("/")
-  tab.store(:unsent, "board", "a year's work")
+  store_text(tab, "a year's work")
   if each(false, true) {
     tab.click("start your own board")
     tab.reload()
@@ -86,7 +87,7 @@ test "a saved board that can't be read can be downloaded, even after it has been
 
 test "work that this tab hasn't heard of isn't replaced without asking" {
   tab = open_tab("/")
-  tab.store(:unsent, "board", json.encode(board_of(["checked"])), is_heard: false)
+  store_board(tab, board_of(["checked"]), is_heard: false)
   tab.click("start your own board")
   expect tab.is_visible("Replace this board?")
 }

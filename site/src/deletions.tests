@@ -2,6 +2,7 @@ import json
 import test_tabs { BrowserTab, css, open_tab, wait }
 import ./helpers/reading { lane, verdict }
 import ./helpers/sketches { board_of }
+import ./helpers/storing { open_board, store_board, stored_text }
 
 with test_tabs
 
@@ -51,8 +52,7 @@ test "a lemma that another assumes is refused, with no question" {
 
 test "every argument is counted, even one that's only an idea" {
   (row, count) = each(("", "No arguments go"), ("conjectured, checked 1", "2 arguments go"))
-  tab = open_tab("/")
-  tab.store(:unsent, "board", json.encode(board_of([row])))
+  tab = open_board(board_of([row]))
   delete_lemma(tab, 1)
   expect tab.is_visible("{count} with it.")
 }
@@ -91,11 +91,10 @@ test "a yes doesn't delete what another tab has changed or assumed while it was 
     (false, 1, Argument { title: "sketched", stage: :written, assumes: [] }, changed),
   )
   var board = board_of(["sketched", "sketched"])
-  tab = open_tab("/")
-  tab.store(:unsent, "board", json.encode(board))
+  tab = open_board(board)
   if is_lemma { delete_lemma(tab, 1) } else { delete_argument(tab, 1, "sketched") }
   board.change(id, it => it.arguments[0] = argument)
-  tab.store(:unsent, "board", json.encode(board), is_heard: each(true, false))
+  store_board(tab, board, is_heard: each(true, false))
   tab.click("Delete")
-  expect tab.stored(:unsent, "board") == json.encode(board) and tab.is_visible(notice)
+  expect stored_text(tab) == json.encode(board) and tab.is_visible(notice)
 }

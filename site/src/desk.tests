@@ -2,6 +2,7 @@ import json
 import test_tabs { BrowserTab, css, open_tab, role }
 import ./helpers/reading { banner, lane }
 import ./helpers/sketches { board_of }
+import ./helpers/storing { open_board, store_board }
 
 // Each lemma has a written argument from the next two, and a checked one from the one before it, so
 // the whole board is one knot of circles. The last two are given.
@@ -12,8 +13,7 @@ fn long_chain(count: Int) -> Board {
 
 test "a board of 200 lemmas can be worked on" with test_tabs {
   set_time_limit(2m)
-  tab = open_tab("/")
-  tab.store(:unsent, "board", json.encode(long_chain(200)))
+  tab = open_board(long_chain(200))
   expect banner(tab).ends_with("Proof written, 198 gaps left")
   tab.click("Open L200")
   tab.click("What if it's false?")
@@ -30,8 +30,7 @@ test "a board of 200 lemmas can be worked on" with test_tabs {
 
 test "on a board of 200 lemmas, two can be combined, and a route drawn by itself" with test_tabs {
   set_time_limit(2m)
-  tab = open_tab("/")
-  tab.store(:unsent, "board", json.encode(long_chain(200)))
+  tab = open_board(long_chain(200))
   tab.click("Open L100")
   tab.click("More for this lemma")
   tab.click("Duplicate of…")
@@ -50,8 +49,7 @@ test "on a board of 200 lemmas, two can be combined, and a route drawn by itself
 
 test "Undo goes back 100 steps, and a reload clears it" with test_tabs {
   set_time_limit(2m)
-  tab = open_tab("/")
-  tab.store(:unsent, "board", json.encode(board_of(["sketched"])))
+  tab = open_board(board_of(["sketched"]))
   for step in 0..101 {
     tab.type("Stage of sketched", if step % 2 == 0 { "Written" } else { "Checked" })
   }
@@ -66,14 +64,13 @@ test "Undo goes back 100 steps, and a reload clears it" with test_tabs {
 test "saving an argument for a lemma that another tab deleted says so, and adds nothing"
     with test_tabs {
   var board = board_of(["", ""])
-  tab = open_tab("/")
-  tab.store(:unsent, "board", json.encode(board))
+  tab = open_board(board)
   tab.click("Add an argument")
   tab.type("Name", "Sieve")
   tab.type("Assumes", "Parity")
   tab.click(role(:option, "New lemma: Parity"))
   board.delete(1)
-  tab.store(:unsent, "board", json.encode(board))
+  store_board(tab, board)
   tab.press_in("Name", "enter")
   expect tab.texts(css("dialog .alert"))
     == ["Another tab has deleted L1. This can be saved if it's brought back."]
@@ -82,7 +79,7 @@ test "saving an argument for a lemma that another tab deleted says so, and adds 
 
 test "setting a stage on a lemma that has gone unnoticed says so" with test_tabs {
   tab = open_board(board_of(["sketched"]))
-  tab.store(:unsent, "board", json.encode(Board()), is_heard: false)
+  store_board(tab, Board(), is_heard: false)
   tab.type("Stage of sketched", "Checked")
   expect tab.is_visible("That lemma was deleted in another tab.")
 }
@@ -91,15 +88,9 @@ test "an open form warns if another tab gives its number to another lemma" with 
   tab = open_tab("/")
   tab.click(each("Add an argument", "Edit lemma"))
   expect tab.count(css("dialog .alert")) == 0
-  tab.store(:unsent, "board", json.encode(board_of(["sketched"])))
+  store_board(tab, board_of(["sketched"]))
   expect tab.texts(css("dialog .alert p:first-child"))
     == ["Another tab has changed the board, and L1 is now “sketched”."]
-}
-
-fn open_board(board: Board) -> BrowserTab {
-  tab = open_tab("/")
-  tab.store(:unsent, "board", json.encode(board))
-  tab
 }
 
 // Begins a checked argument for L1 that assumes L2.
@@ -115,7 +106,7 @@ test "an assumption isn't swapped for the lemma that another tab gives its numbe
     with test_tabs {
   tab = open_board(board_of(["sketched", "sketched"]))
   argue_from_second(tab)
-  tab.store(:unsent, "board", json.encode(board_of(["sketched", "given"])))
+  store_board(tab, board_of(["sketched", "given"]))
   tab.press_in("Name", "enter")
   expect banner(tab) == "sketched, Proof sketched, 1 gap left"
   expect tab.texts(css("dialog .alert p"))
@@ -140,7 +131,7 @@ test "what's typed for a lemma that another tab deletes stays in the form" with 
   tab.click(each("Add an argument", "Edit lemma"))
   tab.type("Name", "An hour's work")
   board.delete(1)
-  tab.store(:unsent, "board", json.encode(board))
+  store_board(tab, board)
   tab.press_in("Name", "enter")
   expect tab.count(css("dialog")) == 1 and tab.value("Name") == "An hour's work"
 }
@@ -152,7 +143,7 @@ test "an argument that another tab has changed is saved beside it, after a warni
   tab.type("Name", "Mine")
   var board = board_of(["sketched"])
   board.change(1, it => it.arguments[0].title = "Theirs")
-  tab.store(:unsent, "board", json.encode(board))
+  store_board(tab, board)
   expect tab.texts(css("dialog .alert p")) == [
     "Another tab has changed L1 since you saw it.",
     "This argument isn't there as it was, so saving adds it as another.",
@@ -166,7 +157,7 @@ test "a lemma that another tab adds while the form is open can be assumed with n
   tab = open_board(board_of(["sketched"]))
   tab.click("Add an argument")
   tab.type("Name", "Sieve")
-  tab.store(:unsent, "board", json.encode(board_of(["sketched", "given"])))
+  store_board(tab, board_of(["sketched", "given"]))
   tab.type("Assumes", "L2")
   tab.click(role(:option, "L2 given"))
   tab.click("Save")

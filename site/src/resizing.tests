@@ -4,7 +4,7 @@ import test_tabs { BrowserTab, css, open_tab, role }
 import ./helpers/examples { example_board, finished_board }
 import ./helpers/reading { standings }
 import ./helpers/reviewing { chosen, offer }
-import ./helpers/storing { saved }
+import ./helpers/storing { open_board, saved, store_board }
 
 with test_tabs
 
@@ -127,8 +127,7 @@ fn open_l3(width: Int) -> BrowserTab {
   var board = example_board()
   board.change(2, it => it.arguments.clear())
   board.change(3, it => it.is_accepted = true)
-  tab = open_tab("/")
-  tab.store(:unsent, "board", json.encode(board))
+  tab = open_board(board)
   tab.resize(width, 900)
   tab.click("Open L3")
   tab
@@ -171,7 +170,7 @@ test "nor does the drawer cover a form when another tab brings its lemma back" {
   (board, before) = (saved(tab), in_front(tab))
   var without = copy board
   expect without.delete(3)
-  for theirs in [without, board] { tab.store(:unsent, "board", json.encode(theirs)) }
+  for theirs in [without, board] { store_board(tab, theirs) }
   expect in_front(tab) == before
 }
 

@@ -1,11 +1,10 @@
 // A tab whose save has failed, beside another that goes on saving.
-import json
 import random
 import test_tabs { BrowserTab, css, open_tab }
 import ./helpers/reading { lane }
 import ./helpers/reviewing { offer }
 import ./helpers/sketches { board_of }
-import ./helpers/storing { saved }
+import ./helpers/storing { open_board, saved, store_board }
 import ./rules/boards { Board }
 import ./rules/lemmas { Stage }
 
@@ -128,7 +127,7 @@ fn Model.take_step(edit self, step: Step, tab: BrowserTab) {
     }
     :theirs | :theirs_unheard => {
       _ = @stored.add("Theirs")
-      tab.store(:unsent, "board", json.encode(@stored), is_heard: step == :theirs)
+      store_board(tab, @stored, is_heard: step == :theirs)
       @has_news = true
       if step == :theirs { @hear() }
     }
@@ -146,8 +145,7 @@ test "in any order of changes, Undo, Redo and failed saves, nothing is stored ov
   set_time_limit(3m)
   var rng = random.new(each(0..8))
   var model = afresh(board_of(["sketched"]), false)
-  tab = open_tab("/")
-  tab.store(:unsent, "board", json.encode(model.stored))
+  tab = open_board(model.stored)
   for _ in 0..60 {
     model.take_step(steps[rng.below(steps.size)], tab)
     expect saved(tab) == model.stored

@@ -1,7 +1,8 @@
 // How the page tests offer a board to merge, and read its review.
 import json
-import test_tabs { BrowserTab, css, open_tab }
+import test_tabs { BrowserTab, css }
 import ../rules/boards { Board }
+import ./storing { open_board }
 
 pub fn offer(tab: BrowserTab, text: Str) {
   tab.click("File")
@@ -11,8 +12,7 @@ pub fn offer(tab: BrowserTab, text: Str) {
 }
 
 pub fn review(mine: Board, theirs: Board) -> BrowserTab {
-  tab = open_tab("/")
-  tab.store(:unsent, "board", json.encode(mine))
+  tab = open_board(mine)
   offer(tab, json.encode(theirs))
   tab
 }

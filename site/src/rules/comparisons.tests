@@ -1,11 +1,6 @@
+import ../helpers/comparing { compared }
 import ../helpers/sketches { Entries, board_of, generated_board }
 import ./boards { Board }
-import ./doubts { align }
-import ./pairings { pair_lemmas }
-
-fn compared(mine: Board, theirs: Board) -> Comparison {
-  compare(align(mine, theirs, pair_lemmas(mine, theirs), Map()))
-}
 
 test "a board is no different from itself" (entries: Entries) {
   board = generated_board(entries)

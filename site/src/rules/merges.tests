@@ -1,12 +1,6 @@
+import ../helpers/comparing { compared }
 import ../helpers/sketches { board_of }
-import ./comparisons { compare }
-import ./doubts { align }
 import ./lemmas { Argument }
-import ./pairings { pair_lemmas }
-
-fn compared(mine: Board, theirs: Board) -> Comparison {
-  compare(align(mine, theirs, pair_lemmas(mine, theirs), Map()))
-}
 
 fn leaving_out(additions: [Addition]) -> Picks { Picks { left_out: Set.of(additions) } }
 

@@ -1,7 +1,7 @@
-import json
 import test_tabs { BrowserTab, css, open_tab, role }
 import ../helpers/reading { banner, lane, rows, verdict }
 import ../helpers/sketches { board_of }
+import ../helpers/storing { open_board }
 
 with test_tabs
 
@@ -167,8 +167,7 @@ test "a long formula stays inside the form and its questions, on a phone" {
   var board = board_of(["checked 2", ""])
   for id in [1, 2] { board.change(id, it => it.title = formula) }
   board.change(1, it => it.arguments[0].title = formula)
-  tab = open_tab("/")
-  tab.store(:unsent, "board", json.encode(board))
+  tab = open_board(board)
   tab.resize(390, 800)
   tab.click(css(".banner"))
   if each(true, false) {

@@ -1,17 +1,11 @@
-import json
-import test_tabs { BrowserTab, css, open_tab }
+import test_tabs { css }
 import ../helpers/sketches { board_of }
+import ../helpers/storing { open_board }
 
 with test_tabs
 
-fn open_board(rows: [Str]) -> BrowserTab {
-  tab = open_tab("/")
-  tab.store(:unsent, "board", json.encode(board_of(rows)))
-  tab
-}
-
 test "a given lemma isn't proved by what follows from it" {
-  tab = open_board(["given, checked 2", "checked 1"])
+  tab = open_board(board_of(["given, checked 2", "checked 1"]))
   expect tab.texts(css(".worth")) == ["Circular through L2"]
   tab.click("More for checked 2")
   tab.click("Edit argument")
@@ -22,7 +16,7 @@ test "a given lemma isn't proved by what follows from it" {
 }
 
 test "an argument gets no credit for what its assumption owes to the lemma itself" {
-  tab = open_board(["checked 2, checked", "checked 1, sketched"])
+  tab = open_board(board_of(["checked 2, checked", "checked 1, sketched"]))
   expect tab.texts(css(".worth"))
     == ["Proof sketched: partly circular through L2", "A complete proof"]
 }

@@ -1,7 +1,7 @@
-import json
 import test_tabs { BrowserTab, css, open_tab }
 import ../helpers/doing { open_finished_board }
 import ../helpers/sketches { board_of }
+import ../helpers/storing { store_board }
 
 with test_tabs
 
@@ -20,7 +20,7 @@ test "a given comes first, has an icon, and isn't filled in like what was proved
 test "the legend explains each kind of label that a route can have" {
   tab = open_tab("/")
   board = board_of(["checked 2 3 4 5 6", "given", "checked", "written", "sketched", ""])
-  tab.store(:unsent, "board", json.encode(board))
+  store_board(tab, board)
   var explained = List<Text>()
   for at, label in tab.texts(css(".plank")) {
     kind = tab.attribute(css(".plank:nth-child({at + 1})"), "data-kind") else "none"

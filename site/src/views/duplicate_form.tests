@@ -1,21 +1,14 @@
-import json
 import test_tabs { BrowserTab, css, open_tab, role }
 import ../helpers/examples { example_board, finished_board }
 import ../helpers/reading { banner, lane, standings, verdict }
 import ../helpers/sketches { board_of }
-import ../helpers/storing { saved }
+import ../helpers/storing { open_board, saved, store_board }
 import ../rules/boards { Board }
 import ../rules/lemmas { Argument }
 
 with test_tabs
 
 const field = "The card that stays"
-
-fn open_board(board: Board) -> BrowserTab {
-  tab = open_tab("/")
-  tab.store(:unsent, "board", json.encode(board))
-  tab
-}
 
 // The example, with one more lemma.
 fn with_l16(title: Str, notes: Str = "") -> Board {
@@ -235,7 +228,7 @@ test "nothing is combined if either card has changed or gone, even where this ta
   pick(tab, 2, 1)
   (id, is_deleted) = (each(1, 2), each(true, false))
   if is_deleted { board.delete(id) } else { board.change(id, it => it.notes = "Sharper.") }
-  tab.store(:unsent, "board", json.encode(board), is_heard: each(true, false))
+  store_board(tab, board, is_heard: each(true, false))
   tab.click("Combine")
   what = if is_deleted { "removed L{id}" } else { "changed L{id} since you saw it" }
   expect tab.is_visible("Another tab has {what}, so nothing was combined.") and saved(tab) == board
@@ -248,7 +241,7 @@ test "the search follows another tab, and the duplicate has to be as it was at t
   begin(tab, 3)
   board.delete(1)
   board.change(3, it => it.title = "Sharper")
-  tab.store(:unsent, "board", json.encode(board))
+  store_board(tab, board)
   expect offered(tab) == "L2"
   tab.press("enter")
   tab.click("Combine")
@@ -261,7 +254,7 @@ test "an argument that another tab bases on the duplicate meanwhile assumes the 
   tab = open_board(board)
   pick(tab, 2, 1)
   board.change(3, it => it.record(Argument { title: "Theirs", stage: :checked, assumes: [2] }))
-  tab.store(:unsent, "board", json.encode(board), is_heard: each(true, false))
+  store_board(tab, board, is_heard: each(true, false))
   tab.click("Combine")
   expect assumed(tab, 3) == "L1" and standings(tab, [2, 3]) == ["Established"]
   tab.click("Undo")

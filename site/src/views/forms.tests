@@ -2,6 +2,7 @@ import json
 import test_tabs { BrowserTab, css, open_tab, role }
 import ../helpers/meddling { Meddling }
 import ../helpers/sketches { board_of }
+import ../helpers/storing { store_board, stored_text }
 import ../rules/boards { Board }
 
 with test_tabs
@@ -10,7 +11,7 @@ with test_tabs
 type Opening = lemma | argument | new_argument | move
 
 fn open_form(tab: BrowserTab, opening: Opening) {
-  tab.store(:unsent, "board", json.encode(first_board()))
+  store_board(tab, first_board())
   match opening {
     :lemma => tab.click("Edit lemma")
     :argument => {
@@ -37,23 +38,21 @@ fn begin(tab: BrowserTab, opening: Opening) {
 
 fn first_board() -> Board { board_of(["sketched 2, conjectured", "written", ""]) }
 
-fn stored(tab: BrowserTab) -> Text { tab.stored(:unsent, "board") else panic("a board is saved") }
-
 test "a form saves unasked only if its lemma, and what its assumptions say, are as they were" {
   set_time_limit(3m)
   tab = open_tab("/")
   opening = each(Opening.all)
   for at, change in Meddling.all {
     begin(tab, opening)
-    theirs = json.encode(change.done_to(first_board()))
-    tab.store(:unsent, "board", theirs, is_heard: at % 2 == 0)
+    theirs = change.done_to(first_board())
+    store_board(tab, theirs, is_heard: at % 2 == 0)
     tab.press_in("Name", "enter")
     if change.is_to_lemma or (change.is_to_assumption and opening != :lemma) {
-      expect stored(tab) == theirs
+      expect stored_text(tab) == json.encode(theirs)
       expect tab.value("Name") == "Typed here" and tab.count(css("dialog .alert")) == 1
       tab.click("Cancel")
     } else {
-      expect stored(tab).contains("Typed here") and tab.count(css("dialog")) == 0
+      expect stored_text(tab)?.contains("Typed here") == true and tab.count(css("dialog")) == 0
     }
   }
 }

@@ -1,10 +1,9 @@
 // However the board is scrolled, a lane shows its name, and a card lands where that name says.
-import json
 import random
-import test_tabs { BoundingBox, BrowserTab, css, open_tab, wait }
+import test_tabs { BoundingBox, BrowserTab, css, wait }
 import ../helpers/reading { lane, standings }
 import ../helpers/sketches { board_of }
-import ../helpers/storing { saved }
+import ../helpers/storing { open_board, saved, store_board }
 import ../rules/boards { Board }
 import ../rules/lemmas { Argument }
 import ../wording
@@ -12,13 +11,6 @@ import ../wording
 with test_tabs
 
 const names = ["Conjectured", "Sketched", "Written", "Checked", "Refuted", "Given"]
-
-fn open_board(board: Board, width: Int, height: Int) -> BrowserTab {
-  tab = open_tab("/")
-  tab.resize(width, height)
-  tab.store(:unsent, "board", json.encode(board))
-  tab
-}
 
 fn named_board(rows: [Str]) -> Board {
   var board = board_of(rows)
@@ -100,7 +92,7 @@ test "far down a board of twenty, a card can be refuted or accepted without scro
   set_time_limit(2m)
   (width, height) = each((1440, 900), (820, 1100))
   (name, outcome) = each(("Refuted", "Unproved"), ("Given", "Established"))
-  tab = open_board(twenty_lemmas(), width, height)
+  tab = open_board(twenty_lemmas(), window: (width, height))
   scroll_down_to(tab, 15)
   expect readable_names(tab) == names[..]
   drop_on_name(tab, 15, name)
@@ -108,7 +100,7 @@ test "far down a board of twenty, a card can be refuted or accepted without scro
 }
 
 test "on a phone, the lanes that are in view far down the board show their names" {
-  tab = open_board(twenty_lemmas(), 390, 800)
+  tab = open_board(twenty_lemmas(), window: (390, 800))
   scroll_down_to(tab, 15)
   expect readable_names(tab) == ["Conjectured", "Sketched"]
   expect lanes_over(tab, opening(tab)) == ["Conjectured", "Sketched"]
@@ -138,7 +130,7 @@ fn is_clear(tab: BrowserTab, id: Int, name: Str) -> Bool {
 
 test "at the top, middle and foot of sixty lemmas, a conjecture can be refuted or accepted" {
   set_time_limit(2m)
-  tab = open_board(sixty_lemmas(), 1440, 900)
+  tab = open_board(sixty_lemmas(), window: (1440, 900))
   id = each(1, 10, 20)
   for shown in [id + 40, id + 20, id] { scroll_down_to(tab, shown) }
   expect readable_names(tab) == names[..]
@@ -150,7 +142,7 @@ test "at the top, middle and foot of sixty lemmas, a conjecture can be refuted o
 
 test "the wheel brings each of sixty cards into view, under its own lane's name" {
   set_time_limit(2m)
-  tab = open_board(sixty_lemmas(), 1440, 900)
+  tab = open_board(sixty_lemmas(), window: (1440, 900))
   for at, name in ["Conjectured", "Refuted", "Given"] {
     for id in 20 * at + 1..=20 * at + 20 {
       (card, box) = (card_box(tab, id), lane_box(tab, name))
@@ -163,7 +155,7 @@ test "the wheel brings each of sixty cards into view, under its own lane's name"
 test "so does the keyboard, forward and back" {
   set_time_limit(3m)
   (width, height) = each((1440, 900), (390, 800))
-  tab = open_board(sixty_lemmas(), width, height)
+  tab = open_board(sixty_lemmas(), window: (width, height))
   tab.focus("Open L1")
   ids = List.filled_by(59, at => at + 2) + List.filled_by(59, at => 59 - at)
   for at, id in ids {
@@ -196,7 +188,7 @@ fn expect_names(tab: BrowserTab) -> List<Str> {
 test "in any window, however it's scrolled, each lane in view shows its name" {
   set_time_limit(3m)
   (width, height) = each(windows)
-  tab = open_board(sixty_lemmas(has_route: true), width, height)
+  tab = open_board(sixty_lemmas(has_route: true), window: (width, height))
   var seen = Set.of(expect_names(tab))
   for (across, down) in [(130.0, 0.0), (0.0, 70.0), (200.0, 0.0), (0.0, 5000.0), (5000.0, 0.0)] {
     tab.scroll_by(css(".lanes"), across, down)
@@ -218,7 +210,7 @@ test "wherever a card is let go, it lands only in a lane whose name shows" {
   // L1 has an argument to take back, so no drop asks a question.
   var board = sixty_lemmas()
   board.change(1, it => it.record(Argument { title: "Directly", stage: :checked, assumes: [] }))
-  tab = open_board(board, width, height)
+  tab = open_board(board, window: (width, height))
   var rng = random.new(2)
   for _ in 0..8 {
     (x, y) = (F64(width) * rng.float(), F64(height) * rng.float())
@@ -230,12 +222,12 @@ test "wherever a card is let go, it lands only in a lane whose name shows" {
     landed = wording.lane_name(saved(tab).get(1)?.lane() else panic("L1 is on the board"))
     expect if under is [name] { landed == name } else { landed == "Checked" or legible.has(landed) }
     if tab.count(css(".drawer")) > 0 { tab.click("Close") }
-    tab.store(:unsent, "board", json.encode(board))
+    store_board(tab, board)
   }
 }
 
 test "a card that's let go where a lane is out of view stays put, and the page says why" {
-  tab = open_board(twenty_lemmas(), 390, 800)
+  tab = open_board(twenty_lemmas(), window: (390, 800))
   hold_at(tab, 2, 388.0, 400.0)
   let_go(tab)
   expect tab.is_visible("L2 wasn't moved, since the name of that lane was out of view.")
@@ -243,7 +235,7 @@ test "a card that's let go where a lane is out of view stays put, and the page s
 }
 
 test "a card that's held over a lane's name says that name itself" {
-  tab = open_board(twenty_lemmas(), 1440, 900)
+  tab = open_board(twenty_lemmas(), window: (1440, 900))
   name = each("Refuted", "Given")
   box = heading(tab, name)
   hold_at(tab, 2, box.x + 20.0, box.y)
@@ -252,7 +244,7 @@ test "a card that's held over a lane's name says that name itself" {
 
 test "on a phone, the keys take a card to a lane that was out of view, and show its name" {
   set_time_limit(2m)
-  tab = open_board(twenty_lemmas(), 390, 800)
+  tab = open_board(twenty_lemmas(), window: (390, 800))
   tab.press_in("Move Lemma 15", "space")
   for name in names[1..] {
     tab.press("right")
@@ -266,7 +258,7 @@ test "on a phone, the keys take a card to a lane that was out of view, and show 
 
 test "a card that's held at a lane's foot goes on down it, and a search finds it there" {
   set_time_limit(2m)
-  tab = open_board(twenty_lemmas(), 1440, 900)
+  tab = open_board(twenty_lemmas(), window: (1440, 900))
   box = lane_box(tab, "Conjectured")
   hold_at(tab, 2, box.x + 50.0, box.y + box.height - 5.0)
   wait(4s)
@@ -283,7 +275,7 @@ test "a card that's held at a lane's foot goes on down it, and a search finds it
 test "where the banner leaves the lanes little room, the keyboard or a search makes more" {
   set_time_limit(2m)
   (width, height) = each((320, 568), (800, 360))
-  tab = open_board(sixty_lemmas(has_route: true), width, height)
+  tab = open_board(sixty_lemmas(has_route: true), window: (width, height))
   tab.press("tab")
   if each(true, false) {
     tab.focus("Open L30")

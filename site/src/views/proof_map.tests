@@ -1,8 +1,7 @@
-import json
 import test_tabs { BrowserTab, css, open_tab, wait }
 import ../helpers/examples { example_board }
 import ../helpers/sketches { board_of }
-import ../helpers/storing { saved }
+import ../helpers/storing { saved, store_board, stored_text }
 
 with test_tabs
 
@@ -112,7 +111,7 @@ test "the box that has the focus is in sight, whatever the map, the window and t
   )
   (width, height) = each((1440, 900), (390, 800), (844, 390))
   tab = open_map()
-  tab.store(:unsent, "board", json.encode(board_of(rows)))
+  store_board(tab, board_of(rows))
   tab.resize(width, height)
   for _ in 0..2 {
     tab.press_in(css(".zoomable-frame"), "+")
@@ -136,7 +135,7 @@ test "the box that has the focus is in sight, whatever the map, the window and t
 test "the focus comes into view on a map of 200 lemmas, zoomed all the way in" {
   set_time_limit(2m)
   tab = open_map()
-  tab.store(:unsent, "board", json.encode(board_of(List.filled(200, ""))))
+  store_board(tab, board_of(List.filled(200, "")))
   for _ in 0..7 { tab.press_in(css(".zoomable-frame"), "+") }
   tab.press("tab")
   expect is_in_sight(tab, 1)
@@ -190,7 +189,7 @@ test "Route only draws the bold route, and keeps to it while other boxes are ope
   tab.press_in("Route only", "space")
   expect tab.count(css(".node")) == 15 and tab.count(css(".knot")) == 15
   expect tab.count(css(".bold")) == 1 and tab.is_focused("Route only")
-  expect tab.is_disabled("Undo") and tab.stored(:unsent, "board") is none
+  expect tab.is_disabled("Undo") and stored_text(tab) is none
 }
 
 test "Route only follows its lemma's best route when that changes" {
@@ -215,8 +214,8 @@ test "Route only turns off when its lemma goes, and stays off if that number com
   tab.click(each("Map", "Board"))
   var board = example_board()
   board.delete(12)
-  tab.store(:unsent, "board", json.encode(board))
-  tab.store(:unsent, "board", json.encode(example_board()))
+  store_board(tab, board)
+  store_board(tab, example_board())
   tab.click("Map")
   expect not tab.is_checked("Route only") and tab.count(css(".node")) == 15
 }
@@ -224,7 +223,7 @@ test "Route only turns off when its lemma goes, and stays off if that number com
 test "Route only turns off when its lemma is combined away, and needs a lemma to be shown" {
   set_time_limit(2m)
   tab = open_map()
-  tab.store(:unsent, "board", json.encode(board_of(["checked 2", "", ""])))
+  store_board(tab, board_of(["checked 2", "", ""]))
   tab.click("Route only")
   tab.click("More for this lemma")
   tab.click("Duplicate of…")
@@ -236,7 +235,7 @@ test "Route only turns off when its lemma is combined away, and needs a lemma to
 
   var board = saved(tab)
   board.delete(1)
-  tab.store(:unsent, "board", json.encode(board))
+  store_board(tab, board)
   tab.click("Close")
   expect tab.is_disabled("Route only")
 }
@@ -244,7 +243,7 @@ test "Route only turns off when its lemma is combined away, and needs a lemma to
 test "Route only turns off when another board is opened" {
   set_time_limit(2m)
   tab = open_map()
-  tab.store(:unsent, "board", json.encode(board_of(["", ""])))
+  store_board(tab, board_of(["", ""]))
   tab.click("Route only")
   tab.click("File")
   tab.click("Load the example")
@@ -258,7 +257,7 @@ test "among 60 lemmas the route fits and can be read, however the map was zoomed
   for id in 16..=60 { _ = board.add("Side result {id}") }
   tab = open_map()
   tab.resize(1440, 900)
-  tab.store(:unsent, "board", json.encode(board))
+  store_board(tab, board)
   expect tab.bounding_box(css("#node-1 button")).width < F64(box_width) / 4.0
   for _ in 0..2 { tab.click("Zoom in") }
   tab.click("Route only")

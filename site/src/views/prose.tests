@@ -1,6 +1,6 @@
 // How wide an accent is drawn.
-import json
 import test_tabs { BoundingBox, BrowserTab, css, open_tab }
+import ../helpers/storing { open_board }
 import ../rules/boards { Board }
 import ../tex/symbols
 
@@ -82,12 +82,6 @@ const several = [
   `{\left(x\right)}`,
   `{a + b + c + d + e + f}`,
 ]
-
-fn open_board(board: Board) -> BrowserTab {
-  tab = open_tab("/")
-  tab.store(:unsent, "board", json.encode(board))
-  tab
-}
 
 test "every accent spans all that it's given, and over one symbol is the font's own" {
   set_time_limit(2m)

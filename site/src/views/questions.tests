@@ -3,6 +3,7 @@ import test_tabs { BrowserTab, css, open_tab, role, wait }
 import ../helpers/doing { open_finished_board, set_checked }
 import ../helpers/reading { banner, lane, stage_of, standings, verdict }
 import ../helpers/sketches { board_of }
+import ../helpers/storing { open_board, store_board, stored_text }
 
 with test_tabs
 
@@ -20,12 +21,12 @@ const false_statement = `$\psi(x) = x + O(\sqrt{x})$`
 test "a new claim takes back the checks of the old one, and the same claim keeps them" {
   set_time_limit(2m)
   tab = open_finished_board()
-  finished = tab.stored(:unsent, "board")
+  finished = stored_text(tab)
   reword(tab, 2, "Statement", false_statement)
   expect listed(tab) == ["“Newman's method” (L2)", "“Partial summation” (L1)"]
   tab.press("escape")
   expect listed(tab).is_empty() and tab.value("Statement") == false_statement
-  expect tab.stored(:unsent, "board") == finished
+  expect stored_text(tab) == finished
 
   tab.click("Save")
   tab.click("New claim")
@@ -37,7 +38,7 @@ test "a new claim takes back the checks of the old one, and the same claim keeps
   expect tab.count(css("#card-2 msqrt")) == 1
 
   tab.click("Undo")
-  expect tab.stored(:unsent, "board") == finished
+  expect stored_text(tab) == finished
   expect banner(tab) == "Prime number theorem, Established, No gaps ∎"
 
   reword(tab, 2, "Statement", false_statement)
@@ -90,8 +91,7 @@ test "an edit doesn't ask if it leaves the claim alone, or if nothing is at stak
 test "the name of a lemma that has no statement is its claim" {
   var board = board_of(["checked"])
   board.change(1, it => it.title = "Key bound")
-  tab = open_tab("/")
-  tab.store(:unsent, "board", json.encode(board))
+  tab = open_board(board)
   reword(tab, 1, "Name", "Sharper bound")
   expect listed(tab) == ["“checked” (L1)"]
   tab.click("New claim")
@@ -125,16 +125,16 @@ test "pressing Enter twice gives neither answer, and the form gets the focus bac
 
 test "an answer isn't taken for a lemma that another tab has changed while it was asking" {
   (tab, is_heard) = (open_tab("/"), each(true, false))
-  tab.store(:unsent, "board", json.encode(board_of(["checked"])))
+  store_board(tab, board_of(["checked"]))
   reword(tab, 1, "Name", "Mine")
 
   // The second change comes after the person has agreed to save over the first.
   for row in ["checked, given", "checked, given, refuted"] {
     var board = board_of([row])
     board.change(1, it => it.title = "checked")
-    tab.store(:unsent, "board", json.encode(board), is_heard: is_heard)
+    store_board(tab, board, is_heard: is_heard)
     tab.click("Same claim")
-    expect tab.stored(:unsent, "board") == json.encode(board) and listed(tab).is_empty()
+    expect stored_text(tab) == json.encode(board) and listed(tab).is_empty()
     expect tab.has_text(css("dialog .alert"), "Another tab has changed L1 since you saw it.")
     tab.click("Save anyway")
   }
@@ -145,17 +145,11 @@ test "an answer isn't taken for a lemma that another tab has changed while it wa
 }
 
 test "a new claim goes by the board as it's saved, even if this tab hasn't heard of it" {
-  tab = open_tab("/")
-  tab.store(:unsent, "board", json.encode(board_of(["", "checked 1", "written 1"])))
+  tab = open_board(board_of(["", "checked 1", "written 1"]))
   reword(tab, 1, "Name", "Mine")
-  tab.store(:unsent, "board", json.encode(board_of(["", "written 1", "written 1"])))
+  store_board(tab, board_of(["", "written 1", "written 1"]))
   expect tab.has_text(css(".question"), "nothing is at stake now")
-  tab.store(
-    :unsent,
-    "board",
-    json.encode(board_of(["", "written 1", "checked 1"])),
-    is_heard: false,
-  )
+  store_board(tab, board_of(["", "written 1", "checked 1"]), is_heard: false)
   tab.click("New claim")
   expect lane(tab, "Written") == "L2 L3" and banner(tab).starts_with("Mine")
 }
@@ -218,15 +212,14 @@ test "adding an assumption doesn't ask, and nor does taking one off and choosing
 
 test "it asks too when the argument is saved beside one that another tab has changed" {
   var board = board_of(["checked 2", ""])
-  tab = open_tab("/")
-  tab.store(:unsent, "board", json.encode(board))
+  tab = open_board(board)
   tab.click("More for checked 2")
   tab.click("Edit argument")
   tab.click(css(".chip-remove"))
   board.change(1, it => it.arguments[0].assumes = [])
   board.change(1, it => it.arguments[0].stage = :sketched)
   board.delete(2)
-  tab.store(:unsent, "board", json.encode(board))
+  store_board(tab, board)
   tab.click("Save anyway")
   expect listed(tab) == ["L2 (deleted)"]
   tab.click("Back to Written")
@@ -235,8 +228,7 @@ test "it asks too when the argument is saved beside one that another tab has cha
 
 test "a question with 200 arguments at stake lists them all, and can be answered" {
   set_time_limit(2m)
-  tab = open_tab("/")
-  tab.store(:unsent, "board", json.encode(board_of(["checked"] + List.filled(199, "checked 1"))))
+  tab = open_board(board_of(["checked"] + List.filled(199, "checked 1")))
   reword(tab, 1, "Name", "Mine")
   expect listed(tab).size == 200
   expect 0.0 < tab.bounding_box(css(".question h2")).y and tab.bounding_box("New claim").y < 760.0

@@ -5,7 +5,7 @@ import ../helpers/examples { example_board, finished_board, with_checked }
 import ../helpers/reading { standings }
 import ../helpers/reviewing { chosen, forecast, offer, review }
 import ../helpers/sketches { board_of }
-import ../helpers/storing { saved }
+import ../helpers/storing { saved, store_board, stored_text }
 import ../rules/boards { Board }
 import ../rules/lemmas { Argument, Id, Lemma, Stage }
 
@@ -17,7 +17,7 @@ test "a file that Open refuses is refused here too, and changes nothing" {
   dangling = json.encode(board_of(["checked 2", ""])).replace("[2]", "[3]")
   offer(tab, each(Text("hello"), dangling, Text(`{"lemmas":[],"next_id":9223372036854775807}`)))
   expect tab.has_text(css(".toast"), "That file isn't a board") and tab.count(css("dialog")) == 0
-  expect tab.is_disabled("Undo") and tab.stored(:unsent, "board") is none
+  expect tab.is_disabled("Undo") and stored_text(tab) is none
 }
 
 test "a review that's dismissed changes nothing, and nor does one that keeps all of mine" {
@@ -115,7 +115,7 @@ test "a change that this tab hadn't heard of starts the review again, in place o
   set_time_limit(2m)
   tab = review(example_board(), finished_board())
   tab.click("Take their progress")
-  tab.store(:unsent, "board", json.encode(with_checked([3])), is_heard: false)
+  store_board(tab, with_checked([3]), is_heard: false)
   tab.click("Merge")
   expect tab.is_visible(restarted) and saved(tab) == with_checked([3])
   expect chosen(tab) == ["L2 “Newman's method”: Mine", "L4 “Contour integral”: Mine"]
@@ -126,11 +126,11 @@ test "a review begins from the newest board, and asks its doubts again when it r
   var renamed = example_board()
   renamed.change(5, it => it.title = "Chebyshev")
   tab = open_tab("/")
-  tab.store(:unsent, "board", json.encode(renamed), is_heard: false)
+  store_board(tab, renamed, is_heard: false)
   offer(tab, json.encode(example_board()))
   tab.click("Their words")
   expect tab.is_enabled("Merge") and not tab.is_visible(restarted)
-  tab.store(:unsent, "board", json.encode(renamed.with_refuted(7, true)))
+  store_board(tab, renamed.with_refuted(7, true))
   expect tab.is_disabled("Merge") and tab.count(css(".doubt :checked")) == 0
 }
 

@@ -1,8 +1,7 @@
 // Tries each kind of edit in the forms, and compares what's saved with a plain model.
-import json
-import test_tabs { css, open_tab, role }
+import test_tabs { css, role }
 import ../helpers/sketches { Entries, SmallId, board_of, generated_board }
-import ../helpers/storing { saved }
+import ../helpers/storing { open_board, saved, store_board }
 import ../rules/boards { Board }
 import ../rules/lemmas { Argument, Id, Lemma, Stage }
 
@@ -71,12 +70,11 @@ test "nothing that was vouched for outlives a change of claim, unless the person
   board.change(id, it => it = Lemma { ..it, title: "Bound", statement })
   was = copy (board.get(id) else panic("the board has six lemmas"))
   _ = early.put(was)
-  tab = open_tab("/")
-  tab.store(:unsent, "board", json.encode(early))
+  tab = open_board(early)
   tab.click("Open L{id}")
   tab.click("Edit lemma")
   tab.type(typing.field, typing.text)
-  tab.store(:unsent, "board", json.encode(board), is_heard: is_heard)
+  store_board(tab, board, is_heard: is_heard)
   tab.click("Save")
 
   now = typing.applied_to(was)
@@ -125,8 +123,7 @@ test "an argument stays checked without an assumption that it had only if the pe
   stays_checked = before == :checked and after == :checked
   reply = if stays_checked { each(Reply.all) } else { Reply.keep }
   board = board_of(["{before.name} 2 3, checked 2", "given", "given", "given"])
-  tab = open_tab("/")
-  tab.store(:unsent, "board", json.encode(board))
+  tab = open_board(board)
   for picking in pickings {
     tab.click("More for {before.name} 2 3")
     tab.click("Edit argument")
