@@ -1,6 +1,7 @@
 // Each question that changes the board, answered after each thing that another tab may have done.
 // A merge's review starts again instead, which is tested in review.tests.
 import test_tabs { BrowserTab, css, open_tab, role }
+import ./helpers/doing { click_all }
 import ./helpers/meddling { Meddling }
 import ./helpers/sketches { board_of }
 import ./helpers/storing { saved, store_board }
@@ -34,33 +35,28 @@ table is_stopped(question: Question, change: Meddling) -> Bool {
   _                | _                                         => change.is_to_lemma
 }
 
-fn choose_from_menu(tab: BrowserTab, menu: Str, item: Str) {
-  tab.click(menu)
-  tab.click(item)
-}
-
 fn ask(tab: BrowserTab, question: Question) {
   match question {
     :which_argument | :which_assumes_nothing | :which_is_new =>
-      choose_from_menu(tab, "More for this lemma", role(:menuitemradio, "Checked"))
+      click_all(tab, ["More for this lemma", role(:menuitemradio, "Checked")])
     :same_claim => {
       tab.click("Edit lemma")
       tab.type("Statement", "Mine")
       tab.click("Save")
     }
     :still_checked => {
-      choose_from_menu(tab, "More for checked 2", "Edit argument")
+      click_all(tab, ["More for checked 2", "Edit argument"])
       tab.click(css(".chip-remove"))
       tab.click("Save")
     }
-    :delete_lemma => choose_from_menu(tab, "More for this lemma", "Delete lemma")
-    :delete_argument => choose_from_menu(tab, "More for sketched 2", "Delete argument")
+    :delete_lemma => click_all(tab, ["More for this lemma", "Delete lemma"])
+    :delete_argument => click_all(tab, ["More for sketched 2", "Delete argument"])
     :combine => {
-      choose_from_menu(tab, "More for this lemma", "Duplicate of…")
+      click_all(tab, ["More for this lemma", "Duplicate of…"])
       tab.type("The card that stays", "L3")
       tab.press("enter")
     }
-    :replace => choose_from_menu(tab, "File", "New board")
+    :replace => click_all(tab, ["File", "New board"])
   }
 }
 

@@ -1,17 +1,10 @@
-import test_tabs { BrowserTab, css, open_tab }
-import ./helpers/doing { drag_to }
+import test_tabs { css, open_tab }
+import ./helpers/doing { drag_to, give_file }
 import ./helpers/reading { banner, lane }
 import ./helpers/sketches { board_of }
 import ./helpers/storing { store_board, store_text }
 
 with test_tabs
-
-fn open_text(tab: BrowserTab, text: Str) {
-  tab.click("File")
-  tab.click("Open…")
-  tab.add_file("board.json", "application/json", text.bytes)
-  tab.drop_files(css(".drop-zone"), ["board.json"])
-}
 
 test "the first lemma on a new board is its main theorem" {
   tab = open_tab("/")
@@ -44,20 +37,20 @@ test "a downloaded board opens in another browser" {
   tab.click("File")
   tab.click("Download")
   other = open_tab("/", browser: "colleague")
-  open_text(other, tab.downloads()[0].text())
+  give_file(other, "Open…", tab.downloads()[0].text())
   expect banner(other) == "Prime number theorem, Proof sketched, 2 gaps left"
 }
 
 test "a file that isn't a whole board is refused, and changes nothing" {
   tab = open_tab("/")
   dangling = json.encode(board_of(["checked 2", ""])).replace("[2]", "[3]")
-  open_text(tab, each(Text("hello"), Text(`{}`), dangling))
+  give_file(tab, "Open…", each(Text("hello"), Text(`{}`), dangling))
   expect tab.has_text(css(".toast"), "That file isn't a board") and tab.is_disabled("Undo")
 }
 
 test "an argument from a file can be edited even if it assumes itself, or one lemma twice" {
   tab = open_tab("/")
-  open_text(tab, json.encode(board_of(["checked 1 2 2", "given"])))
+  give_file(tab, "Open…", json.encode(board_of(["checked 1 2 2", "given"])))
   expect banner(tab) == "checked 1 2 2, Unproved, 1 gap left"
   tab.click("More for checked 1 2 2")
   tab.click("Edit argument")
@@ -94,7 +87,7 @@ test "work that this tab hasn't heard of isn't replaced without asking" {
 
 test "a file that has no numbers left for new lemmas is refused" {
   tab = open_tab("/")
-  open_text(tab, `{"lemmas":[],"next_id":9223372036854775807}`)
+  give_file(tab, "Open…", `{"lemmas":[],"next_id":9223372036854775807}`)
   expect tab.count(css(".toast"), showing: "That file isn't a board") == 1
   expect tab.is_disabled("Undo")
 }

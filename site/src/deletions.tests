@@ -1,5 +1,6 @@
 import json
 import test_tabs { BrowserTab, css, open_tab, wait }
+import ./helpers/doing { choose_for, click_all }
 import ./helpers/reading { lane, verdict }
 import ./helpers/sketches { board_of }
 import ./helpers/storing { open_board, store_board, stored_text }
@@ -7,15 +8,7 @@ import ./helpers/storing { open_board, store_board, stored_text }
 with test_tabs
 
 fn delete_argument(tab: BrowserTab, id: Int, title: Str) {
-  tab.click("Open L{id}")
-  tab.click("More for {title}")
-  tab.click("Delete argument")
-}
-
-fn delete_lemma(tab: BrowserTab, id: Int) {
-  tab.click("Open L{id}")
-  tab.click("More for this lemma")
-  tab.click("Delete lemma")
+  click_all(tab, ["Open L{id}", "More for {title}", "Delete argument"])
 }
 
 test "deleting an argument asks first, by its name" {
@@ -33,19 +26,19 @@ test "deleting an argument asks first, by its name" {
 
 test "deleting a lemma asks first, and says how many arguments go with it" {
   tab = open_tab("/")
-  delete_lemma(tab, 1)
+  choose_for(tab, 1, "Delete lemma")
   expect tab.is_visible("Delete L1, “Prime number theorem”?")
   expect tab.is_visible("1 argument goes with it.")
   tab.press("escape")
   expect lane(tab, "Checked") == "L1 L5 L8 L10" and tab.is_disabled("Undo")
-  delete_lemma(tab, 1)
+  choose_for(tab, 1, "Delete lemma")
   tab.click("Delete")
   expect lane(tab, "Checked") == "L5 L8 L10" and tab.is_visible("L1 was deleted.")
 }
 
 test "a lemma that another assumes is refused, with no question" {
   tab = open_tab("/")
-  delete_lemma(tab, 2)
+  choose_for(tab, 2, "Delete lemma")
   expect tab.is_visible("L2 can't be deleted while it's assumed by L1 and L6.")
   expect tab.count(css("dialog")) == 0 and tab.is_disabled("Undo")
 }
@@ -53,13 +46,18 @@ test "a lemma that another assumes is refused, with no question" {
 test "every argument is counted, even one that's only an idea" {
   (row, count) = each(("", "No arguments go"), ("conjectured, checked 1", "2 arguments go"))
   tab = open_board(board_of([row]))
-  delete_lemma(tab, 1)
+  choose_for(tab, 1, "Delete lemma")
   expect tab.is_visible("{count} with it.")
 }
 
 test "a stray Enter deletes nothing" {
   tab = open_tab("/")
-  if each(true, false) { delete_lemma(tab, 1) } else { delete_argument(tab, 4, "Contour integral") }
+  if each(true, false) {
+    choose_for(tab, 1, "Delete lemma")
+  } else {
+    delete_argument(tab, 4, "Contour integral")
+  }
+
   wait(1s)
   tab.press("enter")
   expect tab.count(css("dialog")) == 0 and tab.is_disabled("Undo")
@@ -92,7 +90,7 @@ test "a yes doesn't delete what another tab has changed or assumed while it was 
   )
   var board = board_of(["sketched", "sketched"])
   tab = open_board(board)
-  if is_lemma { delete_lemma(tab, 1) } else { delete_argument(tab, 1, "sketched") }
+  if is_lemma { choose_for(tab, 1, "Delete lemma") } else { delete_argument(tab, 1, "sketched") }
   board.change(id, it => it.arguments[0] = argument)
   store_board(tab, board, is_heard: each(true, false))
   tab.click("Delete")

@@ -1,5 +1,6 @@
 import json
 import test_tabs { BrowserTab, css, open_tab, role }
+import ./helpers/doing { choose_for }
 import ./helpers/reading { banner, lane }
 import ./helpers/sketches { board_of }
 import ./helpers/storing { open_board, store_board }
@@ -31,9 +32,7 @@ test "a board of 200 lemmas can be worked on" with test_tabs {
 test "on a board of 200 lemmas, two can be combined, and a route drawn by itself" with test_tabs {
   set_time_limit(2m)
   tab = open_board(long_chain(200))
-  tab.click("Open L100")
-  tab.click("More for this lemma")
-  tab.click("Duplicate of…")
+  choose_for(tab, 100, "Duplicate of…")
   expect tab.count(css(".duplicate [role=option]")) == 199
   tab.type("The card that stays", "L200")
   tab.press("enter")

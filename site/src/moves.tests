@@ -1,5 +1,5 @@
 import test_tabs { css, open_tab }
-import ./helpers/doing { drag_to, hold_over }
+import ./helpers/doing { choose_for, drag_to, hold_over }
 import ./helpers/reading { lane, verdict }
 
 with test_tabs
@@ -65,8 +65,6 @@ test "reordering a lane changes no standing" {
 
 test "a card can be moved from its menu" {
   tab = open_tab("/")
-  tab.click("Open L7")
-  tab.click("More for this lemma")
-  tab.click(css("[role=menuitemradio]", text: "Given"))
+  choose_for(tab, 7, css("[role=menuitemradio]", text: "Given"))
   expect verdict(tab, 8) == "Established: By “Stieltjes' route”"
 }

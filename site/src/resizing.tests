@@ -1,6 +1,7 @@
 // Below 1200 pixels the details are a drawer, which mustn't open over what the person is doing.
 import json
 import test_tabs { BrowserTab, css, open_tab, role }
+import ./helpers/doing { click_all }
 import ./helpers/examples { example_board, finished_board }
 import ./helpers/reading { standings }
 import ./helpers/reviewing { chosen, offer }
@@ -78,10 +79,6 @@ type Front =
 
 // Whether it's opened from the details, which are all that can be reached while they're a drawer.
 fn Front.is_in_details(self) -> Bool { self is not (:replace | :open_file | :review) }
-
-fn click_all(tab: BrowserTab, targets: [Str]) {
-  for target in targets { tab.click(target) }
-}
 
 // L3 is open. Something is typed or chosen, wherever it can be.
 fn bring_up(tab: BrowserTab, front: Front) {

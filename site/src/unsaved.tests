@@ -1,6 +1,7 @@
 // A tab whose save has failed, beside another that goes on saving.
 import random
 import test_tabs { BrowserTab, css, open_tab }
+import ./helpers/doing { add_lemma, refute }
 import ./helpers/reading { lane }
 import ./helpers/reviewing { offer }
 import ./helpers/sketches { board_of }
@@ -11,12 +12,6 @@ import ./rules/lemmas { Stage }
 with test_tabs
 
 const way_out = "Another tab has saved since, so they can't be saved here. Download the board, reload this page, and merge the download from File."
-
-fn add_lemma(tab: BrowserTab, name: Str) {
-  tab.click("New lemma")
-  tab.type("Name", name)
-  tab.click("Save")
-}
 
 fn with_mine_unsaved() -> BrowserTab {
   tab = open_tab("/")
@@ -34,7 +29,7 @@ test "after a failed save, Undo leaves another tab's work, and a merge brings bo
   tab = with_mine_unsaved()
   other = open_tab("/")
   add_lemma(other, "Theirs")
-  for target in ["Open L7", "What if it's false?", "Refute it"] { other.click(target) }
+  refute(other, 7)
   theirs = saved(other)
   tab.press("ctrl+z")
   expect saved(tab) == theirs and added(tab) == ["Mine"] and added(other) == ["Theirs"]

@@ -2,14 +2,10 @@
 import json
 import test_tabs { BrowserTab, css }
 import ../rules/boards { Board }
+import ./doing { give_file }
 import ./storing { open_board }
 
-pub fn offer(tab: BrowserTab, text: Str) {
-  tab.click("File")
-  tab.click("Merge…")
-  tab.add_file("theirs.json", "application/json", text.bytes)
-  tab.drop_files(css(".drop-zone"), ["theirs.json"])
-}
+pub fn offer(tab: BrowserTab, text: Str) { give_file(tab, "Merge…", text) }
 
 pub fn review(mine: Board, theirs: Board) -> BrowserTab {
   tab = open_board(mine)

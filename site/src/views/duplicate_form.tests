@@ -1,4 +1,5 @@
 import test_tabs { BrowserTab, css, open_tab, role }
+import ../helpers/doing { add_lemma, ask_to_combine, choose_for, combine, refute }
 import ../helpers/examples { example_board, finished_board }
 import ../helpers/reading { banner, lane, standings, verdict }
 import ../helpers/sketches { board_of }
@@ -15,23 +16,6 @@ fn with_l16(title: Str, notes: Str = "") -> Board {
   var board = example_board()
   _ = board.add(title, notes: notes)
   board
-}
-
-fn begin(tab: BrowserTab, duplicate: Id) {
-  tab.click("Open L{duplicate}")
-  tab.click("More for this lemma")
-  tab.click("Duplicate of…")
-}
-
-fn pick(tab: BrowserTab, duplicate: Id, kept: Id) {
-  begin(tab, duplicate)
-  tab.type(field, "L{kept}")
-  tab.press("enter")
-}
-
-fn combine(tab: BrowserTab, duplicate: Id, kept: Id) {
-  pick(tab, duplicate, kept)
-  tab.click("Combine")
 }
 
 fn offered(tab: BrowserTab) -> Text { tab.texts(css("[role=option] .label")).join(" ") }
@@ -67,9 +51,7 @@ test "a mistyped assumption is combined in one step of Undo, and its number isn'
   tab.click("Undo")
   expect saved(tab) == before
   tab.click("Redo")
-  tab.click("New lemma")
-  tab.type("Name", "Next")
-  tab.click("Save")
+  add_lemma(tab, "Next")
   expect shown(tab) == "L17 Next"
 }
 
@@ -125,7 +107,7 @@ test "a refutation carries over with its notes, and refutes nothing else" {
 test "the card that stays is found by name or number, and both are typeset" {
   set_time_limit(2m)
   tab = open_board(with_l16(`PNT for $\pi$`))
-  begin(tab, 16)
+  choose_for(tab, 16, "Duplicate of…")
   expect offered(tab) == List.filled_by(15, at => "L{at + 1}").join(" ")
   for (query, found) in [
     ("L1", "L1 L10 L11 L12 L13 L14 L15"),
@@ -148,7 +130,7 @@ test "the card that stays is found by name or number, and both are typeset" {
 
 test "a board's only card has nothing to be a duplicate of" {
   tab = open_board(board_of(["sketched"]))
-  begin(tab, 1)
+  choose_for(tab, 1, "Duplicate of…")
   tab.press("enter")
   expect tab.is_visible("There's no other card on this board.") and offered(tab) == ""
 }
@@ -158,10 +140,10 @@ test "Cancel, Escape and a second Enter change nothing" {
   board = with_l16("PNT")
   tab = open_board(board)
   if each(true, false) {
-    pick(tab, 16, 1)
+    ask_to_combine(tab, 16, 1)
     tab.press("enter")
   } else {
-    begin(tab, 16)
+    choose_for(tab, 16, "Duplicate of…")
     tab.type(field, "prime")
   }
 
@@ -195,7 +177,7 @@ test "on a phone the question fits, even with long words" {
   _ = board.add("{"M".repeat(90)} ${"x + ".repeat(40)}y$")
   tab = open_board(board)
   tab.resize(width, height)
-  begin(tab, 16)
+  choose_for(tab, 16, "Duplicate of…")
   expect not tab.overflows_horizontally(css(".duplicate"))
   tab.click(css("[role=option]:last-child"))
   expect not tab.overflows_horizontally(css(".duplicate"))
@@ -206,11 +188,9 @@ test "on a phone the question fits, even with long words" {
 test "nothing is combined with a card that a second tab refutes meanwhile" {
   set_time_limit(2m)
   tab = open_board(with_l16("Prime gaps"))
-  pick(tab, 16, 12)
+  ask_to_combine(tab, 16, 12)
   other = open_tab("/")
-  other.click("Open L12")
-  other.click("What if it's false?")
-  other.click("Refute it")
+  refute(other, 12)
   theirs = saved(other)
   tab.click("Combine")
   expect tab.is_visible("Another tab has changed L12 since you saw it, so nothing was combined.")
@@ -225,7 +205,7 @@ test "nothing is combined if either card has changed or gone, even where this ta
   set_time_limit(2m)
   var board = board_of(["sketched", "written"])
   tab = open_board(board)
-  pick(tab, 2, 1)
+  ask_to_combine(tab, 2, 1)
   (id, is_deleted) = (each(1, 2), each(true, false))
   if is_deleted { board.delete(id) } else { board.change(id, it => it.notes = "Sharper.") }
   store_board(tab, board, is_heard: each(true, false))
@@ -238,7 +218,7 @@ test "the search follows another tab, and the duplicate has to be as it was at t
   set_time_limit(2m)
   var board = board_of(["sketched", "written", "checked"])
   tab = open_board(board)
-  begin(tab, 3)
+  choose_for(tab, 3, "Duplicate of…")
   board.delete(1)
   board.change(3, it => it.title = "Sharper")
   store_board(tab, board)
@@ -252,7 +232,7 @@ test "an argument that another tab bases on the duplicate meanwhile assumes the 
   set_time_limit(2m)
   var board = board_of(["given", "", ""])
   tab = open_board(board)
-  pick(tab, 2, 1)
+  ask_to_combine(tab, 2, 1)
   board.change(3, it => it.record(Argument { title: "Theirs", stage: :checked, assumes: [2] }))
   store_board(tab, board, is_heard: each(true, false))
   tab.click("Combine")
@@ -264,7 +244,7 @@ test "an argument that another tab bases on the duplicate meanwhile assumes the 
 test "the question names each argument that will be circular, and none of them proves anything" {
   set_time_limit(2m)
   tab = open_tab("/")
-  pick(tab, 9, 8)
+  ask_to_combine(tab, 9, 8)
   expect tab.texts(css(".duplicate li")) == ["“From the error term”", "“Explicit formula”"]
   tab.click("Pick another")
   tab.click(role(:option, "L12 Cramér's conjecture"))

@@ -1,19 +1,8 @@
-import test_tabs { BrowserTab, css, open_tab }
+import test_tabs { css, open_tab }
+import ../helpers/doing { add_lemma, choose_for }
 import ../helpers/reading { banner, lane, verdict }
 
 with test_tabs
-
-fn add_lemma(tab: BrowserTab, name: Str) {
-  tab.click("New lemma")
-  tab.type("Name", name)
-  tab.click("Save")
-}
-
-fn choose_for(tab: BrowserTab, id: Int, item: Str) {
-  tab.click("Open L{id}")
-  tab.click("More for this lemma")
-  tab.click(item)
-}
 
 test "a new lemma is a conjecture, and is still there after a reload" {
   tab = open_tab("/")

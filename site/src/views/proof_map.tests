@@ -1,4 +1,5 @@
 import test_tabs { BrowserTab, css, open_tab, wait }
+import ../helpers/doing { refute_shown }
 import ../helpers/examples { example_board }
 import ../helpers/sketches { board_of }
 import ../helpers/storing { saved, store_board, stored_text }
@@ -197,8 +198,7 @@ test "Route only follows its lemma's best route when that changes" {
   tab = open_map()
   tab.click("Route only")
   tab.click(css("#node-5 button"))
-  tab.click("What if it's false?")
-  tab.click("Refute it")
+  refute_shown(tab)
   expect boxes(tab) == "L1 L2 L6 L7" and tab.count(css(".knot")) == 3
   expect is_wired(tab, "#knot-2-1", 6) and is_wired(tab, "#knot-6-1", 7)
   tab.click("Undo")

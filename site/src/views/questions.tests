@@ -1,18 +1,11 @@
 import json
 import test_tabs { BrowserTab, css, open_tab, role, wait }
-import ../helpers/doing { open_finished_board, set_checked }
+import ../helpers/doing { open_finished_board, reword, set_checked }
 import ../helpers/reading { banner, lane, stage_of, standings, verdict }
 import ../helpers/sketches { board_of }
 import ../helpers/storing { open_board, store_board, stored_text }
 
 with test_tabs
-
-fn reword(tab: BrowserTab, id: Int, field: Str, text: Str) {
-  tab.click("Open L{id}")
-  tab.click("Edit lemma")
-  tab.type(field, text)
-  tab.click("Save")
-}
 
 fn listed(tab: BrowserTab) -> List<Text> { tab.texts(css(".question li")) }
 

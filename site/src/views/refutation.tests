@@ -1,5 +1,5 @@
 import test_tabs { BrowserTab, css, open_tab }
-import ../helpers/doing { drag_to, hold_over }
+import ../helpers/doing { drag_to, hold_over, refute }
 import ../helpers/reading { banner, lane, rows, verdict }
 
 with test_tabs
@@ -44,9 +44,7 @@ test "supposing changes nothing, and ends when another card is opened" {
 
 test "withdrawing a refutation puts everything back" {
   tab = open_tab("/")
-  tab.click("Open L14")
-  tab.click("What if it's false?")
-  tab.click("Refute it")
+  refute(tab, 14)
   expect banner(tab) == "Prime number theorem, Rests on hope, 3 gaps left"
   tab.click("Withdraw the refutation")
   expect verdict(tab, 14) == "Given" and tagged(tab, "falls").is_empty()

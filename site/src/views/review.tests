@@ -1,6 +1,6 @@
 import json
 import test_tabs { BrowserTab, css, open_tab }
-import ../helpers/doing { set_checked }
+import ../helpers/doing { refute, set_checked }
 import ../helpers/examples { example_board, finished_board, with_checked }
 import ../helpers/reading { standings }
 import ../helpers/reviewing { chosen, forecast, offer, review }
@@ -98,9 +98,7 @@ test "a circle that only the merge closes is foreseen, and a second tab's work i
   expect forecast(tab).is_empty()
 
   other = open_tab("/")
-  other.click("Open L5")
-  other.click("What if it's false?")
-  other.click("Refute it")
+  refute(other, 5)
   expect tab.is_visible(restarted) and tab.is_focused(css(".review h2"))
   expect chosen(tab) == ["L5 Refutation: Mine"]
 

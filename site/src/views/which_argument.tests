@@ -1,6 +1,6 @@
 // "Which argument…?" beside a second tab. With one tab, it's tested in moves.tests.
 import test_tabs { BrowserTab, css, open_tab }
-import ../helpers/doing { drag_to }
+import ../helpers/doing { drag_to, refute, reword }
 import ../helpers/reading { banner, standings }
 import ../helpers/storing { saved }
 
@@ -15,12 +15,6 @@ fn ask_beside_another() -> (BrowserTab, BrowserTab) {
 }
 
 fn pick_the_trick(tab: BrowserTab) { tab.click(css(".choice", showing: "The 3-4-1 trick")) }
-
-fn refute(tab: BrowserTab, id: Int) {
-  tab.click("Open L{id}")
-  tab.click("What if it's false?")
-  tab.click("Refute it")
-}
 
 test "an answer leaves a refutation that another tab made meanwhile, until the card is dragged again" {
   set_time_limit(2m)
@@ -46,10 +40,7 @@ test "an answer checks nothing if another tab has restated the lemma, or what th
   set_time_limit(2m)
   (tab, other) = ask_beside_another()
   id = each(3, 14)
-  other.click("Open L{id}")
-  other.click("Edit lemma")
-  other.type("Statement", "1 = 2")
-  other.click("Save")
+  reword(other, id, "Statement", "1 = 2")
   if id == 14 { other.click("Same claim") }
   theirs = saved(other)
   pick_the_trick(tab)
