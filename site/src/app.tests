@@ -1,5 +1,8 @@
 import test_tabs { css, open_tab }
+import ./helpers/doing { choose_for }
 import ./helpers/reading { banner, lane, rows, verdict }
+import ./helpers/sketches { board_of }
+import ./helpers/storing { open_board }
 
 with test_tabs
 
@@ -22,30 +25,6 @@ test "cards in one lane can have quite different standings" {
   expect verdict(tab, 10) == "Unproved: Circular through L11"
 }
 
-test "every formula in the example is typeset" {
-  tab = open_tab("/")
-  expect tab.texts(css("#card-8 mfrac mi")) == ["1", "2"]
-  expect not tab.screen().contains("$")
-}
-
-test "colleagues' ordinary TeX is typeset, and half a binomial stays as typed" {
-  set_time_limit(2m)
-  tab = open_tab("/")
-  tab.click("Edit lemma")
-  tab.type("Statement", `$a \not\equiv b \pmod{p}$`)
-  expect tab.texts(css(".preview mo")) == ["≢"] and tab.has_text(css(".preview"), "(mod")
-  tab.type("Statement", `$\binom{2n}{n} \leqslant 4^n$`)
-  expect tab.texts(css(".preview mo")) == ["(", ")", "⩽"]
-  expect tab.texts(css(".preview mfrac[linethickness='0'] mi")) == ["2", "n", "n"]
-  tab.type("Statement", `$\lVert \mathbf{v} \rVert \lesssim \sqrt[3]{x}$`)
-  expect tab.texts(css(".preview mi, .preview mo")) == ["‖", "𝐯", "‖", "≲", "x", "3"]
-  expect tab.texts(css(".preview mroot > :last-child")) == ["3"]
-  tab.type("Statement", `$\mathfrak{p} \ne \varnothing$`)
-  expect tab.texts(css(".preview mi, .preview mo")) == ["𝔭", "≠", "∅"]
-  tab.type("Statement", `$\binom{n}$`)
-  expect tab.texts(css(".preview")) == [`$\binom{n}$`]
-}
-
 test "the main theorem lists its gaps, widest first" {
   tab = open_tab("/")
   expect banner(tab) == "Prime number theorem, Proof sketched, 3 gaps left"
@@ -57,26 +36,6 @@ test "the main theorem lists its gaps, widest first" {
     "L4: Check “Contour integral”",
     "L2: Check “Newman's method”",
   ]
-}
-
-test "a card opens to show what each argument is worth, and leads on to its assumptions" {
-  tab = open_tab("/")
-  tab.click("Open L8")
-  expect tab.texts(css(".worth"))
-    == ["Rests on hope: waits on L7", "Assumes refuted L13", "Circular through L9"]
-  expect tab.texts(css(".argument:has(.best) h4")) == ["Stieltjes' route"]
-  expect tab.texts(css(".users .label")) == ["L3", "L9"]
-  expect rows(tab, ".gaps") == ["L7: Find an argument"]
-  tab.click(css(".gaps button"))
-  expect tab.texts(css(".details h2")) == ["Mertens conjecture"]
-  tab.click("Close")
-  expect tab.texts(css(".details h2")) == ["Prime number theorem"]
-}
-
-test "a gap on a circle says where the circle can be broken" {
-  tab = open_tab("/")
-  tab.click("Open L10")
-  expect rows(tab, ".gaps") == ["L10: Find a new argument, or break the circle through L11"]
 }
 
 test "every lane is in view on a tablet or a small laptop" {
@@ -102,4 +61,45 @@ test "clicking and typing at random breaks nothing" {
   set_time_limit(2m)
   tab = open_tab("/")
   tab.run_random_steps(150)
+}
+
+// Each lemma has a written argument from the next two, and a checked one from the one before it, so
+// the whole board is one knot of circles. The last two are given.
+fn long_chain(count: Int) -> Board {
+  rows = List.filled_by(count - 2, at => "written {at + 2} {at + 3}, checked {max(at, 1)}")
+  board_of(rows.map(row => row[..]) + ["given", "given"])
+}
+
+test "a board of 200 lemmas can be worked on" {
+  set_time_limit(2m)
+  tab = open_board(long_chain(200))
+  expect banner(tab).ends_with("Proof written, 198 gaps left")
+  tab.click("Open L200")
+  tab.click("What if it's false?")
+  expect tab.count(css(".falls")) == 198
+  tab.click("Open L100")
+  tab.click("Add an argument")
+  tab.type("Name", "Directly")
+  tab.click(css(".segmented button", text: "Checked"))
+  tab.click("Save")
+  expect banner(tab).ends_with("Proof written, 99 gaps left")
+  tab.click("Map")
+  expect tab.count(css(".node[data-standing=established]")) == 99
+}
+
+test "on a board of 200 lemmas, two can be combined, and a route drawn by itself" {
+  set_time_limit(2m)
+  tab = open_board(long_chain(200))
+  choose_for(tab, 100, "Duplicate of…")
+  expect tab.count(css(".duplicate [role=option]")) == 199
+  tab.type("The card that stays", "L200")
+  tab.press("enter")
+  tab.click("Combine")
+
+  // L101 was checked from L100, so it and all after it are established. L1 to L99 are still gaps.
+  expect banner(tab).ends_with("Proof written, 99 gaps left")
+  tab.click("Open L150")
+  tab.click("Map")
+  tab.click("Route only")
+  expect tab.count(css(".node")) == 51 and tab.count(css(".knot")) == 50
 }

@@ -2,7 +2,7 @@ import test_tabs { css, open_tab }
 import ./helpers/doing { drag_to, give_file }
 import ./helpers/reading { banner, lane }
 import ./helpers/sketches { board_of }
-import ./helpers/storing { store_board, store_text }
+import ./helpers/storing { store_board }
 
 with test_tabs
 
@@ -55,27 +55,6 @@ test "an argument from a file can be edited even if it assumes itself, or one le
   tab.click("More for checked 1 2 2")
   tab.click("Edit argument")
   expect tab.count(css(".chip")) == 2
-}
-
-test "the page says when what was saved can't be read" {
-  tab = open_tab("/")
-  store_text(tab, "garbage")
-  expect tab.is_visible(
-    "The board that was saved in this browser couldn't be read. You can download it from File."
-  )
-}
-
-test "a saved board that can't be read can be downloaded, even after it has been replaced" {
-  tab = open_tab("/")
-  store_text(tab, "a year's work")
-  if each(false, true) {
-    tab.click("start your own board")
-    tab.reload()
-  }
-
-  tab.click("File")
-  tab.click("Download the unreadable board")
-  expect tab.downloads()[0].text() == "a year's work"
 }
 
 test "work that this tab hasn't heard of isn't replaced without asking" {

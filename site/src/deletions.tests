@@ -96,3 +96,12 @@ test "a yes doesn't delete what another tab has changed or assumed while it was 
   tab.click("Delete")
   expect stored_text(tab) == json.encode(board) and tab.is_visible(notice)
 }
+
+test "a lemma can be deleted only if nothing assumes it" {
+  tab = open_tab("/")
+  choose_for(tab, 7, "Delete lemma")
+  expect tab.is_visible("L7 can't be deleted while it's assumed by L6 and L8.")
+  choose_for(tab, 12, "Delete lemma")
+  tab.click("Delete")
+  expect lane(tab, "Conjectured") == "L7"
+}

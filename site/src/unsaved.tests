@@ -1,4 +1,5 @@
 // A tab whose save has failed, beside another that goes on saving.
+import json
 import random
 import test_tabs { BrowserTab, css, open_tab }
 import ./helpers/doing { add_lemma, refute }
@@ -151,4 +152,25 @@ test "in any order of changes, Undo, Redo and failed saves, nothing is stored ov
     warnings = tab.texts(css(".workspace .alert")).map(it => it.contains(way_out))
     expect warnings == if model.is_unsaved { [model.is_overtaken] } else { [] }
   }
+}
+
+test "work that the browser couldn't store isn't lost to a reload without a question" {
+  tab = open_board(board_of(["sketched"]))
+  tab.set_storage_full(true)
+  tab.type("Stage of sketched", "Written")
+  tab.reload()
+  expect tab.browser_messages() == ["Leave site?"]
+}
+
+test "the board can be downloaded for as long as it isn't stored" {
+  tab = open_board(board_of(["sketched"]))
+  tab.set_storage_full(true)
+  tab.type("Stage of sketched", "Written")
+  tab.click("Download the board")
+  expect json.decode<Board>(tab.downloads()[0].text()).get(1)?.stage() == :written
+  tab.set_storage_full(false)
+  tab.type("Stage of sketched", "Checked")
+  expect tab.count(css(".alert")) == 0
+  tab.reload()
+  expect tab.browser_messages().is_empty() and lane(tab, "Checked") == "L1"
 }

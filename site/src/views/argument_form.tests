@@ -1,7 +1,7 @@
 import test_tabs { BrowserTab, css, open_tab, role }
 import ../helpers/reading { banner, lane, rows, verdict }
 import ../helpers/sketches { board_of }
-import ../helpers/storing { open_board }
+import ../helpers/storing { open_board, store_board }
 
 with test_tabs
 
@@ -181,4 +181,50 @@ test "a long formula stays inside the form and its questions, on a phone" {
 
   tab.click("Save")
   expect tab.count(css(".question li")) == 1 and not tab.overflows_horizontally(css("dialog"))
+}
+
+// Begins a checked argument for L1 that assumes L2.
+fn argue_from_second(tab: BrowserTab) {
+  tab.click("Add an argument")
+  tab.type("Name", "Sieve")
+  tab.click(role(:button, "Checked"))
+  tab.type("Assumes", "L2")
+  tab.click(role(:option, "L2 sketched"))
+}
+
+test "an assumption isn't swapped for the lemma that another tab gives its number to" {
+  tab = open_board(board_of(["sketched", "sketched"]))
+  argue_from_second(tab)
+  store_board(tab, board_of(["sketched", "given"]))
+  tab.press_in("Name", "enter")
+  expect banner(tab) == "sketched, Proof sketched, 1 gap left"
+  expect tab.texts(css("dialog .alert p"))
+    == ["Another tab has changed the board, and L2 is now “given”."]
+}
+
+test "an argument that another tab has changed is saved beside it, after a warning" {
+  tab = open_board(board_of(["sketched"]))
+  tab.click("More for sketched")
+  tab.click("Edit argument")
+  tab.type("Name", "Mine")
+  var board = board_of(["sketched"])
+  board.change(1, it => it.arguments[0].title = "Theirs")
+  store_board(tab, board)
+  expect tab.texts(css("dialog .alert p")) == [
+    "Another tab has changed L1 since you saw it.",
+    "This argument isn't there as it was, so saving adds it as another.",
+  ]
+  tab.click("Save anyway")
+  expect tab.texts(css(".argument h4")) == ["Theirs", "Mine"]
+}
+
+test "a lemma that another tab adds while the form is open can be assumed with no warning" {
+  tab = open_board(board_of(["sketched"]))
+  tab.click("Add an argument")
+  tab.type("Name", "Sieve")
+  store_board(tab, board_of(["sketched", "given"]))
+  tab.type("Assumes", "L2")
+  tab.click(role(:option, "L2 given"))
+  tab.click("Save")
+  expect tab.texts(css(".argument .label")) == ["L2"]
 }

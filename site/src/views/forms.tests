@@ -2,7 +2,7 @@ import json
 import test_tabs { BrowserTab, css, open_tab, role }
 import ../helpers/meddling { Meddling }
 import ../helpers/sketches { board_of }
-import ../helpers/storing { store_board, stored_text }
+import ../helpers/storing { open_board, store_board, stored_text }
 import ../rules/boards { Board }
 
 with test_tabs
@@ -97,4 +97,39 @@ test "Escape and a reload ask first exactly when something has been entered in a
     tab.reload()
     expect tab.browser_messages().size == asked
   }
+}
+
+test "saving an argument for a lemma that another tab deleted says so, and adds nothing" {
+  var board = board_of(["", ""])
+  tab = open_board(board)
+  tab.click("Add an argument")
+  tab.type("Name", "Sieve")
+  tab.type("Assumes", "Parity")
+  tab.click(role(:option, "New lemma: Parity"))
+  board.delete(1)
+  store_board(tab, board)
+  tab.press_in("Name", "enter")
+  expect tab.texts(css("dialog .alert"))
+    == ["Another tab has deleted L1. This can be saved if it's brought back."]
+  expect tab.is_disabled("Save") and tab.texts(css(".lemma .label")) == ["L2"]
+}
+
+test "an open form warns if another tab gives its number to another lemma" {
+  tab = open_tab("/")
+  tab.click(each("Add an argument", "Edit lemma"))
+  expect tab.count(css("dialog .alert")) == 0
+  store_board(tab, board_of(["sketched"]))
+  expect tab.texts(css("dialog .alert p:first-child"))
+    == ["Another tab has changed the board, and L1 is now “sketched”."]
+}
+
+test "what's typed for a lemma that another tab deletes stays in the form" {
+  var board = board_of(["", ""])
+  tab = open_board(board)
+  tab.click(each("Add an argument", "Edit lemma"))
+  tab.type("Name", "An hour's work")
+  board.delete(1)
+  store_board(tab, board)
+  tab.press_in("Name", "enter")
+  expect tab.count(css("dialog")) == 1 and tab.value("Name") == "An hour's work"
 }

@@ -1,5 +1,6 @@
-// How wide an accent is drawn.
+// How formulas look on the page. What they are read as is tested in tex/tex.tests.
 import test_tabs { BoundingBox, BrowserTab, css, open_tab }
+import ../helpers/doing { add_lemma }
 import ../helpers/storing { open_board }
 import ../rules/boards { Board }
 import ../tex/symbols
@@ -109,5 +110,57 @@ test "so does one in a lemma's name, in the banner and on the map" {
   tab.click("Map")
   for place in [".banner", ".node"] {
     expect accents(tab, place).map(((mark, base)) => spans(mark, base)) == [true, true]
+  }
+}
+
+test "every formula in the example is typeset" {
+  tab = open_tab("/")
+  expect tab.texts(css("#card-8 mfrac mi")) == ["1", "2"]
+  expect not tab.screen().contains("$")
+}
+
+test "colleagues' ordinary TeX is typeset, and half a binomial stays as typed" {
+  set_time_limit(2m)
+  tab = open_tab("/")
+  tab.click("Edit lemma")
+  tab.type("Statement", `$a \not\equiv b \pmod{p}$`)
+  expect tab.texts(css(".preview mo")) == ["≢"] and tab.has_text(css(".preview"), "(mod")
+  tab.type("Statement", `$\binom{2n}{n} \leqslant 4^n$`)
+  expect tab.texts(css(".preview mo")) == ["(", ")", "⩽"]
+  expect tab.texts(css(".preview mfrac[linethickness='0'] mi")) == ["2", "n", "n"]
+  tab.type("Statement", `$\lVert \mathbf{v} \rVert \lesssim \sqrt[3]{x}$`)
+  expect tab.texts(css(".preview mi, .preview mo")) == ["‖", "𝐯", "‖", "≲", "x", "3"]
+  expect tab.texts(css(".preview mroot > :last-child")) == ["3"]
+  tab.type("Statement", `$\mathfrak{p} \ne \varnothing$`)
+  expect tab.texts(css(".preview mi, .preview mo")) == ["𝔭", "≠", "∅"]
+  tab.type("Statement", `$\binom{n}$`)
+  expect tab.texts(css(".preview")) == [`$\binom{n}$`]
+}
+
+test "a formula that can't be read is on the card as it was typed" {
+  tab = open_tab("/")
+  add_lemma(tab, `Is $$\binom{n}$$ <b>even</b>?`)
+  expect tab.texts(css("#card-16 h3")) == [`Is $$\binom{n}$$ <b>even</b>?`]
+}
+
+test "an overline covers all that it's over" {
+  tab = open_tab("/")
+  add_lemma(tab, `$\overline{A \cup B}$`)
+  bar = tab.bounding_box(css("#card-16 :is(mover > mo, .overlined)"))
+  expect bar.width > 0.9 * tab.bounding_box(css("#card-16 math")).width
+}
+
+test "a long formula in a name stays inside its card and the details" {
+  set_time_limit(2m)
+  tab = open_tab("/")
+  formula = "${"a + ".repeat(30)}b$"
+  add_lemma(tab, formula)
+  tab.click("Add an argument")
+  tab.type("Name", formula)
+  tab.click("Save")
+  tab.click("More for this lemma")
+  tab.click("Make it the main theorem")
+  for place in ["#card-16", ".details", ".argument", ".lemma-link", ".banner"] {
+    expect not tab.overflows_horizontally(css(place))
   }
 }
