@@ -1,10 +1,12 @@
 // Each question that changes the board, answered after each thing that another tab may have done.
 // A merge's review starts again instead, which is tested in review.tests.
-import test_tabs { BrowserTab, css, open_tab, role }
-import ./helpers/doing { click_all }
+import test_tabs { BrowserTab, css, open_tab, role, wait }
+import ./helpers/doing {
+  add_lemma, ask_to_combine, choose_for, click_all, open_example, refute, reword,
+}
 import ./helpers/meddling { Meddling }
 import ./helpers/sketches { board_of }
-import ./helpers/storing { saved, store_board }
+import ./helpers/storing { open_board, saved, store_board }
 import ./rules/boards { Board }
 
 with test_tabs
@@ -93,4 +95,53 @@ test "an answer keeps another tab's change, and is refused aloud just if it was 
     expect (change, now == theirs, is_told) == (change, is_stopped(question, change), now == theirs)
     expect change.done_to(now) == now
   }
+}
+
+test "a deletion is refused in its own words" {
+  set_time_limit(2m)
+  (tab, other) = (open_example(), open_example())
+  for either in [tab, other] { choose_for(either, 12, "Delete lemma") }
+  for either in [other, tab] { either.click("Delete") }
+  expect tab.is_visible("Another tab has changed L12, so nothing was deleted.")
+  expect tab.count(css(".lemma")) == 14
+}
+
+test "so is a combination" {
+  set_time_limit(2m)
+  (tab, other) = (open_example(), open_example())
+  ask_to_combine(tab, 12, 7)
+  reword(other, 7, "Name", "Mertens")
+  tab.click("Combine")
+  expect tab.is_visible("Another tab has changed L7 since you saw it, so nothing was combined.")
+  expect tab.count(css(".lemma")) == 15
+}
+
+test "so is replacing the board" {
+  set_time_limit(2m)
+  (tab, other) = (open_example(), open_example())
+  refute(tab, 7)
+  click_all(tab, ["File", "New board"])
+  add_lemma(other, "Theirs")
+  tab.click("Replace")
+  expect tab.is_visible("Another tab has changed the board, so it wasn't replaced.")
+  expect tab.count(css(".lemma")) == 16
+}
+
+test "a refusal to save or to combine shows for twelve seconds, and the others for five" {
+  set_time_limit(2m)
+  (question, time) = each(
+    (Question.which_argument, 12s),
+    (Question.combine, 12s),
+    (Question.delete_lemma, 5s),
+    (Question.delete_argument, 5s),
+    (Question.replace, 5s),
+  )
+  tab = open_board(question.board())
+  ask(tab, question)
+  store_board(tab, Meddling.delete.done_to(question.board()))
+  answer(tab, question)
+  wait(time - 1s)
+  expect tab.count(css(".toast[data-kind=warning]")) == 1
+  wait(2s)
+  expect tab.count(css(".toast")) == 0
 }

@@ -1,10 +1,29 @@
 import test_tabs { css, open_tab }
-import ./helpers/doing { choose_for }
-import ./helpers/reading { banner, lane, rows, verdict }
+import ./helpers/doing { choose_for, drag_to, open_example }
+import ./helpers/reading { banner, lane, rows, standings, verdict }
 import ./helpers/sketches { board_of }
 import ./helpers/storing { open_board }
 
 with test_tabs
+
+test "README.md's example runs as it's shown" {
+  set_time_limit(2m)
+  tab = open_example()
+  drag_to(tab, 7, "Refuted")
+  expect standings(tab, [8, 9]) == ["Unproved", "Unproved"]
+  expect banner(tab) == "Prime number theorem, Proof sketched, 3 gaps left"
+  drag_to(tab, 4, "Checked")
+  expect banner(tab) == "Prime number theorem, Proof sketched, 2 gaps left"
+  drag_to(tab, 3, "Checked")
+  tab.click(css(".choice", showing: "The 3-4-1 trick"))
+  expect banner(tab) == "Prime number theorem, Proof written, 1 gap left"
+  drag_to(tab, 2, "Checked")
+  tab.click(css(".choice", showing: "Newman's method"))
+  expect banner(tab) == "Prime number theorem, Established, No gaps ∎"
+  tab.reload()
+  expect banner(tab) == "Prime number theorem, Established, No gaps ∎"
+  expect standings(tab, [6, 7, 8, 9]) == ["Proof sketched", "Refuted", "Unproved", "Unproved"]
+}
 
 test "each card is in the lane of its furthest argument" {
   tab = open_tab("/")

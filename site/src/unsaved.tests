@@ -2,8 +2,8 @@
 import json
 import random
 import test_tabs { BrowserTab, css, open_tab }
-import ./helpers/doing { add_lemma, refute }
-import ./helpers/reading { lane }
+import ./helpers/doing { add_lemma, combine, open_example, refute }
+import ./helpers/reading { lane, standings }
 import ./helpers/reviewing { offer }
 import ./helpers/sketches { board_of }
 import ./helpers/storing { open_board, saved, store_board }
@@ -15,8 +15,7 @@ with test_tabs
 const way_out = "Another tab has saved since, so they can't be saved here. Download the board, reload this page, and merge the download from File."
 
 fn with_mine_unsaved() -> BrowserTab {
-  tab = open_tab("/")
-  tab.resize(1440, 900)
+  tab = open_example()
   tab.set_storage_full(true)
   add_lemma(tab, "Mine")
   tab.set_storage_full(false)
@@ -43,6 +42,19 @@ test "after a failed save, Undo leaves another tab's work, and a merge brings bo
   offer(tab, tab.downloads()[0].text())
   tab.click("Merge")
   expect saved(tab).get(17)?.title == "Mine" and lane(tab, "Refuted") == "L13 L7"
+}
+
+test "a tab that's overtaken can combine cards and undo that, and stores none of it" {
+  set_time_limit(2m)
+  tab = with_mine_unsaved()
+  other = open_example()
+  refute(other, 7)
+  theirs = saved(other)
+  combine(tab, 16, 12)
+  expect tab.count(css(".lemma")) == 15 and standings(tab, [7]) == ["Rests on hope"]
+  expect tab.has_text(css(".workspace .alert"), way_out) and saved(tab) == theirs
+  tab.click("Undo")
+  expect added(tab) == ["Mine"] and tab.is_disabled("Undo") and saved(tab) == theirs
 }
 
 test "if no other tab has saved, the next change stores the whole board" {

@@ -1,6 +1,13 @@
 // What the page tests do to the board, as a person would.
 import test_tabs { BrowserTab, css, open_tab, wait }
 
+// A first visit, in a window that has room for the details beside the board.
+pub fn open_example() -> BrowserTab {
+  tab = open_tab("/")
+  tab.resize(1440, 900)
+  tab
+}
+
 pub fn click_all(tab: BrowserTab, targets: [Str]) {
   for target in targets { tab.click(target) }
 }

@@ -1,5 +1,5 @@
 import test_tabs { css, open_tab }
-import ../helpers/doing { choose_for }
+import ../helpers/doing { add_lemma, choose_for, click_all, open_example }
 import ../helpers/reading { banner, rows }
 
 with test_tabs
@@ -28,4 +28,20 @@ test "any lemma can be the main theorem" {
   tab = open_tab("/")
   choose_for(tab, 9, "Make it the main theorem")
   expect banner(tab) == "Von Koch's error term, Rests on hope, 2 gaps left"
+}
+
+test "once the main theorem is deleted, there's none until one is chosen" {
+  set_time_limit(2m)
+  tab = open_example()
+  choose_for(tab, 1, "Delete lemma")
+  tab.click("Delete")
+  expect banner(tab) == ""
+  expect tab.is_visible(
+    "There's no main theorem. Open a card, and choose it from that card's menu."
+  )
+  add_lemma(tab, "Next")
+  expect tab.texts(css(".details .top .label, .details h2")) == ["L16", "Next"]
+  expect banner(tab) == ""
+  click_all(tab, ["More for this lemma", "Make it the main theorem"])
+  expect banner(tab) == "Next, Rests on hope, 1 gap left"
 }

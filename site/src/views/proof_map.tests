@@ -1,6 +1,7 @@
 import test_tabs { BrowserTab, css, open_tab, wait }
-import ../helpers/doing { refute_shown }
+import ../helpers/doing { click_all, open_example, refute, refute_shown }
 import ../helpers/examples { example_board }
+import ../helpers/reading { rows }
 import ../helpers/sketches { board_of }
 import ../helpers/storing { saved, store_board, stored_text }
 
@@ -203,6 +204,18 @@ test "Route only follows its lemma's best route when that changes" {
   expect is_wired(tab, "#knot-2-1", 6) and is_wired(tab, "#knot-6-1", 7)
   tab.click("Undo")
   expect boxes(tab) == "L1 L2 L3 L4 L5 L14 L15"
+}
+
+test "Route only, the open lemma and what would fall all follow another tab's change" {
+  set_time_limit(2m)
+  tab = open_example()
+  click_all(tab, ["Map", "Route only", css("#node-5 button"), "What if it's false?"])
+  expect rows(tab, ".fallen").sorted()
+    == [1, 2, 6].map(id => "L{id}: Proof sketched → Rests on hope")
+  refute(open_example(), 7)
+  expect tab.is_checked("Route only") and tab.count(css(".node")) == 7
+  expect tab.texts(css(".details .top .label")) == ["L5"] and tab.is_visible("What would fall")
+  expect rows(tab, ".fallen").sorted() == [1, 2, 6].map(id => "L{id}: Proof sketched → Unproved")
 }
 
 test "Route only turns off when its lemma goes, and stays off if that number comes back" {

@@ -1,6 +1,6 @@
 // How formulas look on the page. What they are read as is tested in tex/tex.tests.
 import test_tabs { BoundingBox, BrowserTab, css, open_tab }
-import ../helpers/doing { add_lemma }
+import ../helpers/doing { add_lemma, open_example }
 import ../helpers/storing { open_board }
 import ../rules/boards { Board }
 import ../tex/symbols
@@ -31,8 +31,7 @@ fn expect_wide_accents(tab: BrowserTab, place: Str) {
 
 test "a wide accent reaches from its first symbol to its last, wherever it's shown" {
   set_time_limit(2m)
-  tab = open_tab("/")
-  tab.resize(1440, 900)
+  tab = open_example()
   tab.click("Open L12")
   tab.click("Edit lemma")
   tab.type(
@@ -135,6 +134,18 @@ test "colleagues' ordinary TeX is typeset, and half a binomial stays as typed" {
   expect tab.texts(css(".preview mi, .preview mo")) == ["𝔭", "≠", "∅"]
   tab.type("Statement", `$\binom{n}$`)
   expect tab.texts(css(".preview")) == [`$\binom{n}$`]
+}
+
+test "blackboard and script take only capitals, while bold and fraktur take scripts too" {
+  set_time_limit(2m)
+  tab = open_example()
+  tab.click("Edit lemma")
+  tab.type("Statement", `$\mathcal{O}$ $\mathbb{R}^n$ $\mathbf{x^2}$ $\mathfrak{p1}$`)
+  expect tab.texts(css(".preview mi")) == ["𝒪", "ℝ", "n", "𝐱", "𝟐", "𝔭", "1"]
+  expect tab.texts(css(".preview msubsup > :last-child")) == ["n", "𝟐"]
+  unread = `$\mathbb{R^n}$ $\mathbb{1}$ $\mathbb{\hat Z}$ $\mathcal{o}$ $\mathbf{\frac12}$`
+  tab.type("Statement", unread)
+  expect tab.texts(css(".preview")) == [unread]
 }
 
 test "a formula that can't be read is on the card as it was typed" {

@@ -1,6 +1,6 @@
 import json
 import test_tabs { BrowserTab, css, open_tab }
-import ../helpers/doing { refute, set_checked }
+import ../helpers/doing { open_example, refute, set_checked }
 import ../helpers/examples { example_board, finished_board, with_checked }
 import ../helpers/reading { standings }
 import ../helpers/reviewing { chosen, forecast, offer, review }
@@ -27,6 +27,21 @@ test "a review that's dismissed changes nothing, and nor does one that keeps all
   if ending != "Merge" { tab.click("Take their progress") }
   if ending == "escape" { tab.press(ending) } else { tab.click(ending) }
   expect tab.count(css("dialog")) == 0 and saved(tab) == example_board() and tab.is_disabled("Undo")
+}
+
+test "the review says what a merge would change, and the page then says whether it did" {
+  set_time_limit(2m)
+  tab = open_example()
+  offer(tab, json.encode(finished_board()))
+  expect tab.is_visible("No standing of yours would change")
+  tab.click("Merge")
+  expect tab.is_visible("Your board is as it was.") and tab.is_disabled("Undo")
+  offer(tab, json.encode(finished_board()))
+  tab.click("Take their progress")
+  expect tab.is_visible("4 standings of yours would change")
+  expect tab.texts(css(".forecast .label")) == ["L1", "L2", "L3", "L4"]
+  tab.click("Merge")
+  expect tab.is_visible("The boards were merged.") and standings(tab, [1]) == ["Established"]
 }
 
 test "messages about refused files keep clear of the review's buttons" {

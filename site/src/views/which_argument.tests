@@ -1,6 +1,6 @@
 // "Which argument…?" beside a second tab. With one tab, it's tested in moves.tests.
 import test_tabs { BrowserTab, css, open_tab }
-import ../helpers/doing { drag_to, refute, reword }
+import ../helpers/doing { click_all, drag_to, open_example, refute, reword }
 import ../helpers/reading { banner, standings }
 import ../helpers/storing { saved }
 
@@ -8,8 +8,7 @@ with test_tabs
 
 // The first tab is asking which argument for L3 is now checked.
 fn ask_beside_another() -> (BrowserTab, BrowserTab) {
-  (tab, other) = (open_tab("/"), open_tab("/"))
-  tab.resize(1440, 900)
+  (tab, other) = (open_example(), open_tab("/"))
   drag_to(tab, 3, "Checked")
   (tab, other)
 }
@@ -54,4 +53,31 @@ test "a change to another card doesn't stop the answer" {
   refute(other, 7)
   pick_the_trick(tab)
   expect standings(tab, [3, 7]) == ["Established", "Refuted"]
+}
+
+test "an answer saves nothing if another tab has renamed the lemma" {
+  set_time_limit(2m)
+  (tab, other) = ask_beside_another()
+  reword(other, 3, "Name", "No zeros")
+  pick_the_trick(tab)
+  expect tab.is_visible("Another tab has changed L3 since you saw it, so nothing was saved.")
+  expect standings(tab, [3]) == ["Proof sketched"]
+}
+
+test "nor if another tab has emptied the board" {
+  set_time_limit(2m)
+  (tab, other) = ask_beside_another()
+  click_all(other, ["File", "New board"])
+  pick_the_trick(tab)
+  expect tab.is_visible("Another tab has removed L3, so nothing was saved.")
+  expect saved(tab).lemmas.is_empty() and tab.count(css(".lemma")) == 0
+}
+
+test "new notes on what the argument assumes don't stop the answer, and are kept" {
+  set_time_limit(2m)
+  (tab, other) = ask_beside_another()
+  reword(other, 14, "Notes", "From 1737.")
+  pick_the_trick(tab)
+  expect tab.count(css(".toast")) == 0 and standings(tab, [3]) == ["Established"]
+  expect saved(tab).get(14)?.notes == "From 1737."
 }
