@@ -5,6 +5,7 @@ import widgets/dialog
 import widgets/toasts
 import ./desk
 import ./prompts
+import ./refusals
 import ./rules/boards { Board }
 
 // Past this, other programs that read JSON lose a number's last digits.
@@ -26,8 +27,7 @@ pub action merge_file(file: File) {
   queue if running
 
   theirs = await read_board(file) else return
-  desk.catch_up()
-  prompts.open(:review(theirs))
+  prompts.open(:review(desk.newest(), theirs))
 }
 
 // If the file is refused, it says why.
@@ -53,8 +53,7 @@ fn refuse(reason: Str) -> Board? {
 pub action replace_with(board: Board) {
   skip if running
 
-  desk.catch_up()
-  seen = copy desk.survey.board
+  seen = desk.newest()
   has_work = not desk.is_example and not seen.lemmas.is_empty()
   detail = "Undo can bring it back, but not after a reload or a change in another tab. To keep it, download it first."
   if has_work
@@ -67,10 +66,6 @@ pub action replace_with(board: Board) {
     return
   }
 
-  desk.catch_up()
-  if desk.survey.board != seen {
-    return toasts.show("Another tab has changed the board, so it wasn't replaced.", kind: :warning)
-  }
-
+  if refusals.refuses(:replace, :board(seen)) { return }
   desk.open(board)
 }

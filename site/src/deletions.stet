@@ -2,15 +2,16 @@
 import widgets/dialog
 import widgets/toasts
 import ./desk
+import ./refusals
 import ./rules/lemmas { Argument, Id }
 import ./wording
 
 pub action ask_about_lemma(id: Id) {
   skip if running
 
-  desk.catch_up()
-  lemma = copy (desk.survey.board.get(id) else return report_change(id))
-  if refuses(id) { return }
+  board = desk.newest()
+  lemma = board.get(id) else return refusals.report(:delete, :deleted(id))
+  if is_needed(id) { return }
   if not await dialog.confirm(
     "Delete {wording.label(id)}, “{lemma.title}”?",
     detail: wording.arguments_lost(lemma.arguments.size),
@@ -20,9 +21,7 @@ pub action ask_about_lemma(id: Id) {
     return
   }
 
-  desk.catch_up()
-  if desk.survey.board.get(id) != lemma { return report_change(id) }
-  if refuses(id) { return }
+  if refusals.refuses(:delete, :cards([lemma])) or is_needed(id) { return }
   desk.delete_lemma(id)
   toasts.show("{wording.label(id)} was deleted.")
 }
@@ -38,13 +37,12 @@ pub action ask_about_argument(id: Id, argument: Argument) {
     return
   }
 
-  desk.catch_up()
-  if desk.survey.board.get(id)?.arguments.has(argument) != true { return report_change(id) }
+  if refusals.refuses(:delete, :argument(id, argument)) { return }
   desk.delete_argument(id, argument)
 }
 
 // If another lemma assumes this one, it says so.
-fn refuses(id: Id) -> Bool {
+fn is_needed(id: Id) -> Bool {
   users = desk.survey.board.users_of(id).map(user => user.id)
   if users.is_empty() { return false }
   toasts.show(
@@ -52,11 +50,4 @@ fn refuses(id: Id) -> Bool {
     kind: :warning,
   )
   true
-}
-
-fn report_change(id: Id) {
-  toasts.show(
-    "Another tab has changed {wording.label(id)}, so nothing was deleted.",
-    kind: :warning,
-  )
 }

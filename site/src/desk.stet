@@ -5,7 +5,8 @@ import extra/undo { History }
 import widgets/toasts
 import ./example
 import ./rules/boards { Board }
-import ./rules/combinations { Combination, Obstacle }
+import ./rules/clashes { Clash, Premise }
+import ./rules/combinations { Combination }
 import ./rules/drafts { Draft }
 import ./rules/fallout { Fallout }
 import ./rules/lemmas { Argument, Id, Lemma }
@@ -135,13 +136,7 @@ pub fn delete_argument(id: Id, argument: Argument) {
   change_lemma(id, lemma => lemma.discard(argument))
 }
 
-// If it can't be done, it changes nothing and returns why.
-pub fn combine(combination: Combination) -> Obstacle? {
-  catch_up()
-  if combination.obstacle(@saved.value) is some(obstacle) { return obstacle }
-  change(board => combination.save_to(edit board))
-  none
-}
+pub fn combine(combination: Combination) { change(board => combination.save_to(edit board)) }
 
 fn warn_if_gone(id: Id) {
   if find(id) is none {
@@ -157,14 +152,25 @@ pub fn open(other: Board) {
 
 // Saves nothing, and returns false, if the board is no longer the one that was reviewed.
 pub fn merge(reviewed: Board, merged: Board) -> Bool {
-  catch_up()
-  if @saved.value != reviewed { return false }
+  if not clashes_with(:board(reviewed)).is_empty() { return false }
   change(board => if board == reviewed { board = copy merged })
   @saved.value == merged
 }
 
+// The board for a question to start from, with whatever another tab has just saved.
+pub fn newest() -> Board {
+  catch_up()
+  copy @saved.value
+}
+
+// Every answer is checked by this, before it changes anything.
+pub fn clashes_with(premise: Premise) -> List<Clash> {
+  catch_up()
+  premise.clashes(@saved.value)
+}
+
 // A tab that was frozen may not have heard what the others have saved.
-pub fn catch_up() {
+fn catch_up() {
   @saved.read_again()
   if not @is_unsaved {
     @is_overtaken = false

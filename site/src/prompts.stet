@@ -11,7 +11,7 @@ pub type Prompt =
   | which_argument(Draft)
   | open_file
   | merge_file
-  | review(theirs: Board)
+  | review(mine: Board, theirs: Board)
   | search
   | help
 

@@ -1,6 +1,5 @@
 // The phrases in which the page explains what it has worked out.
 import ./rules/clashes { Clash }
-import ./rules/combinations { Obstacle }
 import ./rules/flaws { Flaw }
 import ./rules/lemmas { Argument, Id, Lane, Lemma }
 import ./rules/routes { Step }
@@ -43,26 +42,13 @@ pub fn flaw_phrase(flaw: Flaw) -> Text {
   }
 }
 
+// A form's warning. A question that has no form is refused in the words of refusals.stet.
 pub fn clash_phrase(clash: Clash) -> Text {
   match clash {
     :deleted(id) => "Another tab has deleted {label(id)}. This can be saved if it's brought back."
     :renamed(id, title) => "Another tab has changed the board, and {label(id)} is now “{title}”."
     :changed(id) => "Another tab has changed {label(id)} since you saw it."
-  }
-}
-
-pub fn refusal_phrase(clash: Clash) -> Text {
-  match clash {
-    :deleted(id) => "Another tab has removed {label(id)}, so nothing was saved."
-    :renamed(id, _) | :changed(id) =>
-      "Another tab has changed {label(id)} since you saw it, so nothing was saved."
-  }
-}
-
-pub fn obstacle_phrase(obstacle: Obstacle) -> Text {
-  match obstacle {
-    :deleted(id) => "Another tab has removed {label(id)}, so nothing was combined."
-    :changed(id) => "Another tab has changed {label(id)} since you saw it, so nothing was combined."
+    :another_board => "Another tab has changed the board."
   }
 }
 

@@ -1,22 +1,12 @@
 // Two cards that are said to be one claim, as the person saw them. Another tab may have changed
 // either since.
 import ./boards { Board, is_combination }
-import ./lemmas { Argument, Id, Lemma }
+import ./clashes { Premise }
+import ./lemmas { Argument, Lemma }
 
 pub data Combination { duplicate: Lemma, kept: Lemma }
 
-pub type Obstacle = deleted(Id) | changed(Id)
-
-pub fn Combination.obstacle(self, board: Board) -> Obstacle? {
-  claim (result is none) == (board.lemmas.has(@duplicate) and board.lemmas.has(@kept))
-
-  obstacle_to(@duplicate, board) else try obstacle_to(@kept, board)
-}
-
-fn obstacle_to(seen: Lemma, board: Board) -> Obstacle? {
-  now = board.get(seen.id) else return :deleted(seen.id)
-  if now == seen { none } else { :changed(seen.id) }
-}
+pub fn Combination.premise(self) -> Premise { :cards([@duplicate, @kept]) }
 
 pub fn Combination.save_to(self, edit board: Board) {
   spec is_as_seen = (old board).lemmas.has(@duplicate) and (old board).lemmas.has(@kept)
@@ -27,7 +17,7 @@ pub fn Combination.save_to(self, edit board: Board) {
     }
   }
 
-  if @obstacle(board) is none { board.combine(@duplicate.id, @kept.id) }
+  if @premise().clashes(board).is_empty() { board.combine(@duplicate.id, @kept.id) }
 }
 
 // The arguments of either card that would assume the very claim that they're for.

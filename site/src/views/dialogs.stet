@@ -22,7 +22,7 @@ pub view Dialogs() {
     :which_argument(blank) => <WhichArgument blank={blank}/>
     :open_file => <ChooseFile heading="Open a board" on.choose={board_files.open_file(value)}/>
     :merge_file => <ChooseFile heading="Merge a board" on.choose={board_files.merge_file(value)}/>
-    :review(theirs) => <Review theirs={theirs}/>
+    :review(mine, theirs) => <Review start={mine} theirs={theirs}/>
     :search => <shortcuts.Palette
       commands={commands.searchable}
       on.run={commands.run(value)}

@@ -5,6 +5,7 @@ import widgets/toasts
 import ../commands
 import ../desk
 import ../prompts
+import ../refusals
 import ../rules/combinations { Combination }
 import ../rules/lemmas { Argument, Id, Lemma }
 import ../wording
@@ -59,9 +60,8 @@ view Question(duplicate: Lemma, kept: Lemma, on.back) {
   live stays = wording.label(kept.id)
 
   fn combine() {
-    if desk.combine(@combination) is some(obstacle) {
-      toasts.show(wording.obstacle_phrase(obstacle), kind: :warning, duration: 12s)
-    } else {
+    if not refusals.refuses(:combine, @combination.premise()) {
+      desk.combine(@combination)
       commands.run(:show(kept.id))
       toasts.show("{@goes} was combined into {@stays}.")
     }

@@ -3,7 +3,7 @@ import router
 import widgets/dialog
 import ../desk
 import ../prompts
-import ../rules/clashes { Clash, Seen }
+import ../rules/clashes { Clash, Premise, Seen }
 import ../rules/lemmas { Id }
 import ../wording
 import ./questions { Edit, Question }
@@ -23,14 +23,18 @@ pub view FormDialog(
   caution: view(),
   children: view(),
 ) {
-  live found = clashes_since(seen, subject, assumes)
+  live found = premise(seen).clashes(desk.survey.board)
 
   // While the question is open, this has the lemmas as they were when it was asked.
   var asked: Seen? = none
 
+  // A new lemma goes by nothing that's on the board.
+  fn premise(then: Seen) -> Premise {
+    if subject is some(id) { :subject(then, id, assumes) } else { :cards([]) }
+  }
+
   fn save(accepted: [Clash]) {
-    desk.catch_up()
-    if @found != accepted { return }
+    if desk.clashes_with(premise(seen)) != accepted { return }
     if questions.needs_answer(change) {
       @asked = clashes.seen_on(desk.survey.board)
     } else {
@@ -40,8 +44,7 @@ pub view FormDialog(
 
   // After a clash the answer may be about another lemma, so the form comes back with its warning.
   fn answer(takes_back: Bool) {
-    desk.catch_up()
-    if @asked.take() is some(then) and clashes_since(then, subject, assumes).is_empty() {
+    if @asked.take() is some(then) and desk.clashes_with(premise(then)).is_empty() {
       finish(takes_back)
     }
   }
@@ -99,8 +102,4 @@ pub view FormDialog(
   if @asked is not none {
     <Question change={change} on.answer={answer(value)} on.close={@asked = none}/>
   }
-}
-
-fn clashes_since(seen: Seen, subject: Id?, assumes: [Id]) -> List<Clash> {
-  clashes.find(seen, desk.survey.board, subject else return [], assumes: assumes)
 }

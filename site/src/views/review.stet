@@ -14,8 +14,8 @@ import ./differences { Differences }
 import ./doubt_list { DoubtList }
 import ./sides { Name }
 
-pub view Review(theirs: Board) {
-  var mine = desk.survey.board
+pub view Review(start: Board, theirs: Board) {
+  var mine = start
   var restarts = 0
 
   // The choices were about a board that has gone, so none of them is kept.

@@ -1,9 +1,9 @@
 // Asks which of a lemma's arguments has taken its card forward.
 import widgets/dialog
-import widgets/toasts
 import ../desk
 import ../moves
 import ../prompts
+import ../refusals
 import ../rules/clashes
 import ../rules/drafts { Draft }
 import ../rules/lemmas { Argument, Id }
@@ -25,13 +25,8 @@ pub view WhichArgument(blank: Draft) {
     if refuses([]) { prompts.close() } else { prompts.open(:argument(blank)) }
   }
 
-  // If another tab has changed what the answer is about, it says so.
   fn refuses(assumes: [Id]) -> Bool {
-    desk.catch_up()
-    found = clashes.find(@seen, desk.survey.board, blank.lemma, assumes: assumes)
-    clash = found.first() else return false
-    toasts.show(wording.refusal_phrase(clash), kind: :warning, duration: 12s)
-    true
+    refusals.refuses(:save, :subject(@seen, blank.lemma, assumes))
   }
 
   <dialog.Dialog aria-label={@question} on.close={prompts.close()}>
