@@ -10,6 +10,7 @@ import ./desk
 import ./rules/boards { Board }
 import ./rules/combinations { Combination }
 import ./rules/lemmas { Lemma }
+import ./selection
 import ./views/banner { Banner }
 import ./views/details { Details }
 import ./views/dialogs { Dialogs }
@@ -94,7 +95,7 @@ view WideBody() {
 
 view NarrowBody() {
   <Workspace/>
-  if desk.selected is some(lemma) { <Drawer lemma={lemma}/> }
+  if selection.selected is some(lemma) { <Drawer lemma={lemma}/> }
 }
 
 const open_dialog = "dialog[open]"
@@ -116,7 +117,7 @@ view Drawer(lemma: Lemma) {
     side={:right}
     aria-label="Details"
     on.keydown={run_shortcut(event)}
-    on.close={desk.select(none)}
+    on.close={selection.select(none)}
   >
     <Details key={lemma.id} lemma={lemma}/>
   </dialog.Sheet>
@@ -139,7 +140,7 @@ view Workspace() {
 
 view Sidebar() {
   <aside class="sidebar" aria-label="Details" tabindex="-1">
-    if desk.shown is some(lemma) {
+    if selection.shown is some(lemma) {
       <Details key={lemma.id} lemma={lemma}/>
     } else {
       <NothingShown/>

@@ -4,9 +4,11 @@ import json
 import widgets/dialog
 import widgets/toasts
 import ./desk
+import ./keeper
 import ./prompts
 import ./refusals
 import ./rules/boards { Board }
+import ./selection
 
 // Past this, other programs that read JSON lose a number's last digits.
 const largest_number = 9_007_199_254_740_991
@@ -27,7 +29,7 @@ pub action merge_file(file: File) {
   queue if running
 
   theirs = await read_board(file) else return
-  prompts.open(:review(desk.newest(), theirs))
+  prompts.open(:review(keeper.newest(), theirs))
 }
 
 // If the file is refused, it says why.
@@ -53,7 +55,7 @@ fn refuse(reason: Str) -> Board? {
 pub action replace_with(board: Board) {
   skip if running
 
-  seen = desk.newest()
+  seen = keeper.newest()
   has_work = not desk.is_example and not seen.lemmas.is_empty()
   detail = "Undo can bring it back, but not after a reload or a change in another tab. To keep it, download it first."
   if has_work
@@ -68,4 +70,5 @@ pub action replace_with(board: Board) {
 
   if refusals.refuses(:replace, :board(seen)) { return }
   desk.open(board)
+  selection.clear()
 }

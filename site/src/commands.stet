@@ -1,9 +1,11 @@
 // What the keyboard and the search box can do.
 import widgets/shortcuts { Command }
 import ./desk
+import ./keeper
 import ./prompts
 import ./rules/drafts { Draft }
 import ./rules/lemmas { Id }
+import ./selection
 import ./wording
 
 pub type Action = new_lemma | new_argument | search | undo | redo | deselect | help | show(Id)
@@ -26,14 +28,15 @@ pub live searchable = desk.survey.board.lemmas.sorted_by(lemma => lemma.id).map(
 pub fn run(chosen: Action) {
   match chosen {
     :new_lemma => prompts.open(:new_lemma)
-    :new_argument => prompts.open(:argument(Draft.blank(desk.shown?.id else return, :sketched)))
+    :new_argument =>
+      prompts.open(:argument(Draft.blank(selection.shown?.id else return, :sketched)))
     :search => prompts.open(:search)
-    :undo => desk.step_back()
-    :redo => desk.step_forward()
-    :deselect => desk.select(none)
+    :undo => keeper.step_back()
+    :redo => keeper.step_forward()
+    :deselect => selection.select(none)
     :help => prompts.open(:help)
     :show(id) => {
-      desk.select(id)
+      selection.select(id)
       scroll_to_card("card-{id}")
     }
   }

@@ -2,6 +2,7 @@
 import widgets/dialog
 import widgets/toasts
 import ./desk
+import ./keeper
 import ./refusals
 import ./rules/lemmas { Argument, Id }
 import ./wording
@@ -9,7 +10,7 @@ import ./wording
 pub action ask_about_lemma(id: Id) {
   skip if running
 
-  board = desk.newest()
+  board = keeper.newest()
   lemma = board.get(id) else return refusals.report(:delete, :deleted(id))
   if is_needed(id) { return }
   if not await dialog.confirm(

@@ -5,6 +5,7 @@ import ./desk
 import ./prompts
 import ./rules/drafts { Draft, Drop }
 import ./rules/lemmas { Argument, Id, Lane, Lemma }
+import ./selection
 import ./wording
 
 pub fn move(id: Id, lane: Lane, before: Id? = none) {
@@ -20,9 +21,9 @@ pub fn move(id: Id, lane: Lane, before: Id? = none) {
     return
   }
 
-  desk.change(board => board.move_card(id, lane, before))
+  desk.move_card(id, lane, before)
   report_setback(lemma, lane)
-  if lane == :refuted { desk.select(id) }
+  if lane == :refuted { selection.select(id) }
 }
 
 // Makes the move that `blank` is waiting on, by an argument that the lemma already has.

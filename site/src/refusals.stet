@@ -3,7 +3,7 @@
 // To add a question, make a Premise of what it shows. Once it's answered, ask `refuses`, and make
 // the change with no `await` in between.
 import widgets/toasts
-import ./desk
+import ./keeper
 import ./rules/clashes { Clash, Premise }
 import ./wording
 
@@ -17,7 +17,7 @@ pub table Deed | outcome: Str           | shown_for: Duration {
 
 // If the premise no longer holds, it says so and returns true.
 pub fn refuses(deed: Deed, premise: Premise) -> Bool {
-  report(deed, desk.clashes_with(premise).first() else return false)
+  report(deed, keeper.clashes_with(premise).first() else return false)
   true
 }
 

@@ -2,6 +2,7 @@
 import ../desk
 import ../rules/lemmas { Lemma }
 import ../rules/routes { Step }
+import ../selection
 import ../wording
 import ./badges { StandingBadge, StandingIcon }
 import ./prose { Prose }
@@ -32,7 +33,11 @@ pub view Banner(theorem: Lemma) {
     desk.survey.plan.route(theorem.id).sorted_by(step => (step.basis != :given, -step.stage().rank))
   live gap_count = desk.survey.gaps(theorem.id).size
 
-  <button class="plain banner" data-standing={@standing.name} on.click={desk.select(theorem.id)}>
+  <button
+    class="plain banner"
+    data-standing={@standing.name}
+    on.click={selection.select(theorem.id)}
+  >
     <span class="heading">
       <span class="eyebrow">"Main theorem"</span>
       <strong><Prose text={theorem.title}/></strong>

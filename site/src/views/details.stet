@@ -6,6 +6,7 @@ import ../desk
 import ../moves
 import ../prompts
 import ../rules/lemmas { Id, Lemma }
+import ../selection
 import ../wording
 import ./arguments { Arguments }
 import ./badges { StandingBadge }
@@ -40,8 +41,8 @@ view Heading(lemma: Lemma) {
         if desk.survey.board.main == lemma.id { "Main theorem" } else { "Lemma" }
       </span>
       <Actions lemma={lemma}/>
-      if desk.selected is not none {
-        <button class="ghost icon small" aria-label="Close" on.click={desk.select(none)}>
+      if selection.selected is not none {
+        <button class="ghost icon small" aria-label="Close" on.click={selection.select(none)}>
           <Icon name={icons.x}/>
         </button>
       }
@@ -73,14 +74,12 @@ view Actions(lemma: Lemma) {
     }
     <hr/>
     if desk.survey.board.main != lemma.id {
-      <menus.MenuItem on.click={make_main(lemma.id)}>"Make it the main theorem"</menus.MenuItem>
+      <menus.MenuItem on.click={desk.set_main(lemma.id)}>"Make it the main theorem"</menus.MenuItem>
     }
     <menus.MenuItem on.click={prompts.open(:duplicate(lemma))}>"Duplicate of…"</menus.MenuItem>
     <menus.MenuItem on.click={deletions.ask_about_lemma(lemma.id)}>"Delete lemma"</menus.MenuItem>
   </menus.Menu>
 }
-
-fn make_main(id: Id) { desk.change(board => board.set_main(id)) }
 
 view Gaps(id: Id) {
   live gaps = desk.survey.gaps(id)

@@ -2,6 +2,7 @@
 import router
 import widgets/dialog
 import ../desk
+import ../keeper
 import ../prompts
 import ../rules/clashes { Clash, Premise, Seen }
 import ../rules/lemmas { Id }
@@ -34,7 +35,7 @@ pub view FormDialog(
   }
 
   fn save(accepted: [Clash]) {
-    if desk.clashes_with(premise(seen)) != accepted { return }
+    if keeper.clashes_with(premise(seen)) != accepted { return }
     if questions.needs_answer(change) {
       @asked = clashes.seen_on(desk.survey.board)
     } else {
@@ -44,7 +45,7 @@ pub view FormDialog(
 
   // After a clash the answer may be about another lemma, so the form comes back with its warning.
   fn answer(takes_back: Bool) {
-    if @asked.take() is some(then) and desk.clashes_with(premise(then)).is_empty() {
+    if @asked.take() is some(then) and keeper.clashes_with(premise(then)).is_empty() {
       finish(takes_back)
     }
   }

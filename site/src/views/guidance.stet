@@ -1,14 +1,15 @@
 // What the page says to someone who has no board of their own yet, or may lose theirs.
 import ../board_files
 import ../desk
+import ../keeper
 import ../prompts
 import ../rules/boards { Board }
 
 pub view StorageWarning() {
-  if desk.is_unsaved {
+  if keeper.is_unsaved {
     <p class="alert warning" role="alert">
       "Your latest changes aren't saved in this browser."
-      if desk.is_overtaken {
+      if keeper.is_overtaken {
         " Another tab has saved since, so they can't be saved here. Download the board, reload this "
         "page, and merge the download from File."
       }
@@ -18,7 +19,7 @@ pub view StorageWarning() {
 }
 
 pub view ExampleHint() {
-  if desk.is_unreadable {
+  if keeper.is_unreadable {
     <p class="alert warning" role="alert">
       "The board that was saved in this browser couldn't be read. You can download it from File."
     </p>

@@ -8,6 +8,7 @@ import ../desk
 import ../moves
 import ../rules/fallout { Fallout }
 import ../rules/lemmas { Id, Lane, Lemma }
+import ../selection
 import ../wording
 import ./badges { StandingBadge }
 import ./prose { Prose }
@@ -32,7 +33,7 @@ pub view Lanes() {
   live damage: Fallout? = if @threatened is some(id) {
     Fallout(desk.survey.board, id)
   } else {
-    desk.damage
+    selection.damage
   }
 
   // The banner may push the frame's foot out of the window, and Given would go with it. So the
@@ -101,9 +102,9 @@ view Card(lemma: Lemma, damage: Fallout?, planned: sortable.Move<Id>?) {
   <article
     id="card-{lemma.id}"
     class="lemma"
-    class.selected={desk.selected?.id == lemma.id}
+    class.selected={selection.selected?.id == lemma.id}
     data-standing={@standing.name}
-    on.click={desk.select(lemma.id)}
+    on.click={selection.select(lemma.id)}
   >
     <p class="caption">
       // The keyboard opens the card by this button, whose click goes on to the card.

@@ -1,7 +1,9 @@
 import ../desk
+import ../keeper
 import ../rules/clashes
 import ../rules/lemmas { Lemma }
 import ../rules/rewordings { Rewording }
+import ../selection
 import ../wording
 import ./forms { FormDialog }
 import ./prose { Prose }
@@ -31,8 +33,8 @@ pub view LemmaForm(original: Lemma?) {
     } else {
       (title, statement, notes) =
         (Text(@draft.title.trim()), Text(@draft.statement.trim()), Text(@draft.notes.trim()))
-      desk.change(board => _ = board.add(title, statement: statement, notes: notes))
-      desk.select(desk.survey.board.lemmas.last()?.id)
+      keeper.change(board => _ = board.add(title, statement: statement, notes: notes))
+      selection.select(desk.survey.board.lemmas.last()?.id)
     }
   }
 

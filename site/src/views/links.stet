@@ -1,5 +1,6 @@
 import ../desk
 import ../rules/lemmas { Id }
+import ../selection
 import ../wording
 import ./badges { StandingIcon }
 import ./prose { Prose }
@@ -9,7 +10,7 @@ pub view LemmaLink(id: Id, children: view()) {
   lemma = desk.survey.board.get(id) else return
   standing = desk.survey.standings.of(id)
 
-  <button class="plain lemma-link" data-standing={standing.name} on.click={desk.select(id)}>
+  <button class="plain lemma-link" data-standing={standing.name} on.click={selection.select(id)}>
     <span role="img" aria-label={standing.label} data-tip={standing.label}>
       <StandingIcon standing={standing}/>
     </span>

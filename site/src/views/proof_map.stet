@@ -7,6 +7,7 @@ import ../map/panning
 import ../map/paths
 import ../rules/lemmas { Id, Lemma }
 import ../rules/routes { Step }
+import ../selection
 import ../wording
 import ./badges { StandingIcon }
 import ./prose { Prose }
@@ -19,9 +20,9 @@ const least_width = 820
 const least_height = 520
 
 pub view ProofMap() {
-  live only = desk.routed?.id
+  live only = selection.routed?.id
   live places = Layout(desk.survey, goal: @only)
-  live goal = if @only is none { desk.shown?.id } else { @only }
+  live goal = if @only is none { selection.shown?.id } else { @only }
   live route: List<Step> = if @goal is some(id) { desk.survey.plan.route(id) } else { [] }
 
   // A route may take all of a phone's width.
@@ -55,7 +56,7 @@ pub view ProofMap() {
         role="switch"
         checked={@only is not none}
         disabled={@goal is none}
-        on.change={desk.set_route_only(checked)}
+        on.change={selection.set_route_only(checked)}
       />
       "Route only"
     </label>
@@ -125,16 +126,16 @@ view Node(lemma: Lemma, box: Spot, on.focus) {
   >
     <button
       class="plain node"
-      class.selected={desk.shown?.id == lemma.id}
+      class.selected={selection.shown?.id == lemma.id}
       data-standing={@standing.name}
       on.focus={on.focus()}
-      on.click={desk.select(lemma.id)}
+      on.click={selection.select(lemma.id)}
     >
       <span class="label">
         <StandingIcon standing={@standing}/>
         {wording.label(lemma.id)}
         <span class="words">{@standing.label}</span>
-        <Fate id={lemma.id} damage={desk.damage}/>
+        <Fate id={lemma.id} damage={selection.damage}/>
       </span>
       <span class="name"><Prose text={lemma.title}/></span>
     </button>

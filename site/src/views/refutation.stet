@@ -4,6 +4,7 @@ import ../desk
 import ../moves
 import ../rules/fallout { Fallout, Survival }
 import ../rules/lemmas { Id, Lemma }
+import ../selection
 import ./links { LemmaLink }
 import ./prose { Prose }
 
@@ -14,17 +15,17 @@ pub view Refutation(lemma: Lemma) {
     } else {
       <button
         class="small"
-        aria-pressed={desk.damage is not none}
-        on.click={desk.select(lemma.id, supposes_false: desk.damage is none)}
+        aria-pressed={selection.damage is not none}
+        on.click={selection.select(lemma.id, supposes_false: selection.damage is none)}
       >
         <Icon name={icons.zap}/>"What if it's false?"
       </button>
-      if desk.damage is not none {
+      if selection.damage is not none {
         <button class="small danger" on.click={moves.move(lemma.id, :refuted)}>"Refute it"</button>
       }
     }
   </div>
-  if desk.damage is some(damage) { <Report damage={damage} is_real={lemma.is_refuted}/> }
+  if selection.damage is some(damage) { <Report damage={damage} is_real={lemma.is_refuted}/> }
 }
 
 view Report(damage: Fallout, is_real: Bool) {

@@ -1,17 +1,17 @@
 import icons { Icon }
 import widgets/menus
 import ../board_files
-import ../desk
 import ../example
+import ../keeper
 import ../prompts
 import ../rules/boards { Board }
 
 pub view Toolbar() {
   <div class="toolbar">
-    <Tool name="Undo" disabled={not desk.can_undo} on.click={desk.step_back()}>
+    <Tool name="Undo" disabled={not keeper.can_undo} on.click={keeper.step_back()}>
       <Icon name={icons.undo_2}/>
     </Tool>
-    <Tool name="Redo" disabled={not desk.can_redo} on.click={desk.step_forward()}>
+    <Tool name="Redo" disabled={not keeper.can_redo} on.click={keeper.step_forward()}>
       <Icon name={icons.redo_2}/>
     </Tool>
     <Tool name="Find a lemma" on.click={prompts.open(:search)}><Icon name={icons.search}/></Tool>
@@ -36,7 +36,7 @@ view FileMenu() {
     <menus.MenuItem on.click={prompts.open(:open_file)}>"Open…"</menus.MenuItem>
     <menus.MenuItem on.click={prompts.open(:merge_file)}>"Merge…"</menus.MenuItem>
     <menus.MenuItem on.click={board_files.download()}>"Download"</menus.MenuItem>
-    if desk.unread is some(text) {
+    if keeper.unread is some(text) {
       <menus.MenuItem on.click={board_files.download_unread(text)}>
         "Download the unreadable board"
       </menus.MenuItem>
