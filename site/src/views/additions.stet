@@ -5,7 +5,8 @@ import ../rules/lemmas { Id, Lemma }
 import ../rules/merges { Merge, Picks }
 import ../wording
 import ./prose { Prose }
-import ./sides { ArgumentBody, Group, LemmaBody, TheirName }
+import ./review_parts { ArgumentBody, Group, TheirName }
+import ./sides { LemmaBody }
 
 pub view Additions(found: Comparison, merge: Merge, edit picks: Picks) {
   if found.new_lemmas.is_empty() and found.new_arguments.is_empty() { return }

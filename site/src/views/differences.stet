@@ -2,8 +2,10 @@
 import ../rules/boards { Board }
 import ../rules/comparisons { Comparison, Difference, Part, renumbered }
 import ../rules/merges { Merge, Picks }
+import ./mentions { Name }
 import ./prose { Prose }
-import ./sides { ArgumentBody, Group, Name, Passage, Sides, TheirName }
+import ./review_parts { ArgumentBody, Group, TheirName }
+import ./sides { Passage, Sides }
 
 pub view Differences(found: Comparison, merge: Merge, edit picks: Picks) {
   if found.differences.is_empty() { return }
@@ -36,7 +38,7 @@ view Row(difference: Difference, theirs: Board, merge: Merge, is_taken: Bool, on
       <strong><Prose text={subject(difference.part)}/></strong>
     </legend>
     <Sides>
-      <Side
+      <Alternative
         group={key_of(difference)}
         name="Mine"
         checked={not @is_theirs}
@@ -50,8 +52,8 @@ view Row(difference: Difference, theirs: Board, merge: Merge, is_taken: Bool, on
             view assumption(id) { <Name id={id} board={merge.board}/> }
           </ArgumentBody>
         }
-      </Side>
-      <Side
+      </Alternative>
+      <Alternative
         group={key_of(difference)}
         name="Theirs"
         checked={@is_theirs}
@@ -66,12 +68,12 @@ view Row(difference: Difference, theirs: Board, merge: Merge, is_taken: Bool, on
             view assumption(id) { <TheirName id={id} theirs={theirs} merge={merge}/> }
           </ArgumentBody>
         }
-      </Side>
+      </Alternative>
     </Sides>
   </fieldset>
 }
 
-view Side(
+view Alternative(
   group: Str,
   name: Str,
   checked: Bool,

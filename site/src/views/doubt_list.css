@@ -1,6 +1,5 @@
 p { margin: 0; font-size: 0.875rem; }
 .doubt { display: grid; grid-template-columns: minmax(0, 1fr); gap: 0.25rem; border-radius: 0.5rem; }
-.side { display: grid; grid-template-columns: minmax(0, 1fr); align-content: start; padding: 0.5rem 0.75rem; border-radius: 0.5rem; background: var(--well); }
 .whose { font-size: 0.8125rem; font-weight: 600; }
 .options { display: flex; flex-wrap: wrap; align-items: center; gap: 0 1rem; font-size: 0.875rem; }
 label { display: flex; align-items: center; gap: 0.4rem; min-height: 2rem; cursor: pointer; }

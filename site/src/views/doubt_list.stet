@@ -1,12 +1,13 @@
 // Shows two lemmas that may be one, and asks whose words to keep.
 import ../rules/boards { Board }
 import ../rules/doubts { Answer, Answers, Kept }
-import ../rules/lemmas { Id, Lemma }
+import ../rules/lemmas { Id }
 import ../rules/pairings { Pair }
 import ../rules/rewordings
 import ../wording
 import ./questions { StakeList }
-import ./sides { Group, LemmaBody, Sides }
+import ./review_parts { Group }
+import ./sides { LemmaSide, Sides }
 
 pub view DoubtList(pairs: [Pair], mine: Board, theirs: Board, edit answers: Answers) {
   if pairs.is_empty() { return }
@@ -33,8 +34,10 @@ view Doubt(pair: Pair, mine: Board, theirs: Board, answer: Answer, on.answer: An
 
   <div class="doubt" id="doubt-{pair.mine.id}" tabindex="-1">
     <Sides>
-      <Side whose="My" lemma={pair.mine}/>
-      <Side whose="Their" lemma={pair.theirs}/>
+      <LemmaSide lemma={pair.mine}><span class="whose">"My {@name}"</span></LemmaSide>
+      <LemmaSide lemma={pair.theirs}>
+        <span class="whose">"Their {wording.label(pair.theirs.id)}"</span>
+      </LemmaSide>
     </Sides>
     <div class="options" role="radiogroup" aria-label="Words for {@name}">
       for kept in Kept.all {
@@ -70,13 +73,6 @@ view Doubt(pair: Pair, mine: Board, theirs: Board, answer: Answer, on.answer: An
         <Stakes whose="their" board={theirs} id={pair.theirs.id}/>
       }
     }
-  </div>
-}
-
-view Side(whose: Str, lemma: Lemma) {
-  <div class="side">
-    <span class="whose">"{whose} {wording.label(lemma.id)}"</span>
-    <LemmaBody lemma={lemma}/>
   </div>
 }
 

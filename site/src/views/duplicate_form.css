@@ -1,6 +1,5 @@
 .duplicate { width: min(42rem, 100vw - 1.5rem); max-width: none; overflow-wrap: anywhere; }
 h2 { outline: none; }
-.side { display: grid; grid-template-columns: minmax(0, 1fr); align-content: start; padding: 0.5rem 0.75rem; border-radius: 0.5rem; background: var(--well); }
 .caption { display: flex; flex-wrap: wrap; align-items: center; justify-content: space-between; gap: 0 0.5rem; font-size: 0.8125rem; }
 
 /* Its height doesn't follow the matches, so that the field stays still as it's typed in. */

@@ -11,8 +11,9 @@ import ../rules/lemmas { Argument, Id, Lemma }
 import ../wording
 import ./assumption_picker
 import ./badges { StandingBadge }
+import ./mentions { Name }
 import ./prose { Prose }
-import ./sides { LemmaBody, Name, Sides }
+import ./sides { LemmaSide, Sides }
 
 pub view DuplicateForm(duplicate: Lemma) {
   var kept: Lemma? = none
@@ -32,7 +33,7 @@ view Finder(duplicate: Lemma, on.pick: Id) {
   live found = assumption_picker.others_matching(duplicate.id, @query.trim())
 
   <h2>"What is {wording.label(duplicate.id)} a duplicate of?"</h2>
-  <Side lemma={duplicate} fate="goes"/>
+  <Candidate lemma={duplicate} fate="goes"/>
   <div class="finder">
     <label for="kept">"The card that stays"</label>
     <Combobox
@@ -71,7 +72,7 @@ view Question(duplicate: Lemma, kept: Lemma, on.back) {
 
   // The focus starts here, so that a second Enter gives no answer.
   <h2 tabindex="-1" autofocus>"Combine {@goes} into {@stays}?"</h2>
-  <Sides><Side lemma={duplicate} fate="goes"/><Side lemma={kept} fate="stays"/></Sides>
+  <Sides><Candidate lemma={duplicate} fate="goes"/><Candidate lemma={kept} fate="stays"/></Sides>
   <p>
     "This says that they're the same claim, so stages carry over. {@stays} gains the arguments and "
     "notes of {@goes}, and is accepted, refuted or the main theorem if either is. Whatever assumes "
@@ -98,12 +99,11 @@ view Circles(arguments: [Argument], owner: Id) {
   </div>
 }
 
-view Side(lemma: Lemma, fate: Str) {
-  <div class="side">
+view Candidate(lemma: Lemma, fate: Str) {
+  <LemmaSide lemma={lemma}>
     <span class="caption">
       <strong>"{wording.label(lemma.id)} {fate}"</strong>
       <StandingBadge standing={desk.survey.standings.of(lemma.id)}/>
     </span>
-    <LemmaBody lemma={lemma}/>
-  </div>
+  </LemmaSide>
 }

@@ -12,7 +12,7 @@ import ./additions { Additions }
 import ./badges { StandingBadge }
 import ./differences { Differences }
 import ./doubt_list { DoubtList }
-import ./sides { Name }
+import ./mentions { Name }
 
 pub view Review(start: Board, theirs: Board) {
   var mine = start

@@ -1,51 +1,16 @@
-// The parts that the review's lists have in common.
-import ../rules/boards { Board }
-import ../rules/lemmas { Argument, Id, Lemma }
-import ../rules/merges { Merge }
-import ../wording
+// Sets two things side by side for the person to compare, as the review and "Duplicate of…" do.
+import ../rules/lemmas { Lemma }
 import ./prose { Prose }
 
-pub view Group(heading: Str, children: view(), ...section) {
-  <section aria-label={heading} ...><h3>{heading}</h3>children()</section>
-}
-
-// Mine and theirs, side by side if there's room.
+// Without room for both, one goes under the other.
 pub view Sides(children: view()) { <div class="sides">children()</div> }
 
-pub view Name(id: Id, board: Board) {
-  <Mention label={wording.label(id)} title={title_of(id, board)}/>
-}
-
-view Mention(label: Str, title: Str) {
-  <span class="mention"><span class="label">{label}</span>" "<Prose text={title}/></span>
-}
-
-fn title_of(id: Id, board: Board) -> Text {
-  board.get(id)?.title else panic("the review only names what's on a board")
-}
-
-// One of their lemmas, by the number that it would have on the merged board.
-pub view TheirName(id: Id, theirs: Board, merge: Merge) {
-  if merge.numbers.get(id) is some(number) {
-    <Name id={number} board={merge.board}/>
-  } else {
-    <Mention label="Their {wording.label(id)} (left out)" title={title_of(id, theirs)}/>
-  }
-}
-
-pub view ArgumentBody(argument: Argument, assumption: view(Id)) {
-  <strong class="stage">{argument.stage.label}</strong>
-  <span class="assumes">
-    <span class="muted">
-      if argument.assumes.is_empty() { "Assumes nothing" } else { "Assumes" }
-    </span>
-    for id in Set.of(argument.assumes).keys() { " " assumption(id) }
-  </span>
-  <Passage text={argument.notes}/>
-}
-
-pub view Passage(text: Str) {
-  if not text.is_blank() { <span class="statement"><Prose text={text}/></span> }
+// Its children are its caption.
+pub view LemmaSide(lemma: Lemma, children: view()) {
+  <div class="side">
+    children()
+    <LemmaBody lemma={lemma}/>
+  </div>
 }
 
 pub view LemmaBody(lemma: Lemma) {
@@ -53,4 +18,8 @@ pub view LemmaBody(lemma: Lemma) {
   if lemma.statement.is_blank() { <span class="muted">"No statement"</span> }
   <Passage text={lemma.statement}/>
   if not lemma.notes.is_blank() { <span class="muted"><Passage text={lemma.notes}/></span> }
+}
+
+pub view Passage(text: Str) {
+  if not text.is_blank() { <span class="statement"><Prose text={text}/></span> }
 }
