@@ -76,6 +76,3 @@ dialog:has(> form) { width: min(36rem, 100vw - 1.5rem); }
 .lane .sortable-row { padding: 0; border: 0; border-radius: 0.5rem; background: none; }
 :where(.lane .sortable-row) { contain: layout; }
 .lane .sortable-handle { position: absolute; z-index: 1; inset: 0 0 auto auto; opacity: 0.6; }
-
-/* A message rises from above the review's buttons, wherever those are. */
-:root:has(.review) .toasts { --toasts-inset: auto 1rem calc(anchor(--review-buttons top, 7rem) + 0.5rem) auto; }

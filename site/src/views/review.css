@@ -42,6 +42,9 @@ footer {
 
 footer .link { margin-inline-end: auto; }
 
+/* The messages move into the dialog that's in front. Here they rise from above the buttons. */
+.review :global(.toasts) { --toasts-inset: auto 1rem calc(anchor(--review-buttons top, 7rem) + 0.5rem) auto; }
+
 @media (width >= 44rem) {
   .review[open]:has(.forecast) { grid-template-columns: minmax(0, 1fr) 19rem; }
   .forecast { height: auto; padding-block: 1rem; border-top: 0; border-inline-start: 1px solid var(--border); }
