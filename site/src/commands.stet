@@ -6,6 +6,7 @@ import ./prompts
 import ./rules/drafts { Draft }
 import ./rules/lemmas { Id }
 import ./selection
+import ./views/lanes
 import ./wording
 
 pub type Action = new_lemma | new_argument | search | undo | redo | deselect | help | show(Id)
@@ -22,7 +23,7 @@ pub const keyed: List<Command<Action>> = [
 
 pub live searchable = desk.survey.board.lemmas.sorted_by(lemma => lemma.id).map(lemma => Command {
   id: Action.show(lemma.id),
-  label: "{wording.label(lemma.id)} {lemma.title}",
+  label: wording.full_name(lemma.id, lemma.title),
 })
 
 pub fn run(chosen: Action) {
@@ -37,19 +38,7 @@ pub fn run(chosen: Action) {
     :help => prompts.open(:help)
     :show(id) => {
       selection.select(id)
-      scroll_to_card("card-{id}")
+      lanes.scroll_to_card(id)
     }
-  }
-}
-
-// Under a tall banner the lanes may be too short for the card. They grow within two frames of
-// coming into view, so it's followed for that long.
-pub action scroll_to_card(element_id: Str) {
-  restart if running
-
-  Window.scroll_into_view("lanes")
-  for _ in 0..3 {
-    Window.scroll_into_view(element_id)
-    _ = await Window.next_frame()
   }
 }

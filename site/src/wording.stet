@@ -8,6 +8,8 @@ import ./rules/surveys { Survey, Worth }
 
 pub fn label(id: Id) -> Text { "L{id}" }
 
+pub fn full_name(id: Id, title: Str) -> Text { "{label(id)} {title}" }
+
 pub fn labels(ids: [Id]) -> Text {
   names = ids.map(label)
   if names.size < 2 { return names.join("") }

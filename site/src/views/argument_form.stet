@@ -6,8 +6,7 @@ import ../rules/surveys { Survey }
 import ../wording
 import ./assumption_picker { AssumptionPicker }
 import ./badges { StandingBadge }
-import ./forms { FormDialog }
-import ./lemma_form { TexField }
+import ./forms { FormDialog, TexField }
 import ./prose { Prose }
 
 pub view ArgumentForm(start: Draft) {

@@ -5,6 +5,7 @@ import ../desk
 import ../rules/clashes { Seen }
 import ../rules/drafts { Draft }
 import ../rules/lemmas { Id }
+import ../search
 import ../wording
 
 // An option's value is a lemma's number, or else this and a new lemma's name.
@@ -43,24 +44,17 @@ pub view AssumptionPicker(edit draft: Draft, edit query: Text, edit seen: Seen) 
 
 fn existing(id: Id) -> Option {
   title = desk.survey.board.get(id)?.title else "(deleted)"
-  Option { value: "{id}", label: "{wording.label(id)} {title}" }
+  Option { value: "{id}", label: wording.full_name(id, title) }
 }
 
 fn invented(title: Str) -> Option {
   Option { value: "{new_prefix}{title}", label: "New lemma: {title}" }
 }
 
-// They're in order of number, so that "L1" offers L1 before L10.
-pub fn others_matching(owner: Id, query: Str) -> List<Id> {
-  wanted = unicode.lower(query)
-  ids = desk.survey.board.lemmas.map(lemma => lemma.id).sorted()
-  ids.filter(id => id != owner and unicode.lower(existing(id).label).contains(wanted))
-}
-
 fn offers(owner: Id, query: Str) -> List<Option> {
   wanted = unicode.lower(query)
   is_taken = desk.survey.board.lemmas.any(lemma => unicode.lower(lemma.title) == wanted)
-  var found = others_matching(owner, query).map(existing)
+  var found = search.others_matching(desk.survey.board, owner, query).map(existing)
   if not query.is_empty() and not is_taken { found.push(invented(query)) }
   found
 }

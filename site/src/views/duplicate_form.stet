@@ -8,8 +8,8 @@ import ../prompts
 import ../refusals
 import ../rules/combinations { Combination }
 import ../rules/lemmas { Argument, Id, Lemma }
+import ../search
 import ../wording
-import ./assumption_picker
 import ./badges { StandingBadge }
 import ./mentions { Name }
 import ./prose { Prose }
@@ -30,7 +30,7 @@ pub view DuplicateForm(duplicate: Lemma) {
 
 view Finder(duplicate: Lemma, on.pick: Id) {
   var query = ""
-  live found = assumption_picker.others_matching(duplicate.id, @query.trim())
+  live found = search.others_matching(desk.survey.board, duplicate.id, @query.trim())
 
   <h2>"What is {wording.label(duplicate.id)} a duplicate of?"</h2>
   <Candidate lemma={duplicate} fate="goes"/>

@@ -7,6 +7,7 @@ import ../prompts
 import ../rules/clashes { Clash, Premise, Seen }
 import ../rules/lemmas { Id }
 import ../wording
+import ./prose { Prose }
 import ./questions { Edit, Question }
 
 // `subject` is the lemma that's being changed, and is none for a new one. If another tab has
@@ -103,4 +104,10 @@ pub view FormDialog(
   if @asked is not none {
     <Question change={change} on.answer={answer(value)} on.close={@asked = none}/>
   }
+}
+
+// Shows its text typeset as well, once there's a dollar sign in it.
+pub view TexField(label: Str, edit text: Text, placeholder: Str) {
+  <label>{label} <textarea placeholder={placeholder} value={edit @text}></textarea></label>
+  if @text.has('$') { <p class="statement preview"><Prose text={@text}/></p> }
 }

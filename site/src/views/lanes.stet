@@ -3,7 +3,6 @@ import browser
 import page
 import extra/sortable
 import widgets/toasts
-import ../commands
 import ../desk
 import ../moves
 import ../rules/fallout { Fallout }
@@ -74,7 +73,23 @@ pub view Lanes() {
 // The browser would show only the button that the keyboard has reached, and not its card.
 fn reveal_focused() {
   (id, _) = Window.find(".sortable-row:has(:focus-visible) .lemma", "id").first() else return
-  commands.scroll_to_card(id)
+  scroll_to(id)
+}
+
+pub fn scroll_to_card(id: Id) { scroll_to(card_id(id)) }
+
+fn card_id(id: Id) -> HtmlName { "card-{id}" }
+
+// Under a tall banner the lanes may be too short for the card. They grow within two frames of
+// coming into view, so it's followed for that long.
+action scroll_to(element_id: Str) {
+  restart if running
+
+  Window.scroll_into_view("lanes")
+  for _ in 0..3 {
+    Window.scroll_into_view(element_id)
+    _ = await Window.next_frame()
+  }
 }
 
 // A card that's let go beside the lanes goes to the nearest, which may be scrolled out of view.
@@ -100,7 +115,7 @@ view Card(lemma: Lemma, damage: Fallout?, planned: sortable.Move<Id>?) {
   live standing = desk.survey.standings.of(lemma.id)
 
   <article
-    id="card-{lemma.id}"
+    id={card_id(lemma.id)}
     class="lemma"
     class.selected={selection.selected?.id == lemma.id}
     data-standing={@standing.name}

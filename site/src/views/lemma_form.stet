@@ -5,8 +5,7 @@ import ../rules/lemmas { Lemma }
 import ../rules/rewordings { Rewording }
 import ../selection
 import ../wording
-import ./forms { FormDialog }
-import ./prose { Prose }
+import ./forms { FormDialog, TexField }
 import ./questions { Edit }
 
 pub view LemmaForm(original: Lemma?) {
@@ -60,9 +59,4 @@ pub view LemmaForm(original: Lemma?) {
       placeholder="A source, a counterexample, or who is working on it."
     />
   </FormDialog>
-}
-
-pub view TexField(label: Str, edit text: Text, placeholder: Str) {
-  <label>{label} <textarea placeholder={placeholder} value={edit @text}></textarea></label>
-  if @text.has('$') { <p class="statement preview"><Prose text={@text}/></p> }
 }
