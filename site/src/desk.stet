@@ -5,8 +5,8 @@ import ./keeper
 import ./rules/boards { Board }
 import ./rules/combinations { Combination }
 import ./rules/drafts { Draft }
+import ./rules/edits { Edit, Reply }
 import ./rules/lemmas { Argument, Id, Lane, Lemma }
-import ./rules/rewordings { Rewording }
 import ./rules/surveys { Survey }
 
 pub live survey = Survey(keeper.current)
@@ -26,15 +26,13 @@ pub fn change_lemma(id: Id, make_change: pure fn(edit Lemma)) {
   warn_if_gone(id)
 }
 
-pub fn reword(rewording: Rewording, is_new_claim: Bool) {
-  keeper.change(board => rewording.save_to(edit board, is_new_claim))
-  warn_if_gone(rewording.lemma)
+pub fn save_edit(change: Edit, reply: Reply) {
+  keeper.change(board => change.save_to(edit board, reply))
+  if change.subject() is some(id) { warn_if_gone(id) }
 }
 
-pub fn save_argument(draft: Draft) {
-  keeper.change(board => draft.save_to(edit board))
-  warn_if_gone(draft.lemma)
-}
+// For a change of stage, which takes no assumption off and so has no question.
+pub fn save_argument(draft: Draft) { save_edit(:argument(draft), :unasked) }
 
 pub fn delete_lemma(id: Id) { keeper.change(board => board.delete(id)) }
 

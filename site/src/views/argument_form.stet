@@ -18,11 +18,6 @@ pub view ArgumentForm(start: Draft) {
   live can_save = not @draft.argument.title.is_blank() and @query.is_blank()
   live heading = "An argument for {wording.label(start.lemma)}"
 
-  fn save(is_unchecked: Bool) {
-    if is_unchecked { @draft.argument.stage = :written }
-    desk.save_argument(copy @draft)
-  }
-
   <FormDialog
     heading={@heading}
     subject={start.lemma}
@@ -31,7 +26,7 @@ pub view ArgumentForm(start: Draft) {
     is_complete={@can_save}
     has_changes={@draft != start or not @query.is_blank()}
     change={:argument(@draft)}
-    on.save={save(value)}
+    on.save={desk.save_edit(:argument(@draft), value)}
   >
     view caution() {
       if start.original is some(original)

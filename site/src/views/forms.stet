@@ -5,14 +5,15 @@ import ../desk
 import ../keeper
 import ../prompts
 import ../rules/clashes { Clash, Premise, Seen }
+import ../rules/edits { Edit, Reply }
 import ../rules/lemmas { Id }
 import ../wording
 import ./prose { Prose }
-import ./questions { Edit, Question }
+import ./questions { Question }
 
 // `subject` is the lemma that's being changed, and is none for a new one. If another tab has
 // changed it or one of `assumes`, the form shows that and its `caution`, and only "Save anyway"
-// saves. `on.save` is true if the person was asked, and chose to take back what's at stake.
+// saves.
 pub view FormDialog(
   heading: Str,
   subject: Id?,
@@ -21,7 +22,7 @@ pub view FormDialog(
   is_complete: Bool,
   has_changes: Bool,
   change: Edit,
-  on.save: Bool,
+  on.save: Reply,
   caution: view(),
   children: view(),
 ) {
@@ -37,22 +38,22 @@ pub view FormDialog(
 
   fn save(accepted: [Clash]) {
     if keeper.clashes_with(premise(seen)) != accepted { return }
-    if questions.needs_answer(change) {
+    if change.needs_answer(desk.survey.board) {
       @asked = clashes.seen_on(desk.survey.board)
     } else {
-      finish(false)
+      finish(:unasked)
     }
   }
 
   // After a clash the answer may be about another lemma, so the form comes back with its warning.
-  fn answer(takes_back: Bool) {
+  fn answer(reply: Reply) {
     if @asked.take() is some(then) and keeper.clashes_with(premise(then)).is_empty() {
-      finish(takes_back)
+      finish(reply)
     }
   }
 
-  fn finish(takes_back: Bool) {
-    on.save(takes_back)
+  fn finish(reply: Reply) {
+    on.save(reply)
     prompts.close()
   }
 

@@ -1,12 +1,11 @@
 import ../desk
-import ../keeper
 import ../rules/clashes
+import ../rules/edits { Edit, Reply }
 import ../rules/lemmas { Lemma }
 import ../rules/rewordings { Rewording }
 import ../selection
 import ../wording
 import ./forms { FormDialog, TexField }
-import ./questions { Edit }
 
 pub view LemmaForm(original: Lemma?) {
   live start = original else Lemma { id: 0, title: "" }
@@ -23,18 +22,12 @@ pub view LemmaForm(original: Lemma?) {
   live change: Edit = if original is some(was) {
     :lemma(Rewording.between(was, @draft))
   } else {
-    :new_lemma
+    :new_lemma(@draft)
   }
 
-  fn save(is_new_claim: Bool) {
-    if @change is :lemma(rewording) {
-      desk.reword(copy rewording, is_new_claim)
-    } else {
-      (title, statement, notes) =
-        (Text(@draft.title.trim()), Text(@draft.statement.trim()), Text(@draft.notes.trim()))
-      keeper.change(board => _ = board.add(title, statement: statement, notes: notes))
-      selection.select(desk.survey.board.lemmas.last()?.id)
-    }
+  fn save(reply: Reply) {
+    desk.save_edit(copy @change, reply)
+    if original is none { selection.select(desk.survey.board.lemmas.last()?.id) }
   }
 
   <FormDialog

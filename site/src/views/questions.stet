@@ -1,27 +1,15 @@
 // Asks whether what was vouched for still stands, when an edit may have changed what it was about.
 import widgets/dialog
 import ../desk
-import ../rules/drafts { Draft }
+import ../rules/edits { Edit, Reply }
 import ../rules/lemmas { Id }
-import ../rules/rewordings { Rewording, Stake }
+import ../rules/rewordings { Stake }
 import ../wording
 import ./prose { Prose }
 
-// What a form would save.
-pub type Edit = new_lemma | lemma(Rewording) | argument(Draft)
-
-pub fn needs_answer(change: Edit) -> Bool {
+pub view Question(change: Edit, on.answer: Reply, on.close) {
   match change {
-    :new_lemma => false
-    :lemma(rewording) => rewording.needs_answer(desk.survey.board)
-    :argument(draft) => draft.needs_answer()
-  }
-}
-
-// `on.answer` is true to take back what was vouched for.
-pub view Question(change: Edit, on.answer: Bool, on.close) {
-  match change {
-    :new_lemma => {}
+    :new_lemma(_) => {}
     :lemma(rewording) => <Choice
       heading="Is {wording.label(rewording.lemma)} still the same claim?"
       keep="Same claim"
@@ -43,7 +31,7 @@ pub view Question(change: Edit, on.answer: Bool, on.close) {
   }
 }
 
-view Choice(heading: Str, keep: Str, take_back: Str, children: view(), on.answer: Bool, on.close) {
+view Choice(heading: Str, keep: Str, take_back: Str, children: view(), on.answer: Reply, on.close) {
   // Left to itself, the browser may send one Escape to the form underneath as well.
   <dialog.AlertDialog
     class="question"
@@ -56,8 +44,8 @@ view Choice(heading: Str, keep: Str, take_back: Str, children: view(), on.answer
     children()
     <footer>
       <button on.click={on.close()}>"Keep editing"</button>
-      <button on.click={on.answer(false)}>{keep}</button>
-      <button on.click={on.answer(true)}>{take_back}</button>
+      <button on.click={on.answer(:keep)}>{keep}</button>
+      <button on.click={on.answer(:take_back)}>{take_back}</button>
     </footer>
   </dialog.AlertDialog>
 }
