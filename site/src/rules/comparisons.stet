@@ -1,7 +1,8 @@
 // What their board has that mine doesn't. All that's theirs is still in their numbers.
 import ./doubts { Alignment }
 import ./lemmas { Argument, Id, Lemma }
-import ./pairings { find_partner, is_same_text }
+import ./pairings { find_partner }
+import ./texts { is_same_text }
 
 // A mark has their side of it, and `at` is the place of my argument.
 pub type Part =

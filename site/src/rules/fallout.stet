@@ -4,11 +4,10 @@ import ./boards { Board }
 import ./flaws { Flaws }
 import ./lemmas { Id }
 import ./routes { Basis, Plan, Step, is_on_board, is_strongest }
-import ./standings { Standing, Standings, assess }
+import ./standings { Shift, Standing, Standings, assess }
 
-pub data Fall { key id: Id, from: Standing, to: Standing }
 pub data Survival { key id: Id, standing: Standing, basis: Basis }
-pub data Fallout { cause: Id, fallen: List<Fall> = [], survivors: List<Survival> = [] }
+pub data Fallout { cause: Id, fallen: List<Shift> = [], survivors: List<Survival> = [] }
 
 // On this board the survivor has the standing that's said, and its own basis earns it.
 pub spec fn holds_up(survivor: Survival, damaged: Board, now: Standings) -> Bool {
@@ -34,7 +33,7 @@ pub fn Fallout.new(board: Board, cause: Id) -> Fallout {
 
     (from, to) = (was.of(id), now.of(id))
     if from != to {
-      found.fallen.push(Fall { id, from, to })
+      found.fallen.push(Shift { id, from, to })
     } else if to != :unproved {
       found.survivors.push(Survival { id, standing: to, basis: plan.basis(id) })
     }

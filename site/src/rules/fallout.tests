@@ -12,8 +12,8 @@ test "a dependent falls to its next best route, and survives if that's as good" 
   ])
   found = Fallout(board, 1)
   expect found.fallen == [
-    Fall { id: 2, from: :established, to: :unproved },
-    Fall { id: 3, from: :established, to: :sketched },
+    Shift { id: 2, from: :established, to: :unproved },
+    Shift { id: 3, from: :established, to: :sketched },
   ]
   expect found.survivors.map(survivor => survivor.id) == [4, 5]
   expect found.survivors[0].basis is :argument(argument) and argument.assumes.is_empty()

@@ -3,7 +3,7 @@ import ./boards { Board }
 import ./comparisons { Comparison, Difference, Part, is_renumbering, makes_nothing_up, renumbered }
 import ./doubts { Alignment }
 import ./lemmas { Argument, Id, Lemma }
-import ./standings { Standing, assess }
+import ./standings { Shift, assess }
 
 // One of their lemmas, or the argument at a place on it.
 pub type Addition = lemma(Id) | argument(Id, Size)
@@ -199,8 +199,6 @@ fn take_part(edit lemma: Lemma, part: Part, numbers: Map<Id, Id>) {
     :argument(at, _, theirs) => lemma.arguments[at] = renumbered(theirs, numbers) else return
   }
 }
-
-pub data Shift { key id: Id, from: Standing, to: Standing }
 
 // Those of my lemmas that have another standing on the merged board, in order of number.
 pub fn shifts(mine: Board, merged: Board) -> List<Shift> {

@@ -1,10 +1,8 @@
 // Finds which of a colleague's lemmas and arguments are mine too. Each of us numbers our own, so
 // this goes by words.
-import unicode
 import ./boards { Board }
 import ./lemmas { Argument, Lemma }
-
-pub fn is_same_text(first: Str, second: Str) -> Bool { unicode.trim(first) == unicode.trim(second) }
+import ./texts { is_same_text }
 
 pub data Pair { mine: Lemma, theirs: Lemma }
 

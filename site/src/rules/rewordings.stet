@@ -1,7 +1,7 @@
 // An edit to a lemma's words, which may mend a typo or make another claim altogether.
-import unicode
 import ./boards { Board, is_reopening }
 import ./lemmas { Argument, Id, Lemma }
+import ./texts { is_same_text }
 
 // A field that wasn't edited is none, and keeps what another tab may have put in it.
 pub data Rewording { lemma: Id, title: Text? = none, statement: Text? = none, notes: Text? = none }
@@ -36,9 +36,8 @@ pub fn Rewording.applied_to(self, take lemma: Lemma) -> Lemma {
 pub fn Rewording.restates(self, board: Board) -> Bool {
   was = board.get(@lemma) else return false
   now = @applied_to(was)
-  statement = unicode.trim(was.statement)
-  unicode.trim(now.statement) != statement
-    or (statement.is_empty() and unicode.trim(now.title) != unicode.trim(was.title))
+  not is_same_text(now.statement, was.statement)
+    or (is_same_text(was.statement, "") and not is_same_text(now.title, was.title))
 }
 
 spec fn is_at_stake(stake: Stake, lemma: Lemma, id: Id) -> Bool {

@@ -16,6 +16,9 @@ pub table Standing | rank: Int | label: Str {
 
 pub fn Standing.is_settled(self) -> Bool { self is :established | :given }
 
+// A lemma whose standing differs between two boards.
+pub data Shift { key id: Id, from: Standing, to: Standing }
+
 table earned_at(bar: Stage) -> Standing {
   :conjectured => :hopeful
   :sketched    => :sketched
