@@ -1,7 +1,7 @@
 // Reads the everyday part of TeX, between dollar signs. A formula that it can't read is left as it
 // was typed, since a guess could change what a statement says.
 import scan { Scanner }
-import ./symbols { Accent }
+import ./symbols { Accent, Font }
 
 pub type Node =
   | italic(Text)
@@ -184,11 +184,7 @@ fn read_command(edit input: Scanner) -> Node {
   if symbols.relations.get(name) is some(symbol) { return :relation(symbol) }
   if symbols.functions.has(name) { return :function(name) }
   if symbols.accents.get(name) is some(accent) { return :accented(read_atom(edit input), accent) }
-  if symbols.alphabets.get(name) is some(capitals) {
-    return restyled(read_atom(edit input), capitals)
-  }
-
-  if symbols.fonts.get(name) is some(glyphs) { return in_font(read_atom(edit input), glyphs) }
+  if Font.from_name(name) is some(font) { return in_font(read_atom(edit input), font) }
 
   match name {
     "frac" | "tfrac" | "dfrac" => {
@@ -236,28 +232,15 @@ fn read_braced(edit input: Scanner) -> Text {
   inside.replace("~", space)
 }
 
-fn restyled(node: Node, capitals: Str) -> Node {
+fn in_font(node: Node, font: Font) -> Node {
   match node {
-    :row(nodes) => :row(nodes.map(inner => restyled(inner, capitals)))
-    :italic(letter) if letter[0] is 'A'..='Z' =>
-      :upright("{capitals.chars.list()[letter[0] - 'A']}")
-    else => fail Unreadable {}
-  }
-}
-
-// As in TeX, a symbol that the font doesn't have is left as it is.
-fn in_font(node: Node, glyphs: Str) -> Node {
-  match node {
-    :italic(symbol) | :upright(symbol) => {
-      at = symbols.plain_glyphs.chars.list().find_where(plain => "{plain}" == symbol)
-        else return node
-      :upright("{glyphs.chars.list().get(at) else return node}")
-    }
-    :operator(_) | :relation(_) | :function(_) | :words(_) => node
-    :row(nodes) => :row(nodes.map(inner => in_font(inner, glyphs)))
-    :accented(base, accent) => :accented(in_font(base, glyphs), accent)
+    :row(nodes) => :row(nodes.map(inner => in_font(inner, font)))
+    :italic(symbol) | :upright(symbol) if font.glyph(symbol) is some(glyph) => :upright(glyph)
+    _ if font.is_strict => fail Unreadable {}
+    :italic(_) | :upright(_) | :operator(_) | :relation(_) | :function(_) | :words(_) => node
+    :accented(base, accent) => :accented(in_font(base, font), accent)
     :scripted(base, below, above) =>
-      :scripted(in_font(base, glyphs), in_font(below, glyphs), in_font(above, glyphs))
+      :scripted(in_font(base, font), in_font(below, font), in_font(above, font))
     else => fail Unreadable {}
   }
 }

@@ -13,7 +13,7 @@ test "a script takes one symbol or a group, in either order" {
 expect read(`$\frac12$`) == [:formula([:fraction(:upright("1"), :upright("2"))])]
 expect read(`$$x$$`) == read(`$x$`)
 expect read(`$\mathbb Z$`) == [:formula([:upright("ℤ")])]
-expect symbols.alphabets.all((_, capitals) => capitals.char_count() == 26)
+expect Font.all.map(font => font.glyphs.char_count()) == [26, 26, 72, 52]
 
 test "what can't be read is left as it was typed" {
   text = each(`$\unknown x$`, `$x^$`, `${x$`, `$x}$`, `$\sqrt[3{x}$`, `$\mathbb{k}$`, `costs $5`)
@@ -75,7 +75,14 @@ test "a font sets its letters, and leaves what it doesn't have" {
   expect read(`$\mathbf{Az0\Omega}$`) == read(`${𝐀𝐳𝟎𝛀}$`)
   expect read(`$\mathbf{\hat v_1 + \mu}$`) == read(`${\hat 𝐯_𝟏 + \mu}$`)
   expect read(`$\mathfrak{sl_2} \mathfrak C \mathfrak z$`) == read(`${𝔰𝔩_2} ℭ 𝔷$`)
-  expect symbols.fonts.values().map(glyphs => glyphs.char_count()) == [72, 52]
+}
+
+test "a strict font sets capitals, and can't be given anything else" {
+  expect read(`$\mathbb{A{Z}} \mathcal{AZ}$`) == read(`${𝔸{ℤ}} {𝒜𝒵}$`)
+  (font, inside) =
+    (each("mathbb", "mathcal"), each("a", "1", `\Gamma`, "A+B", "A^B", `\hat A`, "ℝ"))
+  text = "$\\{font}\{{inside}}$"
+  expect shown(text) == text
 }
 
 test "any relation can be negated, but only once" {
