@@ -113,7 +113,6 @@ pub spec fn are_taken_back(first: [Argument], second: [Argument], lane: Lane) ->
 // Moves the card as near to a lane as it can go without advancing an argument. Moving it back takes
 // each argument that was further along back with it.
 pub fn Lemma.move_to(edit self, lane: Lane) {
-  claim @id == old @id and @arguments.size == (old @arguments).size
   claim if not (old self).needs_argument_for(lane) { @lane() == lane }
   claim self == Lemma {
     ..old self,
@@ -154,7 +153,6 @@ pub spec fn is_recorded(
 
 // Puts an argument in the place of `original`, or adds it if that isn't there.
 pub fn Lemma.record(edit self, take argument: Argument, original: Argument? = none) {
-  claim @arguments.has(old argument)
   claim is_recorded(old @arguments, @arguments, old argument, original)
   claim every other in old @arguments { other == original or @arguments.has(other) }
   claim self == Lemma { ..old self, arguments: @arguments }
