@@ -1,5 +1,9 @@
 // What another tab may do while this one has a form or a question open for L1, which assumes L2.
 import ../rules/boards { Board }
+import ./sketches { board_of }
+
+// A board that each of these can be done to.
+pub fn first_board() -> Board { board_of(["sketched 2, conjectured", "written", ""]) }
 
 pub table Meddling   | is_to_lemma: Bool | is_to_assumption: Bool {
   delete             | true              | false

@@ -1,7 +1,4 @@
-import ../helpers/meddling { Meddling }
-import ../helpers/sketches { board_of }
-
-fn first_board() -> Board { board_of(["sketched 2, conjectured", "written", ""]) }
+import ../helpers/meddling { Meddling, first_board }
 
 // The changes by another tab that this premise minds.
 fn minded(premise: Premise) -> List<Meddling> {

@@ -1,9 +1,8 @@
 import json
 import test_tabs { BrowserTab, css, open_tab, role }
-import ../helpers/meddling { Meddling }
+import ../helpers/meddling { Meddling, first_board }
 import ../helpers/sketches { board_of }
 import ../helpers/storing { open_board, store_board, stored_text }
-import ../rules/boards { Board }
 
 with test_tabs
 
@@ -35,8 +34,6 @@ fn begin(tab: BrowserTab, opening: Opening) {
     tab.click(role(:option, "L2 written"))
   }
 }
-
-fn first_board() -> Board { board_of(["sketched 2, conjectured", "written", ""]) }
 
 test "a form saves unasked only if its lemma, and what its assumptions say, are as they were" {
   set_time_limit(3m)
